@@ -1,0 +1,142 @@
+// The accelerated Fourier series.
+//
+// Samples of the transform on a vertical line are the Fourier coefficients of the function, damped
+// and made periodic. That series converges slowly, because the function starts abruptly. As in
+// Euler's acceleration, a weighted average of its partial sums converges fast. The weights here are
+// a Kaiser-like bell in place of Euler's binomial one, which needs a quarter of the terms. They
+// don't depend on the time, so for a whole band the series is one polynomial.
+
+import math { pi, tau }
+import ./band { Band, Estimate, unknown }
+import ./complex { Complex }
+import ./singularities { Singularity, has_row, top_frequency }
+
+// In a band's units. The next period leaks in by exp(-damping * period), which is 2e-15, and
+// rounding is magnified by up to exp(damping), which is 5,000. The damping isn't a round number, so
+// that no sample falls on a point such as 1, where a formula may be 0 / 0.
+const period = 4.0
+const damping = 2.7 * pi
+const spacing = tau / period
+
+// A bell this steep and this wide hides the abrupt start from the whole band, to within rounding.
+const steepness = 36.0
+const narrowest_width = 96
+
+pub type Series {
+  band: Band,
+  // The local frequencies at which the function may have a part, including 0.
+  frequencies: List<F64>,
+  // How many terms are taken in full, to get past the declared oscillations.
+  lead: Int,
+  // How many partial sums the first average covers. Each later one covers twice as many.
+  first_width: Int,
+  max_width: Int,
+  noise: F64,
+  leak: F64 = 0.0,
+  samples: List<Complex> = [],
+  rounds: List<Round> = [],
+}
+
+// The coefficients that turn the previous average into the next, and the sum of their sizes.
+type Round { coefficients: List<Complex>, size: F64 }
+
+// Returns none if the series can't get past the declared oscillations, since it would then settle
+// on an answer that leaves them out.
+pub fn Series.plan(band: Band, singularities: [Singularity], max_evaluations: Int) -> Series? {
+  lasting = singularities.filter(singularity => not has_faded(singularity, band))
+  frequencies = lasting.map(singularity => band.local_rate(singularity.place().im.abs())) + [0.0]
+  top = band.local_rate(top_frequency(lasting))
+  lead = try (top / spacing).ceil().to_int(0, max_evaluations)
+  max_width = max_evaluations - lead - frequencies.size
+  if max_width / 2 < narrowest_width { return none }
+  if not has_row(lasting) {
+    noise = band.noise(top)
+    return Series { band, frequencies, lead, first_width: narrowest_width, max_width, noise }
+  }
+
+  // Two short averages could agree only because both stop before a row's next pole. So a row gets
+  // every evaluation that's allowed, which has to be enough for its first few poles.
+  if max_width / 8 < lead { return none }
+  noise = band.noise(F64(max_width))
+  Series { band, frequencies, lead, first_width: max_width / 2, max_width, noise }
+}
+
+// A part of the function that has decayed by exp(-100) when the band starts is far below rounding.
+fn has_faded(singularity: Singularity, band: Band) -> Bool {
+  band.local_rate(band.growth_rate - singularity.place().re) * 0.5 > 100.0
+}
+
+// Widens the average until that changes it by no more than rounding does, or evaluations run out.
+pub fn Series.estimate(edit self, transform: fn(Complex) -> Complex, time: F64) -> Estimate {
+  local_time = @band.local_time(time)
+  turn = Complex.at_angle(spacing * local_time)
+  var sum = 0.0, size = 0.0, change = 0.0, width = @first_width, index = 0
+  loop {
+    if index == @rounds.size { @add_round(transform, width) }
+    correction = polynomial(@rounds[index].coefficients, turn)
+    sum += correction.re
+    size += @rounds[index].size
+
+    // The real part alone could be small by chance, as it oscillates.
+    change = correction.abs()
+    is_settled = index > 0 and not change > @noise * size
+    if is_settled or width > @max_width / 2 { break }
+    width *= 2
+    index += 1
+  }
+
+  // Beside a jump, the change is only about a fifth of the jump, and the error can be half of it.
+  error = (4.0 * change + @noise * size) * undamping(local_time) + @leak
+  @band.restore(Estimate { value: sum * undamping(local_time), error }, time)
+}
+
+fn undamping(local_time: F64) -> F64 { (damping * local_time).exp() * 2.0 / period }
+
+// Allows for what leaks in from the next period, which no change of width would reveal. A sample
+// with little damping shows how large the function's part at that frequency is by then.
+fn Series.measure_leak(self, transform: fn(Complex) -> Complex) -> F64 {
+  slight = damping / 8.0
+  size = @frequencies.sum(frequency => @band.sample(transform, Complex(slight, frequency)).abs())
+  2.0 * size * (slight * (period + 1.0) - damping * period).exp()
+}
+
+fn Series.add_round(edit self, transform: fn(Complex) -> Complex, width: Int) {
+  for k in @samples.size..@lead + width {
+    @samples.push(@band.sample(transform, Complex(damping, spacing * F64(k))))
+  }
+
+  var weights = term_weights(@lead, width)
+  if not @rounds.is_empty() {
+    for k, previous in term_weights(@lead, width / 2) { weights[k] -= previous }
+  }
+
+  coefficients = List.filled_by(weights.size, k => @samples[k] * weights[k])
+  if @rounds.is_empty() { @leak = @measure_leak(transform) }
+  @rounds.push(Round { size: coefficients.sum(c => c.abs()), coefficients })
+}
+
+// Returns each term's share in the average of `width` partial sums, the first of which has just
+// over `lead` terms.
+fn term_weights(lead: Int, width: Int) -> List<F64> {
+  var weights = List.filled(lead + width, 0.0), total = 0.0
+  for k in reverse 0..lead + width {
+    if k >= lead {
+      x = F64(2 * (k - lead) + 1) / F64(width) - 1.0
+      total += (steepness * ((1.0 - x * x).sqrt() - 1.0)).exp()
+    }
+
+    weights[k] = total
+  }
+
+  for edit weight in weights { weight /= total }
+
+  // Every other sample also stands for its mirror image.
+  weights[0] /= 2.0
+  weights
+}
+
+fn polynomial(coefficients: [Complex], z: Complex) -> Complex {
+  var sum = Complex(0.0)
+  for coefficient in reverse coefficients { sum = sum * z + coefficient }
+  sum
+}
