@@ -1,0 +1,111 @@
+// Talbot's contour.
+//
+// The inversion integral is bent into a curve that opens to the left, where exp(s t) dies away, so
+// the trapezoid rule converges fast. That's only valid if every singular point is inside the curve.
+// In a band's units, its point at an angle a is reach * a * cot(a) + height * a * i.
+
+import math { pi }
+import ./band { Band, Estimate }
+import ./complex { Complex }
+import ./singularities { Singularity, has_row, top_frequency }
+
+// Where the curve crosses the real axis. Rounding is magnified by up to exp(reach), which is 110.
+// It isn't a round number, so that no node falls on a point where a formula may be 0 / 0.
+const reach = 1.5 * pi
+
+// A lower curve would pass too close to repeated poles on the negative real axis.
+const least_height = 14.0
+
+// The curve goes on to an angle of pi, but from here exp(s t) is below 1e-21 for the whole band.
+const last_angle = 3.0
+
+// With this many nodes for each unit of height, the first sum is usually right to within rounding.
+const nodes_per_height = 5.0
+
+// Up to an angle of 1, where it has risen to its height, the curve stays at least 3 to the right of
+// the band's growth rate. So it encloses any point that's no higher and no further right.
+pub type Contour {
+  band: Band,
+  height: F64,
+  first_count: Int,
+  max_evaluations: Int,
+  // Each round after the first puts a node halfway between each two of those so far.
+  rounds: List<Round> = [],
+}
+
+type Round { first_angle: F64, step: F64, nodes: List<Node> }
+
+// The weight is the transform times the curve's slope, and the size is its absolute value.
+type Node { re: F64, weight: Complex, size: F64 }
+
+// Returns none if no curve encloses the singularities, or one that does would need too many nodes.
+pub fn Contour.plan(band: Band, singularities: [Singularity], max_evaluations: Int) -> Contour? {
+  if has_row(singularities) { return none }
+  height = max(least_height, band.local_rate(top_frequency(singularities)))
+  first_count = try (height * nodes_per_height).ceil().to_int(0, max_evaluations / 2)
+  Contour { band, height, first_count, max_evaluations }
+}
+
+// Doubles the nodes until that changes the sum by no more than rounding does, or evaluations run
+// out.
+pub fn Contour.estimate(edit self, transform: fn(Complex) -> Complex, time: F64) -> Estimate {
+  local_time = @band.local_time(time)
+  noise = @band.noise(@height)
+  var sum = 0.0, size = 0.0, change = 0.0, count = @first_count, index = 0
+  loop {
+    if index == @rounds.size { @add_round(transform, count) }
+    (round_sum, round_size) = @rounds[index].sum(@height, local_time)
+    change = (round_sum - sum).abs()
+    sum += round_sum
+    size += round_size
+    is_settled = index > 0 and not change > noise * size
+    if is_settled or count > @max_evaluations / 2 { break }
+    count *= 2
+    index += 1
+  }
+
+  scale = last_angle / F64(count) / pi
+  @band.restore(Estimate { value: sum * scale, error: (change + noise * size) * scale }, time)
+}
+
+// Adds the nodes that bring their number up to `count`.
+fn Contour.add_round(edit self, transform: fn(Complex) -> Complex, count: Int) {
+  added = if @rounds.is_empty() { count } else { count / 2 }
+  step = last_angle / F64(added)
+  first_angle = if @rounds.is_empty() { 0.0 } else { step / 2.0 }
+  nodes = List.filled_by(added, k => {
+    angle = first_angle + step * F64(k)
+    point = @point(angle)
+
+    // Every other node also stands for its mirror image.
+    share = if angle == 0.0 { 0.5 } else { 1.0 }
+    weight = @band.sample(transform, point) * @slope(angle) * share
+    Node { re: point.re, weight, size: weight.abs() }
+  })
+
+  @rounds.push(Round { first_angle, step, nodes })
+}
+
+fn Contour.point(self, angle: F64) -> Complex {
+  if angle == 0.0 { Complex(reach) } else { Complex(reach * angle / angle.tan(), @height * angle) }
+}
+
+fn Contour.slope(self, angle: F64) -> Complex {
+  if angle == 0.0 { return Complex(0.0, @height) }
+  cotangent = 1.0 / angle.tan()
+  Complex(reach * (cotangent - angle * (1.0 + cotangent * cotangent)), @height)
+}
+
+// Returns the sum of the round's terms, and of their sizes. The nodes rise evenly, so each term's
+// phase is one turn past the last, and none needs a sine of its own.
+fn Round.sum(self, height: F64, local_time: F64) -> (F64, F64) {
+  turn = Complex.at_angle(height * @step * local_time)
+  var sum = Complex(0.0), size = 0.0
+  for node in reverse @nodes {
+    decay = (node.re * local_time).exp()
+    sum = sum * turn + node.weight * decay
+    size += node.size * decay
+  }
+
+  ((sum * Complex.at_angle(height * @first_angle * local_time)).im, size)
+}
