@@ -22,6 +22,9 @@ const spacing = tau / period
 const steepness = 36.0
 const narrowest_width = 96
 
+// Without this many whole terms first, a decaying function would need a wider average to settle.
+const least_lead = 32.0
+
 pub type Series {
   band: Band,
   // The local frequencies at which the function may have a part, including 0.
@@ -46,7 +49,7 @@ pub fn Series.plan(band: Band, singularities: [Singularity], max_evaluations: In
   lasting = singularities.filter(singularity => not has_faded(singularity, band))
   frequencies = lasting.map(singularity => band.local_rate(singularity.place().im.abs())) + [0.0]
   top = band.local_rate(top_frequency(lasting))
-  lead = try (top / spacing).ceil().to_int(0, max_evaluations)
+  lead = try (top / spacing + least_lead).ceil().to_int(0, max_evaluations)
   max_width = max_evaluations - lead - frequencies.size
   if max_width / 2 < narrowest_width { return none }
   if not has_row(lasting) {

@@ -37,7 +37,7 @@ test "the series declines an oscillation that it can't reach, unless that has di
 }
 
 test "a series that never settles stops at its limit" {
-  limit = each(193, 384, 385, 1_000)
+  limit = each(225, 416, 417, 1_000)
   var series = plan_for(1.0, [], limit) else panic("it's in reach")
   var evaluations = 0
   estimate = series.estimate(s => {

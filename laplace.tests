@@ -1,0 +1,130 @@
+import ./src/pairs { Pair, square_wave, square_wave_poles }
+
+const unit_pole: List<Singularity> = [:point(Complex(0.0, 1.0))]
+
+fn sine(s: Complex) -> Complex { 1 / (s * s + 1) }
+
+fn is_trusted_near(answer: Answer, exact: F64) -> Bool {
+  answer.verdict is :trusted and answer.value.is_near(exact, answer.error)
+}
+
+test "each known pair is trusted, and is within its error estimate" {
+  pair = each(Pair.all)
+  times = List.filled_by(60, i => 0.001 * 1.2.powi(i))
+  for answer in invert(s => pair.transform(s), times, pair.singularities()) {
+    expect is_trusted_near(answer, pair.inverse(answer.time))
+  }
+}
+
+test "unsorted, repeated and negative times each get their own answer" {
+  times = [3.0, -1.0, 0.01, 3.0, 700.0, 0.5]
+  answers = invert(s => 1 / (s * s), times)
+  expect answers.map(answer => answer.time) == times.list()
+  expect answers.all(answer => is_trusted_near(answer, max(answer.time, 0.0)))
+  expect invert(sine, []).is_empty()
+}
+
+type Tick = Int where -20 <= it <= 400
+type Ticks = List<Tick> where it.size <= 8
+
+test "a time's answer doesn't depend on the other times" (ticks: Ticks) {
+  // Its high-order pole makes some times in a band need more nodes than others.
+  times = ticks.map(tick => F64(tick) / 7.0)
+  for i, answer in invert(s => (s + 1).pow(-40.0), times) {
+    expect "{answer}" == "{invert(s => (s + 1).pow(-40.0), [times[i]])[0]}"
+  }
+}
+
+fn evaluations_for(times: [F64]) -> Int {
+  var count = 0
+  _ = invert(s => {
+    count += 1
+    1 / (s + 1)
+  }, times)
+
+  count
+}
+
+test "times in one band share their evaluations" {
+  expect evaluations_for([1.5]) == 365
+  expect evaluations_for(List.filled_by(500, i => 1.0 + F64(i) / 500.0)) == 365
+  expect evaluations_for([1.5, 3.0, 1.2, 2.5]) == 2 * 365
+  expect evaluations_for([-1.0]) == 0
+}
+
+test "the contour is skipped for an endless row, and the series alone is unconfirmed" {
+  [middle, jump] = invert(square_wave, [1.5, 3.0], square_wave_poles) else panic("two times")
+  expect middle.method is :series and middle.verdict is :unconfirmed
+  expect middle.value.is_near(-1.0, middle.error) and middle.trusted_value() is none
+  expect jump.method is :series and jump.verdict is :doubtful
+}
+
+test "the contour is skipped once a point is too high for it, unless it's allowed more nodes" {
+  [early, late] = invert(sine, [1_000.0, 1_100.0], unit_pole) else panic("two times")
+  expect is_trusted_near(early, 1_000.0.sin())
+  expect late.method is :series and late.verdict is :unconfirmed
+  expect late.value.is_near(1_100.0.sin(), late.error)
+
+  options = Options { max_evaluations: 50_000 }
+  expect is_trusted_near(invert(sine, [1_100.0], unit_pole, options: options)[0], 1_100.0.sin())
+}
+
+test "an oscillation that neither method can reach has no value" {
+  answer = invert(sine, [1e9], unit_pole)[0]
+  expect answer.value.is_nan() and answer.error == F64.infinity() and answer.verdict is :doubtful
+}
+
+test "the methods disagree when the contour misses a pole that wasn't declared" {
+  answer = invert(sine, [20.0])[0]
+  expect answer.verdict is :doubtful and answer.disagreement > 0.1
+  expect answer.value.is_near(20.0.sin(), answer.error)
+}
+
+test "the tolerance decides how much disagreement is doubtful" {
+  // Only the contour's nodes are left of the imaginary axis, so only its answer is disturbed.
+  (absolute, relative, verdict) = each(
+    (1e-8, 1e-8, Verdict.doubtful),
+    (1e-2, 0.0, Verdict.trusted),
+    (0.0, 1e-5, Verdict.trusted),
+    (1e-5, 0.0, Verdict.doubtful),
+  )
+
+  options = Options { tolerance: Tolerance { absolute, relative }, max_evaluations: 1_000 }
+  answer = invert(s => if s.re < 0.0 { 1000.01 / s } else { 1000 / s }, [1.0], options: options)[0]
+  expect answer.verdict == verdict
+}
+
+test "a transform that isn't finite gives a doubtful answer" {
+  bad = each(F64.nan(), F64.infinity())
+  everywhere = invert(_ => Complex(bad), [1.0])[0]
+  expect everywhere.verdict is :doubtful and everywhere.value.is_nan()
+
+  on_the_left = invert(s => if s.re < 0.0 { Complex(bad) } else { 1 / s }, [1.0])[0]
+  expect on_the_left.verdict is :doubtful and on_the_left.error == F64.infinity()
+  expect on_the_left.method is :series and on_the_left.value.is_near(1.0, 1e-9)
+}
+
+test "times at the ends of the floats' range are right or doubtful" {
+  for answer in invert(s => 1 / s, [1e-300, 1e300]) { expect is_trusted_near(answer, 1.0) }
+  for answer in invert(s => 1 / s, [5e-324, 1e-308, F64.max_value()]) {
+    expect answer.verdict is :doubtful or is_trusted_near(answer, 1.0)
+  }
+
+  expect invert(s => 1 / (s - 1), [710.0], [:point(Complex(1.0))])[0].verdict is :doubtful
+}
+
+test "input that has no meaning is refused" {
+  bad = each(F64.nan(), F64.infinity(), -F64.infinity())
+  expect invert(sine, [1.0, bad]) fails :time(1)
+  expect invert(sine, [1.0], [:row(Complex(0.0, bad))]) fails :singularity(0)
+  for tolerance in [
+    Tolerance { absolute: bad },
+    Tolerance { relative: bad },
+    Tolerance { absolute: -1.0 },
+  ] {
+    expect invert(sine, [1.0], options: Options { tolerance }) fails :tolerance
+  }
+
+  expect invert(sine, [1.0], options: Options { max_evaluations: 255 }) fails :max_evaluations
+  expect "{InvalidInput.time(1)}" == "time 1 isn't finite"
+}

@@ -1,0 +1,100 @@
+// What the methods found for one time, and how far that can be trusted.
+
+import ./band { Estimate }
+
+// Which method a value came from.
+pub type Method =
+  // Nothing has started yet, so the value is exactly zero.
+  | before_start
+  | contour
+  | series
+
+pub type Verdict =
+  // Both methods agree, and the error estimate is within tolerance. An exact zero is trusted too.
+  | trusted
+  // The error estimate is within tolerance, but there was no second method to compare with.
+  | unconfirmed
+  // The methods disagree by more than the tolerance, or the error estimate exceeds it.
+  | doubtful
+
+pub data Answer {
+  time: F64,
+  // This is NaN if no method gave a finite number.
+  value: F64,
+  // An estimate of the absolute error, which includes the disagreement. It may be infinite.
+  error: F64,
+  // How far apart the two methods were, or 0 if they weren't compared.
+  disagreement: F64,
+  method: Method,
+  verdict: Verdict,
+}
+
+pub fn Answer.trusted_value(self) -> F64? {
+  if @verdict is :trusted { @value } else { none }
+}
+
+// An answer may be off by `absolute`, plus `relative` times its own size.
+pub data Tolerance { absolute: F64 = 1e-8, relative: F64 = 1e-8 }
+
+// An answer that hasn't been judged yet.
+pub data Finding { value: F64, error: F64, disagreement: F64, method: Method, is_confirmed: Bool }
+
+pub const nothing = Finding {
+  value: 0.0,
+  error: 0.0,
+  disagreement: 0.0,
+  method: :before_start,
+  is_confirmed: true,
+}
+
+pub fn Finding.unconfirmed(estimate: Estimate, method: Method) -> Finding {
+  Finding {
+    value: estimate.value,
+    error: estimate.error,
+    disagreement: 0.0,
+    method,
+    is_confirmed: false,
+  }
+}
+
+// Takes the value of the method with the smaller error estimate.
+pub fn Finding.compared(contour: Estimate, series: Estimate) -> Finding {
+  gap = (contour.value - series.value).abs()
+  disagreement = if gap.is_nan() { F64.infinity() } else { gap }
+  (best, method) = if contour.error < series.error {
+    (contour, Method.contour)
+  } else {
+    (series, Method.series)
+  }
+
+  Finding {
+    value: best.value,
+    error: best.error + disagreement,
+    disagreement,
+    method,
+    is_confirmed: true,
+  }
+}
+
+pub fn Finding.judge(self, time: F64, tolerance: Tolerance) -> Answer {
+  allowed = tolerance.absolute + tolerance.relative * @value.abs()
+
+  // Each comparison is false for a NaN.
+  is_accurate = @value.is_finite() and @error <= allowed and @disagreement <= allowed
+  verdict: Verdict = if not is_accurate {
+    :doubtful
+  } else if @is_confirmed {
+    :trusted
+  } else {
+    :unconfirmed
+  }
+
+  Answer {
+    time,
+    value: @value,
+    error: @error,
+    disagreement: @disagreement,
+    method: @method,
+    verdict,
+  }
+}

@@ -1,0 +1,46 @@
+// Runs both methods on one transform, and keeps their evaluations for other times.
+
+import ./answer { Finding, nothing }
+import ./band { Band, unknown }
+import ./complex { Complex }
+import ./contour { Contour }
+import ./series { Series }
+import ./singularities { Singularity, growth_rate }
+
+// Every call on an Inverse has to be given the same transform.
+pub type Inverse {
+  singularities: List<Singularity>,
+  growth_rate: F64,
+  max_evaluations: Int,
+  // The key is the band's exponent.
+  bands: Map<Int, Methods>,
+}
+
+type Methods { contour: Contour?, series: Series? }
+
+pub fn Inverse.new(singularities: [Singularity], max_evaluations: Int) -> Inverse {
+  Inverse { singularities, growth_rate: growth_rate(singularities), max_evaluations, bands: Map() }
+}
+
+pub fn Inverse.at(edit self, transform: fn(Complex) -> Complex, time: F64) -> Finding {
+  if time < 0.0 { return nothing }
+  if time == 0.0 { return Finding.unconfirmed(unknown, :series) }
+
+  band = Band.containing(time, @growth_rate)
+  edit methods = @bands.get_or_insert_by(band.exponent, () => Methods {
+    contour: Contour.plan(band, @singularities, @max_evaluations),
+    series: Series.plan(band, @singularities, @max_evaluations),
+  })
+
+  by_series = if edit methods.series is some(series) {
+    series.estimate(transform, time)
+  } else {
+    unknown
+  }
+
+  if edit methods.contour is some(contour) {
+    Finding.compared(contour.estimate(transform, time), by_series)
+  } else {
+    Finding.unconfirmed(by_series, :series)
+  }
+}
