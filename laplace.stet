@@ -3,7 +3,7 @@
 
 pub module
 
-import ./src/answer
+import ./src/answer { Finding }
 import ./src/complex
 import ./src/inverse { Inverse }
 import ./src/singularities
@@ -14,6 +14,9 @@ pub type Method = answer.Method
 pub type Singularity = singularities.Singularity
 pub type Tolerance = answer.Tolerance
 pub type Verdict = answer.Verdict
+
+// A copy of the function that starts at `time`, and is multiplied by `weight`.
+pub data Delay { time: F64, weight: F64 = 1.0 }
 
 pub data Options {
   // This decides the verdicts. It doesn't change the values, or the work that's done.
@@ -27,36 +30,73 @@ pub data Options {
 pub const fewest_evaluations = 256
 
 // Each position counts from 0, in the list that the caller gave.
-pub type InvalidInput = time(Int) | singularity(Int) | tolerance | max_evaluations
+pub type InvalidInput = time(Int) | singularity(Int) | delay(Int) | tolerance | max_evaluations
 
 pub InvalidInput is Shown {
   fn text(self) -> Text {
     match self {
       :time(at) => "time {at} isn't finite"
       :singularity(at) => "singularity {at} isn't finite"
+      :delay(at) => "delay {at} needs a finite weight, and a finite time that isn't negative"
       :tolerance => "a tolerance has to be finite, and can't be negative"
       :max_evaluations => "max_evaluations has to be at least {fewest_evaluations}"
     }
   }
 }
 
-// Returns one answer for each time, in the order given. The function is zero before time 0.
+// Returns one answer for each time, in the order given.
 //
 // Declare every singularity that's off the negative real axis and the origin. Both methods can miss
 // one that's left out, and then agree on a wrong answer.
+//
+// Leave factors of exp(-s * delay) out of the transform, and declare them as delays. The function
+// is the sum of one copy for each delay, and those copies share their evaluations.
 pub fn invert(
   transform: fn(Complex) -> Complex,
   times: [F64],
   singularities: [Singularity] = [],
+  delays: [Delay] = [Delay { time: 0.0 }],
   options: Options = Options {},
 ) -> List<Answer> fails InvalidInput {
   check_request(times, options)
+  check_term(singularities, delays)
+
+  var findings = List.filled(times.size, answer.nothing)
+  add_term(edit findings, times, transform, singularities, delays, options.max_evaluations)
+  List.filled_by(times.size, i => findings[i].judge(times[i], options.tolerance))
+}
+
+// Adds a term's value at each time to the finding for that time.
+fn add_term(
+  edit findings: [Finding],
+  times: [F64],
+  transform: fn(Complex) -> Complex,
+  singularities: [Singularity],
+  delays: [Delay],
+  max_evaluations: Int,
+) {
+  var inverse = Inverse(singularities, max_evaluations)
+  for i, time in times {
+    for delay in delays {
+      if delay.is_active_at(time) {
+        findings[i] = findings[i].plus(inverse.at(transform, time - delay.time), delay.weight)
+      }
+    }
+  }
+}
+
+// A copy with no weight is left out, since its value could be NaN.
+fn Delay.is_active_at(self, time: F64) -> Bool { time >= @time and @weight != 0.0 }
+
+fn check_term(singularities: [Singularity], delays: [Delay]) fails InvalidInput {
   if singularities.find_where(each => not each.place().is_finite()) is some(at) {
     fail :singularity(at)
   }
 
-  var inverse = Inverse(singularities, options.max_evaluations)
-  times.map(time => inverse.at(transform, time).judge(time, options.tolerance))
+  if delays.find_where(each => not is_amount(each.time) or not each.weight.is_finite())
+      is some(at) {
+    fail :delay(at)
+  }
 }
 
 fn check_request(times: [F64], options: Options) fails InvalidInput {

@@ -113,10 +113,73 @@ test "times at the ends of the floats' range are right or doubtful" {
   expect invert(s => 1 / (s - 1), [710.0], [:point(Complex(1.0))])[0].verdict is :doubtful
 }
 
+fn charging(s: Complex) -> Complex { 1 / (s * (s + 1)) }
+
+test "before its delay a function is exactly zero, and its transform isn't evaluated" {
+  times = [-1.0, 0.0, 1.0, 2.0.nextafter(0.0)]
+  answers = invert(_ => panic("it hasn't started"), times, delays: [Delay { time: 2.0 }])
+  for answer in answers {
+    expect answer.value == 0.0 and answer.error == 0.0
+    expect answer.method is :before_start and answer.verdict is :trusted
+  }
+}
+
+test "a pulse is right on both sides of each edge" {
+  pulse = [Delay { time: 1.0, weight: 5.0 }, Delay { time: 3.0, weight: -5.0 }]
+  times = [3.0 + 1e-12, 0.5, 1.0 + 1e-12, 2.0, 3.0 - 1e-12, 9.0]
+  for answer in invert(s => 1 / s, times, delays: pulse) {
+    expect is_trusted_near(answer, if 1.0 < answer.time < 3.0 { 5.0 } else { 0.0 })
+  }
+}
+
+test "a later copy changes nothing before its delay" {
+  early = Delay { time: 0.25 }
+  late = Delay { time: 2.0, weight: 1e300 }
+  times = [0.1, 1.0, 1.999]
+  alone = invert(charging, times, delays: [early])
+  expect invert(charging, times, delays: each([early, late], [late, early])) == alone
+}
+
+test "delayed copies share their evaluations" {
+  var count = 0
+  delays = List.filled_by(100, i => Delay { time: F64(i) / 200.0 })
+  _ = invert(s => {
+    count += 1
+    1 / (s + 1)
+  }, [1.9], delays: delays)
+
+  expect count == evaluations_for([1.9])
+}
+
+test "no copies, or a copy with no weight, add up to zero" {
+  expect invert(sine, [1.0], delays: [])[0].value == 0.0
+  expect invert(sine, [1e9], unit_pole, [Delay { time: 0.0, weight: 0.0 }])[0].value == 0.0
+}
+
+test "a sum is only as sure as its weakest copy" {
+  copies = [Delay { time: 0.0 }, Delay { time: 1_000.0 }]
+  answer = invert(sine, [1_100.0], unit_pole, copies)[0]
+  expect answer.method is :mixed and answer.verdict is :unconfirmed
+  expect answer.value.is_near(1_100.0.sin() + 100.0.sin(), answer.error)
+
+  opposed = [Delay { time: 0.0 }, Delay { time: 0.0, weight: -1.0 }]
+  expect invert(sine, [20.0], delays: opposed)[0].verdict is :doubtful
+}
+
+test "a delay that's left in the transform is doubtful before it has passed" {
+  for answer in invert(s => (-2 * s).exp() / s, [0.01, 0.5, 1.9, 2.0]) {
+    expect answer.verdict is :doubtful
+  }
+}
+
 test "input that has no meaning is refused" {
   bad = each(F64.nan(), F64.infinity(), -F64.infinity())
   expect invert(sine, [1.0, bad]) fails :time(1)
   expect invert(sine, [1.0], [:row(Complex(0.0, bad))]) fails :singularity(0)
+  for delay in [Delay { time: bad }, Delay { time: -1.0 }, Delay { time: 1.0, weight: bad }] {
+    expect invert(sine, [1.0], delays: [Delay { time: 0.0 }, delay]) fails :delay(1)
+  }
+
   for tolerance in [
     Tolerance { absolute: bad },
     Tolerance { relative: bad },

@@ -8,6 +8,8 @@ pub type Method =
   | before_start
   | contour
   | series
+  // It's a sum of parts that came from different methods.
+  | mixed
 
 pub type Verdict =
   // Both methods agree, and the error estimate is within tolerance. An exact zero is trusted too.
@@ -73,6 +75,19 @@ pub fn Finding.compared(contour: Estimate, series: Estimate) -> Finding {
     disagreement,
     method,
     is_confirmed: true,
+  }
+}
+
+// Disagreements add up, so that two wrong parts can't pass for right by canceling.
+pub fn Finding.plus(self, part: Finding, weight: F64) -> Finding {
+  value = @value + weight * part.value
+  rounding = if value.is_finite() { F64.epsilon() * value.abs() } else { F64.infinity() }
+  Finding {
+    value,
+    error: @error + weight.abs() * part.error + rounding,
+    disagreement: @disagreement + weight.abs() * part.disagreement,
+    method: if @method is :before_start or @method == part.method { part.method } else { :mixed },
+    is_confirmed: @is_confirmed and part.is_confirmed,
   }
 }
 

@@ -1,6 +1,6 @@
 // Runs both methods on one transform, and keeps their evaluations for other times.
 
-import ./answer { Finding, nothing }
+import ./answer { Finding }
 import ./band { Band, unknown }
 import ./complex { Complex }
 import ./contour { Contour }
@@ -22,8 +22,8 @@ pub fn Inverse.new(singularities: [Singularity], max_evaluations: Int) -> Invers
   Inverse { singularities, growth_rate: growth_rate(singularities), max_evaluations, bands: Map() }
 }
 
+// The time is measured from the function's start, so it's never negative.
 pub fn Inverse.at(edit self, transform: fn(Complex) -> Complex, time: F64) -> Finding {
-  if time < 0.0 { return nothing }
   if time == 0.0 { return Finding.unconfirmed(unknown, :series) }
 
   band = Band.containing(time, @growth_rate)
