@@ -132,6 +132,16 @@ test "a pulse is right on both sides of each edge" {
   }
 }
 
+test "exactly at a delay, the answer is the value just after it, and is unconfirmed" {
+  pulse = [Delay { time: 0.0, weight: 5.0 }, Delay { time: 3.0, weight: -5.0 }]
+  [rise, fall] = invert(s => 1 / s, [0.0, 3.0], delays: pulse) else panic("two times")
+  expect rise.method is :initial_value and rise.verdict is :unconfirmed
+  expect rise.value.is_near(5.0, rise.error)
+  expect fall.method is :mixed and fall.verdict is :unconfirmed
+  expect fall.value.is_near(0.0, fall.error)
+  expect invert(s => 1 / s.sqrt(), [0.0])[0].verdict is :doubtful
+}
+
 test "a later copy changes nothing before its delay" {
   early = Delay { time: 0.25 }
   late = Delay { time: 2.0, weight: 1e300 }

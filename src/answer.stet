@@ -8,6 +8,9 @@ pub type Method =
   | before_start
   | contour
   | series
+  // The time is exactly at a start, so the value is the one just after it, from the limit of s
+  // F(s).
+  | initial_value
   // It's a sum of parts that came from different methods.
   | mixed
 

@@ -1,9 +1,10 @@
 // Runs both methods on one transform, and keeps their evaluations for other times.
 
 import ./answer { Finding }
-import ./band { Band, unknown }
+import ./band { Band, Estimate, unknown }
 import ./complex { Complex }
 import ./contour { Contour }
+import ./initial_value { initial_value }
 import ./series { Series }
 import ./singularities { Singularity, growth_rate }
 
@@ -14,6 +15,7 @@ pub type Inverse {
   max_evaluations: Int,
   // The key is the band's exponent.
   bands: Map<Int, Methods>,
+  start: Estimate? = none,
 }
 
 type Methods { contour: Contour?, series: Series? }
@@ -24,7 +26,11 @@ pub fn Inverse.new(singularities: [Singularity], max_evaluations: Int) -> Invers
 
 // The time is measured from the function's start, so it's never negative.
 pub fn Inverse.at(edit self, transform: fn(Complex) -> Complex, time: F64) -> Finding {
-  if time == 0.0 { return Finding.unconfirmed(unknown, :series) }
+  if time == 0.0 {
+    start = @start else initial_value(transform, @growth_rate)
+    @start = start
+    return Finding.unconfirmed(start, :initial_value)
+  }
 
   band = Band.containing(time, @growth_rate)
   edit methods = @bands.get_or_insert_by(band.exponent, () => Methods {

@@ -1,0 +1,63 @@
+// The value just after a function starts, where neither method works.
+//
+// By the initial value theorem it's the limit of s F(s) as s grows along the real axis.
+
+import ./band { Estimate, unknown }
+import ./complex { Complex }
+
+// The samples span 45 powers of ten, which is enough for a limit that's approached like 1 /
+// sqrt(s). The ratio isn't a round number, so that rounding errors don't repeat and pass for a
+// limit.
+const ratio = 5.3
+const sample_count = 64
+
+// `beyond` is a point on the real axis that has no singularity to its right.
+//
+// The furthest samples aren't always the best, since a formula such as ln(1 + 1 / s) loses all of
+// its digits there. So this takes the sample at which they have most nearly stopped changing.
+pub fn initial_value(transform: fn(Complex) -> Complex, beyond: F64) -> Estimate {
+  samples = limit_samples(transform, beyond)
+  var best = unknown
+  for i in 3..samples.size {
+    [a, b, c, latest] = samples[i - 3..i + 1] else panic("the slice has four samples")
+
+    rounding = 8.0 * F64.epsilon() * latest.abs()
+    (first, second, third) = ((b - a).abs(), (c - b).abs(), (latest - c).abs())
+
+    // Changes that aren't shrinking may be the start of a climb to infinity.
+    is_slowing = second <= 0.75 * first + rounding and third <= 0.75 * second + rounding
+    error = 2.0 * (second + third) + rounding
+    if is_slowing and error < best.error { best = Estimate { value: latest, error } }
+  }
+
+  best
+}
+
+// Returns s F(s) at growing values of s, until the formula breaks down.
+fn limit_samples(transform: fn(Complex) -> Complex, beyond: F64) -> List<F64> {
+  var samples = List<F64>(), s = beyond + 1.0
+  for _ in 0..sample_count {
+    s *= ratio
+    if not s.is_finite() { break }
+    sample = s * transform(Complex(s)).re
+    if not sample.is_finite() { break }
+
+    // A fall to exactly 0 is real only if the samples were already vanishing. Otherwise the digits
+    // have canceled.
+    if sample == 0.0
+        and samples.last() is some(last)
+        and last != 0.0
+        and not is_vanishing(samples) {
+      break
+    }
+
+    samples.push(sample)
+  }
+
+  samples
+}
+
+fn is_vanishing(samples: [F64]) -> Bool {
+  [.., before, last] = samples else return true
+  last.abs() < 1e-3 * before.abs()
+}

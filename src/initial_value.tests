@@ -1,0 +1,34 @@
+import ./pairs { Pair, square_wave }
+import ./singularities { growth_rate }
+
+fn finds(transform: fn(Complex) -> Complex, exact: F64, within: F64) -> Bool {
+  estimate = initial_value(transform, 0.0)
+  estimate.value.is_near(exact, estimate.error) and estimate.error <= within
+}
+
+test "each known pair starts where it should, or has no value if it's unbounded" {
+  pair = each(Pair.all)
+  estimate = initial_value(s => pair.transform(s), growth_rate(pair.singularities()))
+  if pair is :inverse_root | :logarithm {
+    expect estimate.value.is_nan()
+  } else {
+    expect estimate.value.is_near(pair.inverse(1e-90), estimate.error + 1e-80)
+    expect estimate.error < 1e-12
+  }
+}
+
+test "the start is found at any time scale" {
+  rate = each(1e-12, 1.0, 1e12)
+  expect finds(s => 1 / (s + rate), 1.0, 1e-12)
+  expect finds(s => 1 / (s + 1) + 1 / (s + rate), 2.0, 1e-12)
+  expect finds(s => rate / (s * (s + rate)), 0.0, 1e-12)
+  expect finds(s => 1 / (s + (rate * s).sqrt()), 1.0, 1e-12)
+}
+
+test "the start is found for formulas that break down far out" {
+  expect finds(s => (1 + 1 / s).ln(), 1.0, 1e-4)
+  expect finds(s => 1 - s / (s + 1), 1.0, 1e-4)
+  expect finds(s => 1 / (s * s.sqrt().cosh()), 0.0, 1e-8)
+  expect finds(s => (-1000 * s.sqrt()).exp() / s, 0.0, 0.0)
+  expect finds(square_wave, 1.0, 1e-12)
+}
