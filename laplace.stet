@@ -18,6 +18,14 @@ pub type Verdict = answer.Verdict
 // A copy of the function that starts at `time`, and is multiplied by `weight`.
 pub data Delay { time: F64, weight: F64 = 1.0 }
 
+// One term of a sum, with what `invert` would be told about it. The transform is a named function,
+// or a call such as `decay(_, rate)`.
+pub data Term {
+  transform: fn(Complex) -> Complex,
+  singularities: List<Singularity> = [],
+  delays: List<Delay> = [Delay { time: 0.0 }],
+}
+
 pub data Options {
   // This decides the verdicts. It doesn't change the values, or the work that's done.
   tolerance: Tolerance = Tolerance {},
@@ -29,15 +37,20 @@ pub data Options {
 // The series needs at least 225 to give any answer.
 pub const fewest_evaluations = 256
 
-// Each position counts from 0, in the list that the caller gave.
-pub type InvalidInput = time(Int) | singularity(Int) | delay(Int) | tolerance | max_evaluations
+// Positions count from 0. A singularity or a delay has its term's position, and then its own.
+pub type InvalidInput =
+  | time(Int)
+  | singularity(Int, Int)
+  | delay(Int, Int)
+  | tolerance
+  | max_evaluations
 
 pub InvalidInput is Shown {
   fn text(self) -> Text {
     match self {
       :time(at) => "time {at} isn't finite"
-      :singularity(at) => "singularity {at} isn't finite"
-      :delay(at) => "delay {at} needs a finite weight, and a finite time that isn't negative"
+      :singularity(term, at) => "singularity {at} of term {term} isn't finite"
+      :delay(term, at) => "delay {at} of term {term} starts before time 0, or isn't finite"
       :tolerance => "a tolerance has to be finite, and can't be negative"
       :max_evaluations => "max_evaluations has to be at least {fewest_evaluations}"
     }
@@ -59,10 +72,32 @@ pub fn invert(
   options: Options = Options {},
 ) -> List<Answer> fails InvalidInput {
   check_request(times, options)
-  check_term(singularities, delays)
+  check_term(0, singularities, delays)
 
   var findings = List.filled(times.size, answer.nothing)
   add_term(edit findings, times, transform, singularities, delays, options.max_evaluations)
+  List.filled_by(times.size, i => findings[i].judge(times[i], options.tolerance))
+}
+
+// Like `invert`, for a sum of different transforms. Each is inverted by itself, with its own
+// singularities and delays.
+pub fn invert_sum(terms: [Term], times: [F64], options: Options = Options {}) -> List<Answer>
+    fails InvalidInput {
+  check_request(times, options)
+  for at, term in terms { check_term(at, term.singularities, term.delays) }
+
+  var findings = List.filled(times.size, answer.nothing)
+  for term in terms {
+    add_term(
+      edit findings,
+      times,
+      term.transform,
+      term.singularities,
+      term.delays,
+      options.max_evaluations,
+    )
+  }
+
   List.filled_by(times.size, i => findings[i].judge(times[i], options.tolerance))
 }
 
@@ -88,14 +123,14 @@ fn add_term(
 // A copy with no weight is left out, since its value could be NaN.
 fn Delay.is_active_at(self, time: F64) -> Bool { time >= @time and @weight != 0.0 }
 
-fn check_term(singularities: [Singularity], delays: [Delay]) fails InvalidInput {
+fn check_term(term: Int, singularities: [Singularity], delays: [Delay]) fails InvalidInput {
   if singularities.find_where(each => not each.place().is_finite()) is some(at) {
-    fail :singularity(at)
+    fail :singularity(term, at)
   }
 
   if delays.find_where(each => not is_amount(each.time) or not each.weight.is_finite())
       is some(at) {
-    fail :delay(at)
+    fail :delay(term, at)
   }
 }
 

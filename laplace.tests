@@ -182,12 +182,73 @@ test "a delay that's left in the transform is doubtful before it has passed" {
   }
 }
 
+fn damped_cosine(s: Complex, decay: F64, frequency: F64) -> Complex {
+  (s + decay) / ((s + decay) * (s + decay) + frequency * frequency)
+}
+
+type Small = Int where 0 <= it <= 12
+data Mode { decay: Small, frequency: Small, delay: Small, weight: Small }
+type Modes = List<Mode> where it.size <= 4
+
+fn Mode.term(self) -> Term {
+  (decay, frequency) = (F64(@decay - 1) / 16.0, F64(@frequency) / 4.0)
+  Term {
+    transform: damped_cosine(_, decay, frequency),
+    singularities: [:point(Complex(-decay, frequency))],
+    delays: [Delay { time: F64(@delay), weight: F64(@weight - 5) }],
+  }
+}
+
+fn Mode.value_at(self, time: F64) -> F64 {
+  t = time - F64(@delay)
+  if t < 0.0 { return 0.0 }
+  F64(@weight - 5) * (-F64(@decay - 1) / 16.0 * t).exp() * (F64(@frequency) / 4.0 * t).cos()
+}
+
+test "a sum of delayed oscillations matches its closed form" (modes: Modes, ticks: Ticks) {
+  times = ticks.map(tick => F64(tick) / 8.0)
+  answers = invert_sum(modes.map(mode => mode.term()), times)
+  expect answers.map(answer => answer.time) == times
+  for answer in answers {
+    expect answer.value.is_near(modes.sum(mode => mode.value_at(answer.time)), answer.error)
+    is_at_a_start = modes.any(mode => F64(mode.delay) == answer.time and mode.weight != 5)
+    expect answer.verdict == if is_at_a_start { :unconfirmed } else { :trusted }
+  }
+}
+
+test "a term that hasn't started leaves the answer as it is without it" (modes: Modes, tick: Tick) {
+  time = F64(tick) / 32.0
+  started = modes.filter(mode => F64(mode.delay) <= time)
+  with_all = invert_sum(modes.map(mode => mode.term()), [time])
+  expect with_all == invert_sum(started.map(mode => mode.term()), [time])
+}
+
+test "one term's endless row costs the contour only once that term has started" {
+  wave = Term {
+    transform: square_wave,
+    singularities: square_wave_poles,
+    delays: [Delay { time: 5.0 }],
+  }
+
+  [before, after] =
+    invert_sum([Term { transform: charging }, wave], [4.0, 5.5]) else panic("two times")
+  expect before.method is :contour and is_trusted_near(before, 1.0 - (-4.0).exp())
+  expect after.method is :mixed and after.verdict is :unconfirmed
+  expect after.value.is_near(2.0 - (-5.5).exp(), after.error)
+}
+
+test "a refusal says which term is at fault" {
+  early = Term { transform: sine, delays: [Delay { time: -1.0 }] }
+  expect invert_sum([Term { transform: charging }, early], []) fails :delay(1, 0)
+  expect invert_sum([], [F64.nan()]) fails :time(0)
+}
+
 test "input that has no meaning is refused" {
   bad = each(F64.nan(), F64.infinity(), -F64.infinity())
   expect invert(sine, [1.0, bad]) fails :time(1)
-  expect invert(sine, [1.0], [:row(Complex(0.0, bad))]) fails :singularity(0)
+  expect invert(sine, [1.0], [:row(Complex(0.0, bad))]) fails :singularity(0, 0)
   for delay in [Delay { time: bad }, Delay { time: -1.0 }, Delay { time: 1.0, weight: bad }] {
-    expect invert(sine, [1.0], delays: [Delay { time: 0.0 }, delay]) fails :delay(1)
+    expect invert(sine, [1.0], delays: [Delay { time: 0.0 }, delay]) fails :delay(0, 1)
   }
 
   for tolerance in [
