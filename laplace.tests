@@ -59,6 +59,13 @@ test "the contour is skipped for an endless row, and the series alone is unconfi
   expect jump.method is :series and jump.verdict is :doubtful
 }
 
+test "a square wave isn't doubtful late in a band, where rounding is magnified most" {
+  for answer in invert(square_wave, [0.24, 1.9, 15.5], square_wave_poles) {
+    expect answer.verdict is :unconfirmed
+    expect answer.value.is_near(if answer.time < 1.0 { 1.0 } else { -1.0 }, answer.error)
+  }
+}
+
 test "the contour is skipped once a point is too high for it, unless it's allowed more nodes" {
   [early, late] = invert(sine, [1_000.0, 1_100.0], unit_pole) else panic("two times")
   expect is_trusted_near(early, 1_000.0.sin())

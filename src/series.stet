@@ -52,16 +52,12 @@ pub fn Series.plan(band: Band, singularities: [Singularity], max_evaluations: In
   lead = try (top / spacing + least_lead).ceil().to_int(0, max_evaluations)
   max_width = max_evaluations - lead - frequencies.size
   if max_width / 2 < narrowest_width { return none }
-  if not has_row(lasting) {
-    noise = band.noise(top)
-    return Series { band, frequencies, lead, first_width: narrowest_width, max_width, noise }
-  }
 
   // Two short averages could agree only because both stop before a row's next pole. So a row gets
   // every evaluation that's allowed, which has to be enough for its first few poles.
-  if max_width / 8 < lead { return none }
-  noise = band.noise(F64(max_width))
-  Series { band, frequencies, lead, first_width: max_width / 2, max_width, noise }
+  if has_row(lasting) and max_width / 8 < lead { return none }
+  first_width = if has_row(lasting) { max_width / 2 } else { narrowest_width }
+  Series { band, frequencies, lead, first_width, max_width, noise: band.noise(top) }
 }
 
 // A part of the function that has decayed by exp(-100) when the band starts is far below rounding.
