@@ -84,7 +84,8 @@ test "an oscillation that neither method can reach has no value" {
 test "the methods disagree when the contour misses a pole that wasn't declared" {
   answer = invert(sine, [20.0])[0]
   expect answer.verdict is :doubtful and answer.disagreement > 0.1
-  expect answer.value.is_near(20.0.sin(), answer.error)
+  expect answer.method is :series and answer.value.is_near(20.0.sin(), 1e-9)
+  expect answer.error >= answer.disagreement
 }
 
 test "the tolerance decides how much disagreement is doubtful" {
@@ -99,6 +100,37 @@ test "the tolerance decides how much disagreement is doubtful" {
   options = Options { tolerance: Tolerance { absolute, relative }, max_evaluations: 1_000 }
   answer = invert(s => if s.re < 0.0 { 1000.01 / s } else { 1000 / s }, [1.0], options: options)[0]
   expect answer.verdict == verdict
+}
+
+// The busy period of an M/M/1 queue at a load of 0.8. Its terms cancel when s is large.
+fn busy_period(s: Complex) -> Complex {
+  spread = 2.0 * 0.8.sqrt()
+  (1.8 + s - (s + 1.8 - spread).sqrt() * (s + 1.8 + spread).sqrt()) / 1.6
+}
+
+test "a formula that loses digits far out isn't chased there" {
+  // The exact values are from mpmath's Bessel function.
+  (time, exact) =
+    each((0.3, 0.6039804526387625), (0.7, 0.3430035109813053), (30.0, 0.0014425066105383858))
+  var count = 0
+  answers = invert(
+    s => {
+      count += 1
+      busy_period(s)
+    },
+    [time],
+  )
+
+  expect is_trusted_near(answers[0], exact)
+  expect count < 2_000
+}
+
+test "the error estimate allows for a formula that loses digits near the origin" {
+  // This is the chance of a longer wait in the same queue, by the Pollaczek-Khinchine formula.
+  times = List.filled_by(120, i => 80.0 * 1.04.powi(i))
+  for answer in invert(s => (1 - 0.2 * s / (s - 0.8 + 0.8 / (1 + s))) / s, times) {
+    expect is_trusted_near(answer, 0.8 * (-0.2 * answer.time).exp())
+  }
 }
 
 test "a transform that isn't finite gives a doubtful answer" {

@@ -62,23 +62,27 @@ pub fn Finding.unconfirmed(estimate: Estimate, method: Method) -> Finding {
   }
 }
 
-// Takes the value of the method with the smaller error estimate.
+// Takes the value of the method with the smaller error estimate. If those estimates don't account
+// for the gap, it takes the series, which can follow an oscillation that the contour has missed.
 pub fn Finding.compared(contour: Estimate, series: Estimate) -> Finding {
   gap = (contour.value - series.value).abs()
   disagreement = if gap.is_nan() { F64.infinity() } else { gap }
-  (best, method) = if contour.error < series.error {
-    (contour, Method.contour)
-  } else {
-    (series, Method.series)
+  is_explained = disagreement <= contour.error + series.error
+  if contour.error < series.error and is_explained {
+    error = contour.error + disagreement
+    return Finding {
+      value: contour.value,
+      error,
+      disagreement,
+      method: :contour,
+      is_confirmed: true,
+    }
   }
 
-  Finding {
-    value: best.value,
-    error: best.error + disagreement,
-    disagreement,
-    method,
-    is_confirmed: true,
-  }
+  // The series can't see digits that a formula loses in its first terms, so its own estimate isn't
+  // enough.
+  error = max(contour.error, series.error) + disagreement
+  Finding { value: series.value, error, disagreement, method: :series, is_confirmed: true }
 }
 
 // Disagreements add up, so that two wrong parts can't pass for right by canceling.

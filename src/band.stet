@@ -41,6 +41,10 @@ pub fn Band.noise(self, frequency: F64) -> F64 {
   F64.epsilon() * (8.0 + frequency + @local_rate(@growth_rate))
 }
 
+// Whether a method's changes, relative to the size of its terms, are small but no longer shrinking.
+// They then come from digits that the caller's formula has lost, which more samples won't restore.
+pub fn has_stalled(previous_change: F64, change: F64) -> Bool { previous_change <= change < 1e-6 }
+
 // Converts a method's estimate for a time back from the band's units.
 pub fn Band.restore(self, local: Estimate, time: F64) -> Estimate {
   growth = (@growth_rate * time).exp()

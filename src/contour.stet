@@ -5,7 +5,7 @@
 // In a band's units, its point at an angle a is reach * a * cot(a) + height * a * i.
 
 import math { pi }
-import ./band { Band, Estimate }
+import ./band { Band, Estimate, has_stalled }
 import ./complex { Complex }
 import ./singularities { Singularity, has_row, top_frequency }
 
@@ -46,8 +46,8 @@ pub fn Contour.plan(band: Band, singularities: [Singularity], max_evaluations: I
   Contour { band, height, first_count, max_evaluations }
 }
 
-// Doubles the nodes until that changes the sum by no more than rounding does, or evaluations run
-// out.
+// Doubles the nodes until that changes the sum by no more than rounding does, or stops helping,
+// or evaluations run out.
 pub fn Contour.estimate(edit self, transform: fn(Complex) -> Complex, time: F64) -> Estimate {
   local_time = @band.local_time(time)
   noise = @band.noise(@height)
@@ -55,17 +55,22 @@ pub fn Contour.estimate(edit self, transform: fn(Complex) -> Complex, time: F64)
   loop {
     if index == @rounds.size { @add_round(transform, count) }
     (round_sum, round_size) = @rounds[index].sum(@height, local_time)
-    change = (round_sum - sum).abs()
+    previous_change = replace(edit change, (round_sum - sum).abs())
     sum += round_sum
     size += round_size
     is_settled = index > 0 and not change > noise * size
+
+    // The sums aren't scaled yet, so the previous change counts double.
+    if index > 1 and has_stalled(2.0 * previous_change / size, change / size) { break }
     if is_settled or count > @max_evaluations / 2 { break }
     count *= 2
     index += 1
   }
 
+  // Where a formula loses digits, the change is a single random draw of that loss, and may be low.
+  error = 8.0 * change + noise * size
   scale = last_angle / F64(count) / pi
-  @band.restore(Estimate { value: sum * scale, error: (change + noise * size) * scale }, time)
+  @band.restore(Estimate { value: sum * scale, error: error * scale }, time)
 }
 
 // Adds the nodes that bring their number up to `count`.

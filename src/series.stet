@@ -7,7 +7,7 @@
 // don't depend on the time, so for a whole band the series is one polynomial.
 
 import math { pi, tau }
-import ./band { Band, Estimate, unknown }
+import ./band { Band, Estimate, has_stalled }
 import ./complex { Complex }
 import ./singularities { Singularity, has_row, top_frequency }
 
@@ -65,7 +65,8 @@ fn has_faded(singularity: Singularity, band: Band) -> Bool {
   band.local_rate(band.growth_rate - singularity.place().re) * 0.5 > 100.0
 }
 
-// Widens the average until that changes it by no more than rounding does, or evaluations run out.
+// Widens the average until that changes it by no more than rounding does, or stops helping, or
+// evaluations run out.
 pub fn Series.estimate(edit self, transform: fn(Complex) -> Complex, time: F64) -> Estimate {
   local_time = @band.local_time(time)
   turn = Complex.at_angle(spacing * local_time)
@@ -73,11 +74,14 @@ pub fn Series.estimate(edit self, transform: fn(Complex) -> Complex, time: F64) 
   loop {
     if index == @rounds.size { @add_round(transform, width) }
     correction = polynomial(@rounds[index].coefficients, turn)
-    sum += correction.re
     size += @rounds[index].size
 
     // The real part alone could be small by chance, as it oscillates.
-    change = correction.abs()
+    previous_change = replace(edit change, correction.abs())
+
+    // A formula usually loses more digits further out, so the narrower average is then the better.
+    if index > 1 and has_stalled(previous_change / size, change / size) { break }
+    sum += correction.re
     is_settled = index > 0 and not change > @noise * size
     if is_settled or width > @max_width / 2 { break }
     width *= 2
