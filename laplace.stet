@@ -71,6 +71,17 @@ pub fn invert(
   delays: [Delay] = [Delay { time: 0.0 }],
   options: Options = Options {},
 ) -> List<Answer> fails InvalidInput {
+  claim succeeds == (is_valid_request(times, options) and is_valid_term(singularities, delays))
+  claim if succeeds {
+    answers_each(result, times) and are_judged_by(result, options.tolerance)
+  }
+
+  claim if succeeds {
+    every i, time in times {
+      if is_before(time, delays) { is_exact_zero(result[i]) }
+    }
+  }
+
   check_request(times, options)
   check_term(0, singularities, delays)
 
@@ -83,11 +94,31 @@ pub fn invert(
 // singularities and delays.
 pub fn invert_sum(terms: [Term], times: [F64], options: Options = Options {}) -> List<Answer>
     fails InvalidInput {
+  claim succeeds
+    == (is_valid_request(times, options)
+      and every term in terms { is_valid_term(term.singularities, term.delays) })
+  claim if succeeds {
+    answers_each(result, times) and are_judged_by(result, options.tolerance)
+  }
+
+  claim if succeeds {
+    every i, time in times {
+      if (every term in terms { is_before(time, term.delays) }) { is_exact_zero(result[i]) }
+    }
+  }
+
   check_request(times, options)
   for at, term in terms { check_term(at, term.singularities, term.delays) }
 
   var findings = List.filled(times.size, answer.nothing)
-  for term in terms {
+  for done, term in terms {
+    invariant findings.size == times.size
+    invariant every i, time in times {
+      if (every earlier in terms[..done] { is_before(time, earlier.delays) }) {
+        identical(findings[i], answer.nothing)
+      }
+    }
+
     add_term(
       edit findings,
       times,
@@ -110,6 +141,13 @@ fn add_term(
   delays: [Delay],
   max_evaluations: Int,
 ) {
+  require findings.size == times.size
+
+  // A term adds nothing before its delay, whatever the other terms have added.
+  claim every i, time in times {
+    if is_before(time, delays) { identical(findings[i], (old findings)[i]) }
+  }
+
   var inverse = Inverse(singularities, max_evaluations)
   for i, time in times {
     for delay in delays {
@@ -144,3 +182,35 @@ fn check_request(times: [F64], options: Options) fails InvalidInput {
 }
 
 fn is_amount(x: F64) -> Bool { x.is_finite() and x >= 0.0 }
+
+// The claims above are written in terms of these.
+
+spec fn is_valid_request(times: [F64], options: Options) -> Bool {
+  (every time in times { time.is_finite() })
+    and 0.0 <= options.tolerance.absolute < F64.infinity()
+    and 0.0 <= options.tolerance.relative < F64.infinity()
+    and options.max_evaluations >= 256
+}
+
+spec fn is_valid_term(singularities: [Singularity], delays: [Delay]) -> Bool {
+  (every singularity in singularities { singularity.place().is_finite() })
+    and every delay in delays {
+      0.0 <= delay.time < F64.infinity() and delay.weight.is_finite()
+    }
+}
+
+spec fn answers_each(answers: [Answer], times: [F64]) -> Bool {
+  answers.size == times.size and every i, time in times { identical(answers[i].time, time) }
+}
+
+spec fn are_judged_by(answers: [Answer], tolerance: Tolerance) -> Bool {
+  every each in answers { (each.verdict is :doubtful) == not each.is_within(tolerance) }
+}
+
+spec fn is_before(time: F64, delays: [Delay]) -> Bool {
+  every delay in delays { time < delay.time }
+}
+
+spec fn is_exact_zero(found: Answer) -> Bool {
+  found.value == 0.0 and found.error == 0.0 and found.method is :before_start
+}

@@ -41,6 +41,11 @@ pub fn Answer.trusted_value(self) -> F64? {
 // An answer may be off by `absolute`, plus `relative` times its own size.
 pub data Tolerance { absolute: F64 = 1e-8, relative: F64 = 1e-8 }
 
+pub spec fn Answer.is_within(self, tolerance: Tolerance) -> Bool {
+  limit = tolerance.absolute + tolerance.relative * @value.abs()
+  @value.is_finite() and @disagreement <= limit and @error <= limit
+}
+
 // An answer that hasn't been judged yet.
 pub data Finding { value: F64, error: F64, disagreement: F64, method: Method, is_confirmed: Bool }
 
@@ -65,6 +70,13 @@ pub fn Finding.unconfirmed(estimate: Estimate, method: Method) -> Finding {
 // Takes the value of the method with the smaller error estimate. If those estimates don't account
 // for the gap, it takes the series, which can follow an oscillation that the contour has missed.
 pub fn Finding.compared(contour: Estimate, series: Estimate) -> Finding {
+  claim identical(
+    result.value,
+    if result.method is :contour { contour.value } else { series.value },
+  )
+  claim result.disagreement == (contour.value - series.value).abs()
+    or result.disagreement == F64.infinity()
+
   gap = (contour.value - series.value).abs()
   disagreement = if gap.is_nan() { F64.infinity() } else { gap }
   is_explained = disagreement <= contour.error + series.error
@@ -99,6 +111,9 @@ pub fn Finding.plus(self, part: Finding, weight: F64) -> Finding {
 }
 
 pub fn Finding.judge(self, time: F64, tolerance: Tolerance) -> Answer {
+  claim (result.verdict is not :doubtful) == result.is_within(tolerance)
+  claim (result.verdict is :trusted) == (result.is_within(tolerance) and @is_confirmed)
+
   allowed = tolerance.absolute + tolerance.relative * @value.abs()
 
   // Each comparison is false for a NaN.
