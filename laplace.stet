@@ -82,6 +82,12 @@ pub fn invert(
     }
   }
 
+  claim if succeeds {
+    every i, time in times {
+      if has_started_a_row(time, singularities, delays) { is_without_contour(result[i]) }
+    }
+  }
+
   check_request(times, options)
   check_term(0, singularities, delays)
 
@@ -107,6 +113,14 @@ pub fn invert_sum(terms: [Term], times: [F64], options: Options = Options {}) ->
     }
   }
 
+  claim if succeeds {
+    every i, time in times {
+      if (any term in terms { has_started_a_row(time, term.singularities, term.delays) }) {
+        is_without_contour(result[i])
+      }
+    }
+  }
+
   check_request(times, options)
   for at, term in terms { check_term(at, term.singularities, term.delays) }
 
@@ -116,6 +130,14 @@ pub fn invert_sum(terms: [Term], times: [F64], options: Options = Options {}) ->
     invariant every i, time in times {
       if (every earlier in terms[..done] { is_before(time, earlier.delays) }) {
         identical(findings[i], answer.nothing)
+      }
+    }
+
+    invariant every i, time in times {
+      if (any earlier in terms[..done] {
+        has_started_a_row(time, earlier.singularities, earlier.delays)
+      }) {
+        lacks_contour(findings[i])
       }
     }
 
@@ -146,6 +168,12 @@ fn add_term(
   // A term adds nothing before its delay, whatever the other terms have added.
   claim every i, time in times {
     if is_before(time, delays) { identical(findings[i], (old findings)[i]) }
+  }
+
+  claim every i, time in times {
+    if has_started_a_row(time, singularities, delays) or lacks_contour((old findings)[i]) {
+      lacks_contour(findings[i])
+    }
   }
 
   var inverse = Inverse(singularities, max_evaluations)
@@ -193,7 +221,11 @@ spec fn is_valid_request(times: [F64], options: Options) -> Bool {
 }
 
 spec fn is_valid_term(singularities: [Singularity], delays: [Delay]) -> Bool {
-  (every singularity in singularities { singularity.place().is_finite() })
+  (every singularity in singularities {
+    match singularity {
+      :point(s) | :row(s) => s.re.is_finite() and s.im.is_finite()
+    }
+  })
     and every delay in delays {
       0.0 <= delay.time < F64.infinity() and delay.weight.is_finite()
     }
@@ -213,4 +245,17 @@ spec fn is_before(time: F64, delays: [Delay]) -> Bool {
 
 spec fn is_exact_zero(found: Answer) -> Bool {
   found.value == 0.0 and found.error == 0.0 and found.method is :before_start
+}
+
+spec fn has_started_a_row(time: F64, singularities: [Singularity], delays: [Delay]) -> Bool {
+  (any singularity in singularities { singularity is :row(_) })
+    and any delay in delays { delay.time <= time and delay.weight != 0.0 }
+}
+
+spec fn is_without_contour(found: Answer) -> Bool {
+  found.verdict is not :trusted and found.method is not :contour
+}
+
+spec fn lacks_contour(finding: Finding) -> Bool {
+  not finding.is_confirmed and finding.method is not :contour | :before_start
 }

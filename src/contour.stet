@@ -40,6 +40,11 @@ type Node { re: F64, weight: Complex, size: F64 }
 
 // Returns none if no curve encloses the singularities, or one that does would need too many nodes.
 pub fn Contour.plan(band: Band, singularities: [Singularity], max_evaluations: Int) -> Contour? {
+  claim if result is some(contour) {
+    (every singularity in singularities { singularity is :point(_) })
+      and not band.local_rate(top_frequency(singularities)) > contour.height
+  }
+
   if has_row(singularities) { return none }
   height = max(least_height, band.local_rate(top_frequency(singularities)))
   first_count = try (height * nodes_per_height).ceil().to_int(0, max_evaluations / 2)

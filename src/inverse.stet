@@ -6,17 +6,20 @@ import ./complex { Complex }
 import ./contour { Contour }
 import ./initial_value { initial_value }
 import ./series { Series }
-import ./singularities { Singularity, growth_rate }
+import ./singularities { Singularity, growth_rate, has_row }
 
 // Every call on an Inverse has to be given the same transform.
 pub type Inverse {
-  singularities: List<Singularity>,
+  pub readonly singularities: List<Singularity>,
   growth_rate: F64,
   max_evaluations: Int,
   // The key is the band's exponent.
   bands: Map<Int, Methods>,
   start: Estimate? = none,
 }
+  claim if has_row(@singularities) {
+    every _, methods in @bands { methods.contour is none }
+  }
 
 type Methods { contour: Contour?, series: Series? }
 
@@ -26,6 +29,11 @@ pub fn Inverse.new(singularities: [Singularity], max_evaluations: Int) -> Invers
 
 // The time is measured from the function's start, so it's never negative.
 pub fn Inverse.at(edit self, transform: fn(Complex) -> Complex, time: F64) -> Finding {
+  claim identical(@singularities, old @singularities)
+  claim if has_row(@singularities) {
+    not result.is_confirmed and result.method is :series | :initial_value
+  }
+
   if time == 0.0 {
     start = @start else initial_value(transform, @growth_rate)
     @start = start

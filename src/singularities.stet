@@ -19,6 +19,8 @@ pub fn Singularity.place(self) -> Complex {
 // Returns the fastest rate at which the function of time can grow, or 0 if it doesn't grow
 // exponentially.
 pub fn growth_rate(singularities: [Singularity]) -> F64 {
+  claim result >= 0.0 and every singularity in singularities { not singularity.place().re > result }
+
   var rate = 0.0
   for singularity in singularities {
     if singularity.place().re > rate { rate = singularity.place().re }
@@ -29,6 +31,8 @@ pub fn growth_rate(singularities: [Singularity]) -> F64 {
 
 // Returns the greatest distance of a declared place from the real axis.
 pub fn top_frequency(singularities: [Singularity]) -> F64 {
+  claim every singularity in singularities { not singularity.place().im.abs() > result }
+
   var top = 0.0
   for singularity in singularities {
     if singularity.place().im.abs() > top { top = singularity.place().im.abs() }
