@@ -1,0 +1,41 @@
+// Problems with no elementary inverse, as a user would write them. The exact values are from
+// mpmath, working to 60 digits.
+
+import laplace { Complex, Singularity, Verdict }
+
+fn expect_values(
+  transform: fn(Complex) -> Complex,
+  singularities: [Singularity],
+  verdict: Verdict,
+  exact: [(F64, F64)],
+) {
+  for i, answer in laplace.invert(transform, exact.map(((time, _)) => time), singularities) {
+    expect answer.verdict == verdict
+    expect answer.value.is_near(exact[i].1, answer.error)
+  }
+}
+
+test "heat reaches the insulated face of a slab" {
+  exact = [(0.02, 1.1466062875167759e-06), (0.3, 0.39319618278091223), (4.0, 0.9999341439939456)]
+  expect_values(s => 1 / (s * s.sqrt().cosh()), [], :trusted, exact)
+}
+
+test "a material relaxes as a Mittag-Leffler function" {
+  exact = [(0.01, 0.973466676363579), (1.0, 0.38694857861897686), (5000.0, 0.00023962076468205716)]
+  expect_values(s => s.pow(-0.2) / (s.pow(0.8) + 1), [], :trusted, exact)
+}
+
+test "a Bessel function is trusted only if its branch cuts run left" {
+  i = Complex(0.0, 1.0)
+  exact = [(0.5, 0.9384698072408129), (10.0, -0.24593576445134835), (300.0, -0.03329855487630567)]
+  expect_values(s => 1 / ((s - i).sqrt() * (s + i).sqrt()), [:point(i)], :trusted, exact)
+
+  // These cuts run up and down the imaginary axis, so the contour crosses them.
+  expect_values(s => 1 / (s * s + 1).sqrt(), [:point(i)], :doubtful, exact)
+}
+
+test "the wait in an M/D/1 queue, whose poles have no end, comes from the series alone" {
+  exact = [(0.5, 0.5742797354220228), (2.5, 0.14770393318277636), (20.5, 7.740975037280536e-07)]
+  poles: List<Singularity> = [:row(Complex(0.0))]
+  expect_values(s => (1 - 0.3 * s / (s - 0.7 + 0.7 * (-s).exp())) / s, poles, :unconfirmed, exact)
+}
