@@ -10,5 +10,15 @@
 2. A delayed term adds exactly nothing before its delay.
 3. The contour is never used unless it encloses every singular point that I declared.
 4. An answer is trusted only if both methods agree on it within my tolerance. If they disagree by more, it's doubtful.
-5. If I've declared the singular points and delays truthfully, an answer is within its error estimate of the true value.
+5. If I've declared the singular points and delays truthfully, and my formula keeps its digits, an answer is within its error estimate of the true value.
 6. Sharing evaluations never changes an answer: a time gets the same one whichever other times I ask for.
+
+## Other rules
+- A negative time gets an exact zero, since every function starts at time 0 or later.
+- An empty list of delays or terms is an empty sum, which is zero. A copy whose weight is 0 is left out.
+- A sum's error and disagreement are those of its parts added up, so parts that are wrong in opposite ways are still doubtful. Its method is `mixed` if its parts used different ones.
+- The value comes from the method with the smaller error estimate. If the methods differ by more than their estimates, it comes from the series.
+- If the series can't reach a declared oscillation either, the value is NaN and the error is infinite. The same goes for a start at which the function is unbounded.
+- An impulse at a function's start isn't reported. Later times get the rest of the function.
+- The tolerance decides only the verdicts, and never the values.
+- The value at a start takes up to 64 evaluations of its own for each term.
