@@ -27,12 +27,13 @@ const nodes_per_height = 5.0
 pub type Contour {
   band: Band,
   height: F64,
-  first_count: Int,
+  first_count: Count,
   max_evaluations: Int,
   // Each round after the first puts a node halfway between each two of those so far.
   rounds: List<Round> = [],
 }
 
+type Count = Int where it > 0
 type Round { first_angle: F64, step: F64, nodes: List<Node> }
 
 // The weight is the transform times the curve's slope, and the size is its absolute value.
@@ -47,7 +48,7 @@ pub fn Contour.plan(band: Band, singularities: [Singularity], max_evaluations: I
 
   if has_row(singularities) { return none }
   height = max(least_height, band.local_rate(top_frequency(singularities)))
-  first_count = try (height * nodes_per_height).ceil().to_int(0, max_evaluations / 2)
+  first_count = try (height * nodes_per_height).ceil().to_int(1, max_evaluations / 2)
   Contour { band, height, first_count, max_evaluations }
 }
 
@@ -58,6 +59,8 @@ pub fn Contour.estimate(edit self, transform: fn(Complex) -> Complex, time: F64)
   noise = @band.noise(@height)
   var sum = 0.0, size = 0.0, change = 0.0, count = @first_count, index = 0
   loop {
+    decreases @max_evaluations - count
+
     if index == @rounds.size { @add_round(transform, count) }
     (round_sum, round_size) = @rounds[index].sum(@height, local_time)
     previous_change = replace(edit change, (round_sum - sum).abs())

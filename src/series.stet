@@ -25,6 +25,8 @@ const narrowest_width = 96
 // Without this many whole terms first, a decaying function would need a wider average to settle.
 const least_lead = 32.0
 
+type Width = Int where it > 0
+
 pub type Series {
   band: Band,
   // The local frequencies at which the function may have a part, including 0.
@@ -32,7 +34,7 @@ pub type Series {
   // How many terms are taken in full, to get past the declared oscillations.
   lead: Int,
   // How many partial sums the first average covers. Each later one covers twice as many.
-  first_width: Int,
+  first_width: Width,
   max_width: Int,
   noise: F64,
   leak: F64 = 0.0,
@@ -72,6 +74,8 @@ pub fn Series.estimate(edit self, transform: fn(Complex) -> Complex, time: F64) 
   turn = Complex.at_angle(spacing * local_time)
   var sum = 0.0, size = 0.0, change = 0.0, width = @first_width, index = 0
   loop {
+    decreases @max_width - width
+
     if index == @rounds.size { @add_round(transform, width) }
     correction = polynomial(@rounds[index].coefficients, turn)
     size += @rounds[index].size
