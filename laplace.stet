@@ -126,7 +126,6 @@ pub fn invert_sum(terms: [Term], times: [F64], options: Options = Options {}) ->
 
   var findings = List.filled(times.size, answer.nothing)
   for done, term in terms {
-    invariant findings.size == times.size
     invariant every i, time in times {
       if (every earlier in terms[..done] { is_before(time, earlier.delays) }) {
         identical(findings[i], answer.nothing)
