@@ -215,6 +215,32 @@ test "a sum is only as sure as its weakest copy" {
   expect invert(sine, [20.0], delays: opposed)[0].verdict is :doubtful
 }
 
+test "a copy's error and disagreement are scaled by the size of its weight" {
+  weight = each(1e6, -1e6, 1e-6, -1e-6)
+  plain = invert(sine, [30.0], unit_pole)[0]
+  scaled = invert(sine, [30.0], unit_pole, [Delay { time: 0.0, weight }])[0]
+  expect is_trusted_near(scaled, weight * 30.0.sin())
+  expect (scaled.error / plain.error).is_near(weight.abs(), 0.01 * weight.abs())
+  expect plain.disagreement > 0.0 and scaled.disagreement == weight.abs() * plain.disagreement
+}
+
+test "the disagreements and errors of a sum's parts add up, whatever their signs and order" {
+  // The pole isn't declared, so the contour misses it, and is out by the whole of each sine.
+  copies = [
+    Delay { time: 0.0, weight: each(2.0, -2.0) },
+    Delay { time: 1.0, weight: each(3.0, -3.0) },
+  ]
+
+  delays = each(copies.list(), copies.reversed())
+  gap = 2.0 * 31.0.sin().abs() + 3.0 * 30.0.sin().abs()
+  as_copies = invert(sine, [31.0], delays: delays)[0]
+  expect as_copies.disagreement.is_near(gap, 1e-6) and as_copies.error.is_near(gap, 1e-6)
+  expect as_copies.verdict is :doubtful
+
+  terms = delays.map(delay => Term { transform: sine, delays: [delay] })
+  expect invert_sum(terms, [31.0]) == [as_copies]
+}
+
 test "a delay that's left in the transform is doubtful before it has passed" {
   for answer in invert(s => (-2 * s).exp() / s, [0.01, 0.5, 1.9, 2.0]) {
     expect answer.verdict is :doubtful

@@ -99,6 +99,16 @@ pub fn Finding.compared(contour: Estimate, series: Estimate) -> Finding {
 
 // Disagreements add up, so that two wrong parts can't pass for right by canceling.
 pub fn Finding.plus(self, part: Finding, weight: F64) -> Finding {
+  // Adding a part hides no doubt, either about the sum so far or about the part at its weight.
+  claim if not (@error < 0.0 or part.error < 0.0) {
+    not result.error < @error and not result.error < weight.abs() * part.error
+  }
+
+  claim if not (@disagreement < 0.0 or part.disagreement < 0.0) {
+    not result.disagreement < @disagreement
+      and not result.disagreement < weight.abs() * part.disagreement
+  }
+
   value = @value + weight * part.value
   rounding = if value.is_finite() { F64.epsilon() * value.abs() } else { F64.infinity() }
   Finding {
