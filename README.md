@@ -55,7 +55,7 @@ These hold for any transform, in calls that return.
 - A call is refused exactly when a number isn't finite, a delay or a tolerance is negative, or `max_evaluations` is under 256.
 - Otherwise there's one answer for each time, carrying that time, in the order given.
 - Before the earliest of its delays, a term leaves the sum exactly as it was. If no term has started, the value and the error are exactly 0.
-- An answer is doubtful exactly when its value isn't finite, or its reported disagreement or error isn't within tolerance. For one copy of a term, that disagreement is the gap between the two methods, or else infinite.
+- An answer is doubtful exactly when its value, error or disagreement isn't finite, or either of those two is beyond tolerance. For one copy of a term, that disagreement is the gap between the two methods, or else infinite.
 - Once a term with an endless row has started, the answer isn't trusted, and its method isn't `contour`.
 
 ## What's only tested

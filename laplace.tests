@@ -100,6 +100,7 @@ test "the tolerance decides how much disagreement is doubtful" {
   options = Options { tolerance: Tolerance { absolute, relative }, max_evaluations: 1_000 }
   answer = invert(s => if s.re < 0.0 { 1000.01 / s } else { 1000 / s }, [1.0], options: options)[0]
   expect answer.verdict == verdict
+  expect answer.trusted_value() == if verdict is :trusted { answer.value } else { none }
 }
 
 // The busy period of an M/M/1 queue at a load of 0.8. Its terms cancel when s is large.
@@ -141,6 +142,16 @@ test "a transform that isn't finite gives a doubtful answer" {
   on_the_left = invert(s => if s.re < 0.0 { Complex(bad) } else { 1 / s }, [1.0])[0]
   expect on_the_left.verdict is :doubtful and on_the_left.error == F64.infinity()
   expect on_the_left.method is :series and on_the_left.value.is_near(1.0, 1e-9)
+}
+
+test "no tolerance is so wide that it trusts an answer on which one method failed" {
+  widest = Tolerance { absolute: F64.max_value(), relative: F64.max_value() }
+  options = Options { tolerance: widest }
+  expect invert(s => 2 / s, [1.0], options: options)[0].verdict is :trusted
+
+  answers =
+    invert(s => if s.re < 0.0 { Complex(F64.nan()) } else { 2 / s }, [1.0], options: options)
+  expect answers[0].verdict is :doubtful
 }
 
 test "times at the ends of the floats' range are right or doubtful" {

@@ -43,7 +43,9 @@ pub data Tolerance { absolute: F64 = 1e-8, relative: F64 = 1e-8 }
 
 pub spec fn Answer.is_within(self, tolerance: Tolerance) -> Bool {
   limit = tolerance.absolute + tolerance.relative * @value.abs()
-  @value.is_finite() and @disagreement <= limit and @error <= limit
+  (@value.is_finite() and @disagreement.is_finite() and @error.is_finite())
+    and @disagreement <= limit
+    and @error <= limit
 }
 
 // An answer that hasn't been judged yet.
@@ -126,8 +128,9 @@ pub fn Finding.judge(self, time: F64, tolerance: Tolerance) -> Answer {
 
   allowed = tolerance.absolute + tolerance.relative * @value.abs()
 
-  // Each comparison is false for a NaN.
-  is_accurate = @value.is_finite() and @error <= allowed and @disagreement <= allowed
+  // A wide tolerance can overflow, and mustn't then excuse a method that failed.
+  is_finite = @value.is_finite() and @error.is_finite() and @disagreement.is_finite()
+  is_accurate = is_finite and @error <= allowed and @disagreement <= allowed
   verdict: Verdict = if not is_accurate {
     :doubtful
   } else if @is_confirmed {
