@@ -35,12 +35,17 @@ test "a time's answer doesn't depend on the other times" (ticks: Ticks) {
   }
 }
 
-fn evaluations_for(times: [F64]) -> Int {
+fn evaluations_for(
+  times: [F64],
+  singularities: [Singularity] = [],
+  delays: [Delay] = [Delay { time: 0.0 }],
+  options: Options = Options {},
+) -> Int {
   var count = 0
   _ = invert(s => {
     count += 1
     1 / (s + 1)
-  }, times)
+  }, times, singularities, delays, options)
 
   count
 }
@@ -50,6 +55,30 @@ test "times in one band share their evaluations" {
   expect evaluations_for(List.filled_by(500, i => 1.0 + F64(i) / 500.0)) == 365
   expect evaluations_for([1.5, 3.0, 1.2, 2.5]) == 2 * 365
   expect evaluations_for([-1.0]) == 0
+}
+
+test "the value at a start is found once, for all the times and delays that need it" {
+  expect evaluations_for([0.0]) == 64
+  expect evaluations_for([0.0, -0.0, 1.5, 0.0]) == 64 + 365
+  expect evaluations_for([0.0, 1.5], delays: [Delay { time: 0.0 }, Delay { time: 1.5 }]) == 64 + 365
+}
+
+test "a row takes all of the caller's evaluations, even if fewer would seem to do" {
+  max_evaluations = each(300, 1_001, 25_000)
+  count = evaluations_for([1.5], [:row(Complex(0.0))], options: Options { max_evaluations })
+  expect max_evaluations - 1 <= count <= max_evaluations
+}
+
+test "a term gets the answers that it would by itself, with the caller's options" {
+  options = Options {
+    max_evaluations: each(256, 3_000, 50_000),
+    tolerance: Tolerance { absolute: each(1e-8, 0.0), relative: 0.0 },
+  }
+
+  (times, delays) = ([0.5, 1.0, 20.0, 100.0, 1_100.0], [Delay { time: 1.0, weight: 3.0 }])
+  term = Term { transform: sine, singularities: unit_pole, delays }
+  expect "{invert_sum([term], times, options)}"
+    == "{invert(sine, times, unit_pole, delays, options)}"
 }
 
 test "the contour is skipped for an endless row, and the series alone is unconfirmed" {
@@ -201,14 +230,8 @@ test "a later copy changes nothing before its delay" {
 }
 
 test "delayed copies share their evaluations" {
-  var count = 0
   delays = List.filled_by(100, i => Delay { time: F64(i) / 200.0 })
-  _ = invert(s => {
-    count += 1
-    1 / (s + 1)
-  }, [1.9], delays: delays)
-
-  expect count == evaluations_for([1.9])
+  expect evaluations_for([1.9], delays: delays) == evaluations_for([1.9])
 }
 
 test "no copies, or a copy with no weight, add up to zero" {

@@ -33,6 +33,7 @@ test "the series declines an oscillation that it can't reach, unless that has di
   expect plan_for(1e5, [:point(Complex(0.0, 1.0))]) is none
   expect plan_for(1e300, [:point(Complex(0.0, 1e300))]) is none
   expect plan_for(1e3, square_wave_poles) is none
+  expect plan_for(1.0, [], 224) is none
   expect plan_for(1e5, [:point(Complex(-0.1, 1.0))]) is not none
 }
 
