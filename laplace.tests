@@ -95,6 +95,24 @@ test "a square wave isn't doubtful late in a band, where rounding is magnified m
   }
 }
 
+test "a square wave isn't taken for a sine, late on when its poles are many terms apart" {
+  for answer in invert(square_wave, [100.5, 200.5, 400.25, 1_000.5], square_wave_poles) {
+    expect answer.value.is_near(1.0, answer.error) and answer.error < 1.0
+  }
+}
+
+test "an oscillation that's too high for the contour is followed until it has died away" {
+  // The decay rates put the moment at which it's left out in each part of a band.
+  (decay, frequency) = (each(1.0, 1.2, 1.45, 1.7), 100.0)
+  times = List.filled_by(40, i => 16.0 * 1.15.powi(i))
+  poles: List<Singularity> = [:point(Complex(-decay, frequency))]
+  for answer in invert(s => damped_cosine(s, decay, frequency), times, poles) {
+    exact = (-decay * answer.time).exp() * (frequency * answer.time).cos()
+    expect answer.value.is_near(exact, answer.error)
+    expect answer.verdict is :unconfirmed
+  }
+}
+
 test "the contour is skipped once a point is too high for it, unless it's allowed more nodes" {
   [early, late] = invert(sine, [1_000.0, 1_100.0], unit_pole) else panic("two times")
   expect is_trusted_near(early, 1_000.0.sin())
