@@ -113,6 +113,22 @@ test "an oscillation that's too high for the contour is followed until it has di
   }
 }
 
+// The response of a chain of equal resonators, which swells until time `order` and then dies away.
+fn resonators(s: Complex, order: Int) -> Complex {
+  ((s + Complex(1.0, 50.0)).pow(-F64(order)) + (s + Complex(1.0, -50.0)).pow(-F64(order))) / 2
+}
+
+test "a repeated pole isn't taken to have died away while its power of time keeps it up" {
+  order = each(1, 4, 20, 60, 100, 250, 900)
+  times = [100.0, 128.0, 200.0, 256.0, 600.0, 1_024.0, 5_000.0]
+  for answer in invert(s => resonators(s, order), times, [:point(Complex(-1.0, 50.0))]) {
+    t = answer.time
+    log_size = List.filled_by(order - 1, k => (t / F64(k + 1)).ln()).sum() - t
+    expect answer.value.is_near(log_size.exp() * (50.0 * t).cos(), answer.error)
+    if order <= 20 { expect answer.verdict is :unconfirmed }
+  }
+}
+
 test "the contour is skipped once a point is too high for it, unless it's allowed more nodes" {
   [early, late] = invert(sine, [1_000.0, 1_100.0], unit_pole) else panic("two times")
   expect is_trusted_near(early, 1_000.0.sin())

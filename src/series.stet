@@ -25,19 +25,26 @@ const narrowest_width = 96
 // Without this many whole terms first, a decaying function would need a wider average to settle.
 const least_lead = 32.0
 
+// A faded part is measured this share of the way to its singularity. It isn't a round number, so
+// that the sample doesn't fall on another one.
+const approach = pi / 6.0
+
 type Width = Int where it > 0
 
 pub type Series {
   band: Band,
   // The local frequencies at which the function may have a part, including 0.
   frequencies: List<F64>,
+  // The local places of the faded singularities that the series stops short of.
+  left_out: List<Complex>,
   // How many terms are taken in full, to get past the declared oscillations.
   lead: Int,
   // How many partial sums the first average covers. Each later one covers twice as many.
   first_width: Width,
   max_width: Int,
   noise: F64,
-  leak: F64 = 0.0,
+  // The error that no change of width would reveal.
+  hidden_error: F64 = 0.0,
   samples: List<Complex> = [],
   rounds: List<Round> = [],
 }
@@ -52,20 +59,33 @@ pub fn Series.plan(band: Band, singularities: [Singularity], max_evaluations: In
   frequencies = lasting.map(singularity => band.local_rate(singularity.place().im.abs())) + [0.0]
   top = band.local_rate(top_frequency(lasting))
   lead = try (top / spacing + least_lead).ceil().to_int(0, max_evaluations)
-  max_width = max_evaluations - lead - frequencies.size
+  left_out = singularities
+    .map(singularity => local_place(singularity, band))
+    .filter(place => place.im > top and fading(place) > 0.0)
+  max_width = max_evaluations - lead - frequencies.size - left_out.size
   if max_width / 2 < narrowest_width { return none }
 
   // Two short averages could agree only because both stop before a row's next pole. So a row gets
   // every evaluation that's allowed, which has to be enough for its first few poles.
   if has_row(lasting) and max_width / 8 < lead { return none }
   first_width = if has_row(lasting) { max_width / 2 } else { narrowest_width }
-  Series { band, frequencies, lead, first_width, max_width, noise: band.noise(top) }
+  Series { band, frequencies, left_out, lead, first_width, max_width, noise: band.noise(top) }
 }
 
-// A part of the function that has decayed by exp(-100) when the band starts is far below rounding.
+// A part of the function that has decayed by exp(-100) when the band starts is usually far below
+// rounding.
 fn has_faded(singularity: Singularity, band: Band) -> Bool {
-  band.local_rate(band.growth_rate - singularity.place().re) * 0.5 > 100.0
+  -local_place(singularity, band).re * 0.5 > 100.0
 }
+
+// Returns the place, or its mirror image above the real axis, in the band's units.
+fn local_place(singularity: Singularity, band: Band) -> Complex {
+  place = singularity.place()
+  Complex(band.local_rate(place.re - band.growth_rate), band.local_rate(place.im.abs()))
+}
+
+// Returns exp(s t) when the band starts, for the sample that measures a faded part.
+fn fading(place: Complex) -> F64 { (approach * place.re * 0.5).exp() }
 
 // Widens the average until that changes it by no more than rounding does, or stops helping, or
 // evaluations run out.
@@ -93,7 +113,7 @@ pub fn Series.estimate(edit self, transform: fn(Complex) -> Complex, time: F64) 
   }
 
   // Beside a jump, the change is only about a fifth of the jump, and the error can be half of it.
-  error = (4.0 * change + @noise * size) * undamping(local_time) + @leak
+  error = (4.0 * change + @noise * size) * undamping(local_time) + @hidden_error
   @band.restore(Estimate { value: sum * undamping(local_time), error }, time)
 }
 
@@ -107,6 +127,15 @@ fn Series.measure_leak(self, transform: fn(Complex) -> Complex) -> F64 {
   2.0 * size * (slight * (period + 1.0) - damping * period).exp()
 }
 
+// Allows for the faded parts, since a repeated pole's power of time can make up for its decay. Each
+// part is an integral round its singularity, whose size shows in a sample to the right of that.
+fn Series.measure_left_out(self, transform: fn(Complex) -> Complex) -> F64 {
+  @left_out.sum(place => {
+    radius = -place.re * (1.0 - approach)
+    2.0 * radius * @band.sample(transform, place + radius).abs() * fading(place)
+  })
+}
+
 fn Series.add_round(edit self, transform: fn(Complex) -> Complex, width: Int) {
   for k in @samples.size..@lead + width {
     @samples.push(@band.sample(transform, Complex(damping, spacing * F64(k))))
@@ -118,7 +147,10 @@ fn Series.add_round(edit self, transform: fn(Complex) -> Complex, width: Int) {
   }
 
   coefficients = List.filled_by(weights.size, k => @samples[k] * weights[k])
-  if @rounds.is_empty() { @leak = @measure_leak(transform) }
+  if @rounds.is_empty() {
+    @hidden_error = @measure_leak(transform) + @measure_left_out(transform)
+  }
+
   @rounds.push(Round { size: coefficients.sum(c => c.abs()), coefficients })
 }
 

@@ -37,6 +37,18 @@ test "the series declines an oscillation that it can't reach, unless that has di
   expect plan_for(1e5, [:point(Complex(-0.1, 1.0))]) is not none
 }
 
+test "the samples that measure faded parts count toward the limit" {
+  faded = List.filled_by(50, i => Singularity.point(Complex(-200.0, 1e6 + F64(i))))
+  var series = plan_for(1.0, faded + [:row(Complex(0.0))], 1_000) else panic("it's in reach")
+  var evaluations = 0
+  _ = series.estimate(s => {
+    evaluations += 1
+    1 / s
+  }, 1.0)
+
+  expect 999 <= evaluations <= 1_000
+}
+
 test "a series that never settles stops at its limit" {
   limit = each(225, 416, 417, 1_000)
   var series = plan_for(1.0, [], limit) else panic("it's in reach")
