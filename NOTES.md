@@ -18,7 +18,7 @@
 - An empty list of delays or terms is an empty sum, which is zero. A copy whose weight is 0 is left out.
 - A sum's error and disagreement are those of its parts added up, so parts that are wrong in opposite ways are still doubtful. Its method is `mixed` if its parts used different ones.
 - The value comes from the method with the smaller error estimate. If the methods differ by more than their estimates, it comes from the series.
-- If the series can't reach a declared oscillation either, the value is NaN and the error is infinite. The same goes for a start at which the function is unbounded.
+- If the series can't reach a declared oscillation either, the value is NaN and the error is infinite. The same goes for a start at which the function is unbounded, or is still changing within 1e-45 of it.
 - The series leaves out an oscillation that has decayed by exp(-100), and counts what's left of it in the error. So a pole that's repeated dozens of times can be doubtful from then on.
 - An impulse at a function's start isn't reported. Later times get the rest of the function.
 - The tolerance decides only the verdicts, and never the values.

@@ -21,16 +21,32 @@ pub fn initial_value(transform: fn(Complex) -> Complex, beyond: F64) -> Estimate
   for i in 3..samples.size {
     [a, b, c, latest] = samples[i - 3..i + 1] else panic("the slice has four samples")
 
-    rounding = 8.0 * F64.epsilon() * latest.abs()
+    rounding = rounding_in(latest)
     (first, second, third) = ((b - a).abs(), (c - b).abs(), (latest - c).abs())
 
     // Changes that aren't shrinking may be the start of a climb to infinity.
     is_slowing = second <= 0.75 * first + rounding and third <= 0.75 * second + rounding
     error = 2.0 * (second + third) + rounding
-    if is_slowing and error < best.error { best = Estimate { value: latest, error } }
+
+    // The samples can settle on a slow part of the function long before they reach a fast one. Lost
+    // digits move them too, but don't leave them this still.
+    has_moved_on = (latest - best.value).abs() > best.error + 1_000.0 * (second + third)
+    if is_slowing and (error < best.error or has_moved_on) {
+      best = Estimate { value: latest, error }
+    }
   }
 
-  best
+  if ends_leaving(samples, best) { unknown } else { best }
+}
+
+fn rounding_in(sample: F64) -> F64 { 8.0 * F64.epsilon() * sample.abs() }
+
+// Whether the samples end by heading steadily away from an estimate, which then wasn't their limit.
+fn ends_leaving(samples: [F64], estimate: Estimate) -> Bool {
+  gaps = samples.last_items(6).map(sample => sample - estimate.value)
+  samples.size == sample_count
+    and gaps[5].abs() > 10.0 * estimate.error
+    and (gaps.is_sorted() or gaps.reversed().is_sorted())
 }
 
 // Returns s F(s) at growing values of s, until the formula breaks down.
@@ -52,6 +68,10 @@ fn limit_samples(transform: fn(Complex) -> Complex, beyond: F64) -> List<F64> {
     }
 
     samples.push(sample)
+    if ends_in_a_step(samples) {
+      samples.truncate(samples.size - 2)
+      break
+    }
   }
 
   samples
@@ -60,4 +80,12 @@ fn limit_samples(transform: fn(Complex) -> Complex, beyond: F64) -> List<F64> {
 fn is_vanishing(samples: [F64]) -> Bool {
   [.., before, last] = samples else return true
   last.abs() < 1e-3 * before.abs()
+}
+
+// Whether the samples have gone straight from one level to another. No transform does that, but a
+// formula does when part of it overflows.
+fn ends_in_a_step(samples: [F64]) -> Bool {
+  [.., a, b, c, d] = samples else return false
+  rounding = rounding_in(b) + rounding_in(c)
+  (b - a).abs() <= rounding and (d - c).abs() <= rounding and (c - b).abs() > 1e6 * rounding
 }

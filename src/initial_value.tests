@@ -32,3 +32,25 @@ test "the start is found for formulas that break down far out" {
   expect finds(s => (-1000 * s.sqrt()).exp() / s, 0.0, 0.0)
   expect finds(square_wave, 1.0, 1e-12)
 }
+
+test "a fast part counts, though the samples settle on the slow part before they reach it" {
+  (rate, weight) = (each(1e7, 1e11, 1e19, 1e30), each(1.0, -0.5, 1e-9, 1e6))
+  within = 1e-12 * max(1.0, weight)
+  expect finds(s => 1 / s + weight / (s + rate), 1.0 + weight, within)
+  expect finds(s => 1 / s + weight * s / (s * s + rate * rate), 1.0 + weight, within)
+  expect finds(s => (1 + weight * (-rate / s).exp()) / s, 1.0 + weight, within)
+}
+
+test "there's no value if the samples settle, and then leave for good" {
+  expect initial_value(s => 1 / s + 1e-20 / s.sqrt(), 0.0).value.is_nan()
+  expect initial_value(s => 1 / s + 1 / (s + 1e50), 0.0).value.is_nan()
+}
+
+test "a part that's lost to overflow far out still counts" {
+  weight = each(1.0, -0.5)
+  expect finds(
+    s => 1 / s + weight * s.pow(7.0) / (s.pow(4.0) * s.pow(4.0) + 1),
+    1.0 + weight,
+    1e-12,
+  )
+}
