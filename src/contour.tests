@@ -27,11 +27,8 @@ fn winding_number(upper_half: [Complex], center: Complex) -> F64 {
   angle / (2.0 * pi)
 }
 
-test "the points that are evaluated go once round each declared point" {
-  places = [Complex(each(-3.0, 0.0, 0.4), each(-9.0, 0.0, 2.0)), Complex(each(-1.0, 1.5), 5.0)]
-  time = each(0.01, 1.0, 15.9)
-  singularities = places.map(place => Singularity.point(place))
-  var contour = plan_for(time, singularities) else panic("it can be enclosed")
+// Expects the points that are evaluated to go once round each place, and round the origin.
+fn expect_encloses(take contour: Contour, places: [Complex], time: F64) {
   var visited = List<Complex>()
   _ = contour.estimate(s => {
     visited.push(s)
@@ -39,8 +36,42 @@ test "the points that are evaluated go once round each declared point" {
   }, time)
 
   visited.sort_by(s => s.im)
-  for place in places[..] + [Complex(0.0)] {
-    expect winding_number(visited, place).is_near(1.0, 1e-9)
+
+  // The nodes stop where exp(s t) is below rounding, and from there the curve runs on to the left.
+  last = visited.last() else panic("a contour has nodes")
+  rightmost = max(0.0, places.map(place => place.re).max() else 0.0)
+  expect ((last.re - rightmost) * time).exp() < F64.epsilon()
+  visited.push(Complex(-1e9 / time, last.im))
+
+  for place in places + [Complex(0.0)] { expect winding_number(visited, place).is_near(1.0, 1e-9) }
+}
+
+test "the points that are evaluated go once round each declared point" {
+  places = [Complex(each(-3.0, 0.0, 0.4), each(-9.0, 0.0, 2.0)), Complex(each(-1.0, 1.5), 5.0)]
+  time = each(0.01, 1.0, 15.9)
+  singularities = places.map(place => Singularity.point(place))
+  expect_encloses(plan_for(time, singularities) else panic("it can be enclosed"), places, time)
+}
+
+// A coordinate times the time. Cubing it gives sizes from 0.001 to 1,000, of either sign.
+type Root = Int where -100 <= it <= 100
+type Roots = List<(Root, Root)> where it.size <= 4
+type Sixteenths = Int where -15_000 <= it <= 15_000
+type Limit = Int where 256 <= it <= 4_000
+
+test "any contour goes once round each declared point, and only a high point rules one out" (
+  roots: Roots,
+  log_time: Sixteenths,
+  limit: Limit,
+) {
+  time = 2.0.pow(F64(log_time) / 16.0)
+  places = roots.map(((re, im)) => Complex(F64(re).powi(3), F64(im).powi(3)) / (1_000.0 * time))
+  top = places.map(place => place.im.abs() * time).max() else 0.0
+  if plan_for(time, places.map(place => Singularity.point(place)), limit) is some(contour) {
+    expect top <= F64(limit) / 10.0
+    expect_encloses(contour, places, time)
+  } else {
+    expect top > F64(limit - 1) / 20.0
   }
 }
 
