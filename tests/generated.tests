@@ -1,0 +1,162 @@
+// Generated sums of delayed terms, at any scale of time, whose inverses are known in closed form.
+
+import laplace { Answer, Complex, Delay, Options, Term, Tolerance }
+import math { pi }
+
+type Order = Int where 1 <= it <= 6
+type Octave = Int where -4 <= it <= 8
+type Decade = Int where -12 <= it <= 12
+
+// Rates and times are in the problem's unit of time.
+type Shape =
+  | ringing(Order, Envelope, Octave)
+  | decay(Order, Octave)
+  | heat_front(Octave)
+  | square_wave(Octave)
+
+type Envelope = steady | decaying(Octave) | growing
+
+// There are few enough ticks that a time is often exactly at a delay.
+type Tick = Int where 0 <= it <= 60
+data Start { tick: Tick, size: Decade, is_negative: Bool }
+data Part { shape: Shape, starts: List<Start> } where starts.size <= 3
+
+type Limit = Int where 256 <= it <= 2_000
+
+data Problem { parts: List<Part>, ticks: List<Tick>, unit: Decade, limit: Limit }
+  where parts.size <= 3 and ticks.size <= 8
+
+fn rate(octave: Octave) -> F64 { 1.9.powi(octave) }
+
+fn Envelope.decay(self) -> F64 {
+  match self {
+    :steady => 0.0
+    :decaying(octave) => rate(octave)
+    :growing => -0.3
+  }
+}
+
+fn repeated_pole(s: Complex, place: Complex, order: Order) -> Complex {
+  var product = Complex(1.0)
+  for _ in 0..order { product = product / (s - place) }
+  product
+}
+
+// Returns t^(order - 1) / (order - 1)!, which is what repeating a pole multiplies its part by.
+fn power_of_time(t: F64, order: Order) -> F64 {
+  var product = 1.0
+  for k in 1..order { product *= t / F64(k) }
+  product
+}
+
+fn transform(s: Complex, shape: Shape, unit: F64) -> Complex {
+  z = s * unit
+  unit * match shape {
+    :ringing(order, envelope, octave) => {
+      place = Complex(-envelope.decay(), rate(octave))
+      (repeated_pole(z, place, order) + repeated_pole(z, place.conj(), order)) / 2
+    }
+    :decay(order, octave) => repeated_pole(z, Complex(-rate(octave)), order)
+    :heat_front(octave) => (-(z / rate(octave)).sqrt()).exp() / z
+    :square_wave(octave) => (z / (2.0 * rate(octave))).tanh() / z
+  }
+}
+
+fn Shape.value_at(self, t: F64) -> F64 {
+  match self {
+    :ringing(order, envelope, octave) =>
+      power_of_time(t, order) * (-envelope.decay() * t).exp() * (rate(octave) * t).cos()
+    :decay(order, octave) => power_of_time(t, order) * (-rate(octave) * t).exp()
+    :heat_front(octave) => (0.5 / (rate(octave) * t).sqrt()).erfc()
+    :square_wave(octave) => if (pi * rate(octave) * t).sin() < 0.0 { -1.0 } else { 1.0 }
+  }
+}
+
+fn Shape.singularities(self, unit: F64) -> List<laplace.Singularity> {
+  match self {
+    :ringing(_, envelope, octave) => [:point(Complex(-envelope.decay(), rate(octave)) / unit)]
+    :square_wave(octave) => [:row(Complex(0.0, pi * rate(octave) / unit))]
+    :decay(_, _) | :heat_front(_) => []
+  }
+}
+
+fn Problem.time_unit(self) -> F64 { 10.0.powi(@unit) }
+
+// The ticks run from 0 to about 130 units, and are closer together early on.
+fn Problem.time_at(self, tick: Tick) -> F64 { F64(tick).powi(3) / 1_700.0 * @time_unit() }
+
+fn Problem.times(self) -> List<F64> { @ticks.map(tick => @time_at(tick)) }
+
+fn Problem.delay(self, start: Start) -> Delay {
+  size = 10.0.powi(start.size)
+  Delay { time: @time_at(start.tick), weight: if start.is_negative { -size } else { size } }
+}
+
+fn Problem.terms(self) -> List<Term> {
+  unit = @time_unit()
+  @parts.map(part => Term {
+    transform: transform(_, part.shape, unit),
+    singularities: part.shape.singularities(unit),
+    delays: part.starts.map(start => @delay(start)),
+  })
+}
+
+fn Problem.value_at(self, time: F64) -> F64 {
+  @parts.sum(part => part.starts.sum(start => {
+    delay = @delay(start)
+    t = (time - delay.time) / @time_unit()
+    if t < 0.0 { 0.0 } else { delay.weight * part.shape.value_at(t) }
+  }))
+}
+
+fn Problem.answers(self, times: [F64], tolerance: Tolerance = Tolerance {}) -> List<Answer> {
+  laplace.invert_sum(@terms(), times, Options { max_evaluations: @limit, tolerance })
+}
+
+// Whether every oscillation is one that README.md says the series can follow this far.
+fn Problem.is_in_reach(self, time: F64) -> Bool {
+  @terms().all(term => term.singularities.all(singularity => match singularity {
+    :point(place) => place.im * time < 0.75 * F64(@limit - 230)
+    :row(place) => place.im * time < 0.08 * F64(@limit - 300)
+  }))
+}
+
+test "an answer is within its error estimate, and has one while it's in reach" (problem: Problem) {
+  for answer in problem.answers(problem.times()) {
+    if answer.value.is_nan() {
+      expect answer.verdict is :doubtful and not problem.is_in_reach(answer.time)
+    } else {
+      expect answer.value.is_near(problem.value_at(answer.time), answer.error)
+    }
+  }
+}
+
+// These compare answers as text, which shows every digit and makes a NaN equal to itself.
+
+test "a time gets the same answer alone as among others, in either order" (problem: Problem) {
+  times = problem.times()
+  alone = times.flat_map(time => problem.answers([time]))
+  expect "{problem.answers(times)}" == "{alone}"
+  expect "{problem.answers(times.reversed())}" == "{alone.reversed()}"
+}
+
+test "a copy changes no answer before its delay" (problem: Problem, tick: Tick) {
+  started = problem.parts.map(part => Part {
+    ..part,
+    starts: part.starts.filter(start => start.tick <= tick),
+  })
+
+  times = [problem.time_at(tick)]
+  expect "{problem.answers(times)}" == "{Problem { ..problem, parts: started }.answers(times)}"
+}
+
+test "the tolerance changes nothing but the verdicts" (problem: Problem, absolute: Decade) {
+  times = problem.times()
+  usual = problem.answers(times)
+  for i, answer in problem.answers(times, Tolerance {
+    absolute: 10.0.powi(absolute),
+    relative: 0.0,
+  }) {
+    expect "{Answer { ..answer, verdict: usual[i].verdict }}" == "{usual[i]}"
+  }
+}
