@@ -5,6 +5,7 @@ pub module
 
 import ./src/answer { Finding }
 import ./src/complex
+import ./src/contour { is_low_enough, is_too_high }
 import ./src/inverse { Inverse }
 import ./src/singularities
 
@@ -84,7 +85,17 @@ pub fn invert(
 
   claim if succeeds {
     every i, time in times {
-      if has_started_a_row(time, singularities, delays) { is_without_contour(result[i]) }
+      if rules_out_contour(time, singularities, delays, options.max_evaluations) {
+        is_without_contour(result[i])
+      }
+    }
+  }
+
+  claim if succeeds {
+    every i, time in times {
+      if allows_contour(time, singularities, delays, options.max_evaluations) {
+        result[i].verdict is :trusted | :doubtful
+      }
     }
   }
 
@@ -115,8 +126,20 @@ pub fn invert_sum(terms: [Term], times: [F64], options: Options = Options {}) ->
 
   claim if succeeds {
     every i, time in times {
-      if (any term in terms { has_started_a_row(time, term.singularities, term.delays) }) {
+      if (any term in terms {
+        rules_out_contour(time, term.singularities, term.delays, options.max_evaluations)
+      }) {
         is_without_contour(result[i])
+      }
+    }
+  }
+
+  claim if succeeds {
+    every i, time in times {
+      if (every term in terms {
+        allows_contour(time, term.singularities, term.delays, options.max_evaluations)
+      }) {
+        result[i].verdict is :trusted | :doubtful
       }
     }
   }
@@ -134,9 +157,17 @@ pub fn invert_sum(terms: [Term], times: [F64], options: Options = Options {}) ->
 
     invariant every i, time in times {
       if (any earlier in terms[..done] {
-        has_started_a_row(time, earlier.singularities, earlier.delays)
+        rules_out_contour(time, earlier.singularities, earlier.delays, options.max_evaluations)
       }) {
         lacks_contour(findings[i])
+      }
+    }
+
+    invariant every i, time in times {
+      if (every earlier in terms[..done] {
+        allows_contour(time, earlier.singularities, earlier.delays, options.max_evaluations)
+      }) {
+        findings[i].is_confirmed
       }
     }
 
@@ -162,7 +193,7 @@ fn add_term(
   delays: [Delay],
   max_evaluations: Int,
 ) {
-  require findings.size == times.size
+  require findings.size == times.size, max_evaluations >= fewest_evaluations
 
   // A term adds nothing before its delay, whatever the other terms have added.
   claim every i, time in times {
@@ -170,17 +201,63 @@ fn add_term(
   }
 
   claim every i, time in times {
-    if has_started_a_row(time, singularities, delays) or lacks_contour((old findings)[i]) {
+    if rules_out_contour(time, singularities, delays, max_evaluations)
+        or lacks_contour((old findings)[i]) {
       lacks_contour(findings[i])
+    }
+  }
+
+  claim every i, time in times {
+    if allows_contour(time, singularities, delays, max_evaluations)
+        and (old findings)[i].is_confirmed {
+      findings[i].is_confirmed
     }
   }
 
   var inverse = Inverse(singularities, max_evaluations)
   for i, time in times {
-    for delay in delays {
-      if delay.is_active_at(time) {
-        findings[i] = findings[i].plus(inverse.at(transform, time - delay.time), delay.weight)
-      }
+    add_copies(edit findings[i], time, edit inverse, transform, delays)
+  }
+}
+
+// Adds the copies of a term that have started by one time.
+fn add_copies(
+  edit finding: Finding,
+  time: F64,
+  edit inverse: Inverse,
+  transform: fn(Complex) -> Complex,
+  delays: [Delay],
+) {
+  spec singularities = old inverse.singularities
+  spec evaluations = old inverse.max_evaluations
+
+  claim identical(inverse.singularities, singularities) and inverse.max_evaluations == evaluations
+  claim if is_before(time, delays) { identical(finding, old finding) }
+  claim if rules_out_contour(time, singularities, delays, evaluations)
+      or lacks_contour(old finding) {
+    lacks_contour(finding)
+  }
+
+  claim if allows_contour(time, singularities, delays, evaluations) and (old finding).is_confirmed {
+    finding.is_confirmed
+  }
+
+  for done, delay in delays {
+    invariant identical(inverse.singularities, singularities)
+      and inverse.max_evaluations == evaluations
+    invariant if is_before(time, delays) { identical(finding, old finding) }
+    invariant if rules_out_contour(time, singularities, delays[..done], evaluations)
+        or lacks_contour(old finding) {
+      lacks_contour(finding)
+    }
+
+    invariant if allows_contour(time, singularities, delays, evaluations)
+        and (old finding).is_confirmed {
+      finding.is_confirmed
+    }
+
+    if delay.is_active_at(time) {
+      finding = finding.plus(inverse.at(transform, time - delay.time), delay.weight)
     }
   }
 }
@@ -246,9 +323,34 @@ spec fn is_exact_zero(found: Answer) -> Bool {
   found.value == 0.0 and found.error == 0.0 and found.method is :before_start
 }
 
-spec fn has_started_a_row(time: F64, singularities: [Singularity], delays: [Delay]) -> Bool {
-  (any singularity in singularities { singularity is :row(_) })
-    and any delay in delays { delay.time <= time and delay.weight != 0.0 }
+spec fn has_started(delay: Delay, time: F64) -> Bool { delay.time <= time and delay.weight != 0.0 }
+
+// Some copy is exactly at its start, or has a row or a point that's too high for its age.
+spec fn rules_out_contour(
+  time: F64,
+  singularities: [Singularity],
+  delays: [Delay],
+  evaluations: Int,
+) -> Bool {
+  any delay in delays {
+    age = time - delay.time
+    has_started(delay, time)
+      and (age == 0.0 or is_too_high(singularities, age.frexp().1, evaluations))
+  }
+}
+
+spec fn allows_contour(
+  time: F64,
+  singularities: [Singularity],
+  delays: [Delay],
+  evaluations: Int,
+) -> Bool {
+  every delay in delays {
+    age = time - delay.time
+    if has_started(delay, time) {
+      age != 0.0 and is_low_enough(singularities, age.frexp().1, evaluations)
+    }
+  }
 }
 
 spec fn is_without_contour(found: Answer) -> Bool {

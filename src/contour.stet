@@ -7,7 +7,7 @@
 import math { pi }
 import ./band { Band, Estimate, has_stalled }
 import ./complex { Complex }
-import ./singularities { Singularity, has_row, top_frequency }
+import ./singularities { Singularity, has_row }
 
 // Where the curve crosses the real axis. Rounding is magnified by up to exp(reach), which is 110.
 // It isn't a round number, so that no node falls on a point where a formula may be 0 / 0.
@@ -25,7 +25,7 @@ const nodes_per_height = 5.0
 // Up to an angle of 1, where it has risen to its height, the curve stays at least 3 to the right of
 // the band's growth rate. So it encloses any point that's no higher and no further right.
 pub type Contour {
-  band: Band,
+  pub readonly band: Band,
   height: F64,
   first_count: Count,
   max_evaluations: Int,
@@ -42,19 +42,85 @@ type Node { re: F64, weight: Complex, size: F64 }
 // Returns none if no curve encloses the singularities, or one that does would need too many nodes.
 pub fn Contour.plan(band: Band, singularities: [Singularity], max_evaluations: Int) -> Contour? {
   claim if result is some(contour) {
-    (every singularity in singularities { singularity is :point(_) })
-      and not band.local_rate(top_frequency(singularities)) > contour.height
+    identical(contour.band, band) and contour.rises_past(singularities)
+  }
+
+  claim if max_evaluations >= 256 and is_too_high(singularities, band.exponent, max_evaluations) {
+    result is none
+  }
+
+  claim if max_evaluations >= 256 and is_low_enough(singularities, band.exponent, max_evaluations) {
+    result is not none
   }
 
   if has_row(singularities) { return none }
-  height = max(least_height, band.local_rate(top_frequency(singularities)))
-  first_count = try (height * nodes_per_height).ceil().to_int(1, max_evaluations / 2)
+  var height = least_height
+  for done, singularity in singularities {
+    invariant height >= least_height
+    invariant every earlier in singularities[..done] {
+      not earlier.place().im.abs().ldexp(band.exponent) > height
+    }
+
+    invariant if max_evaluations >= 256
+        and is_low_enough(singularities, band.exponent, max_evaluations) {
+      height <= F64(max_evaluations) / 10.1
+    }
+
+    frequency = band.local_rate(singularity.place().im.abs())
+    if frequency > height { height = frequency }
+  }
+
+  first_count = try first_count_for(height, max_evaluations)
   Contour { band, height, first_count, max_evaluations }
+}
+
+// Returns none unless the nodes can be doubled at least once, which the error estimate needs.
+fn first_count_for(height: F64, max_evaluations: Int) -> Count? {
+  claim if max_evaluations >= 256 and height > F64(max_evaluations) / 9.9 { result is none }
+  claim if max_evaluations >= 256 and 14.0 <= height <= F64(max_evaluations) / 10.1 {
+    result is not none
+  }
+
+  (height * nodes_per_height).ceil().to_int(1, max_evaluations / 2)
+}
+
+// That a curve which meets this goes round the points is geometry, and is only tested.
+pub spec fn Contour.encloses(self, singularities: [Singularity]) -> Bool {
+  @rises_past(singularities)
+    and @band.growth_rate >= 0.0
+    and every singularity in singularities { not singularity.place().re > @band.growth_rate }
+}
+
+// Whether there's no row, and no point is above the curve's height.
+pub spec fn Contour.rises_past(self, singularities: [Singularity]) -> Bool {
+  every singularity in singularities {
+    singularity is :point(s) and not s.im.abs().ldexp(@band.exponent) > @height
+  }
+}
+
+// A point is in reach while its frequency times the band's end, which is 2 to the power of the
+// exponent, is within a tenth of the evaluations. These two leave 1% for rounding on either side.
+
+pub spec fn is_too_high(singularities: [Singularity], exponent: Int, evaluations: Int) -> Bool {
+  any singularity in singularities {
+    match singularity {
+      :point(s) => s.im.abs().ldexp(exponent) > F64(evaluations) / 9.9
+      :row(_) => true
+    }
+  }
+}
+
+pub spec fn is_low_enough(singularities: [Singularity], exponent: Int, evaluations: Int) -> Bool {
+  every singularity in singularities {
+    singularity is :point(s) and s.im.abs().ldexp(exponent) <= F64(evaluations) / 10.1
+  }
 }
 
 // Doubles the nodes until that changes the sum by no more than rounding does, or stops helping,
 // or evaluations run out.
 pub fn Contour.estimate(edit self, transform: fn(Complex) -> Complex, time: F64) -> Estimate {
+  claim identical(@band, old @band) and identical(@height, old @height)
+
   local_time = @band.local_time(time)
   noise = @band.noise(@height)
   var sum = 0.0, size = 0.0, change = 0.0, count = @first_count, index = 0

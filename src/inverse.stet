@@ -3,35 +3,71 @@
 import ./answer { Finding }
 import ./band { Band, Estimate, unknown }
 import ./complex { Complex }
-import ./contour { Contour }
+import ./contour { Contour, is_low_enough, is_too_high }
 import ./initial_value { initial_value }
 import ./series { Series }
-import ./singularities { Singularity, growth_rate, has_row }
+import ./singularities { Singularity, growth_rate }
 
 // Every call on an Inverse has to be given the same transform.
 pub type Inverse {
   pub readonly singularities: List<Singularity>,
   growth_rate: F64,
-  max_evaluations: Int,
+  pub readonly max_evaluations: Int,
   // The key is the band's exponent.
   bands: Map<Int, Methods>,
   start: Estimate? = none,
 }
-  claim if has_row(@singularities) {
-    every _, methods in @bands { methods.contour is none }
+  claim @max_evaluations >= 256
+  claim @growth_rate >= 0.0
+    and every singularity in @singularities { not singularity.place().re > @growth_rate }
+  claim every exponent, methods in @bands {
+    if methods.contour is some(contour) {
+      contour.band.exponent == exponent
+        and contour.encloses(@singularities)
+        and not is_too_high(@singularities, exponent, @max_evaluations)
+    } else {
+      not is_low_enough(@singularities, exponent, @max_evaluations)
+    }
   }
 
 type Methods { contour: Contour?, series: Series? }
 
 pub fn Inverse.new(singularities: [Singularity], max_evaluations: Int) -> Inverse {
+  require max_evaluations >= 256
+
   Inverse { singularities, growth_rate: growth_rate(singularities), max_evaluations, bands: Map() }
 }
 
 // The time is measured from the function's start, so it's never negative.
 pub fn Inverse.at(edit self, transform: fn(Complex) -> Complex, time: F64) -> Finding {
-  claim identical(@singularities, old @singularities)
-  claim if has_row(@singularities) {
+  spec exponent = time.frexp().1
+
+  claim identical(@singularities, old @singularities) and @max_evaluations == old @max_evaluations
+
+  // A contour is used only if it encloses the declared points, and only in the band it was made
+  // for.
+  claim before Contour.estimate(contour, _, at) {
+    contour.encloses(old @singularities) and contour.band.exponent == at.frexp().1
+  }
+
+  claim if time == 0.0 or is_too_high(@singularities, exponent, @max_evaluations) {
     not result.is_confirmed and result.method is :series | :initial_value
+  }
+
+  claim if time != 0.0 and is_low_enough(@singularities, exponent, @max_evaluations) {
+    result.is_confirmed
+  }
+
+  // A confirmed finding has both methods behind it, unless its disagreement is infinite.
+  claim result.disagreement >= 0.0
+  claim if result.is_confirmed and result.disagreement.is_finite() {
+    any Contour.estimate(_, _, contour_time) returned by_contour {
+      any Series.estimate(_, _, series_time) returned by_series {
+        identical(contour_time, time)
+          and identical(series_time, time)
+          and result.disagreement == (by_contour.value - by_series.value).abs()
+      }
+    }
   }
 
   if time == 0.0 {
