@@ -99,6 +99,14 @@ pub fn invert(
     }
   }
 
+  claim if succeeds {
+    every i, time in times {
+      if result[i].verdict is :trusted {
+        agreed_on_each_copy(time, singularities, delays, result[i].disagreement)
+      }
+    }
+  }
+
   check_request(times, options)
   check_term(0, singularities, delays)
 
@@ -144,6 +152,16 @@ pub fn invert_sum(terms: [Term], times: [F64], options: Options = Options {}) ->
     }
   }
 
+  claim if succeeds {
+    every i, time in times {
+      if result[i].verdict is :trusted {
+        every term in terms {
+          agreed_on_each_copy(time, term.singularities, term.delays, result[i].disagreement)
+        }
+      }
+    }
+  }
+
   check_request(times, options)
   for at, term in terms { check_term(at, term.singularities, term.delays) }
 
@@ -168,6 +186,14 @@ pub fn invert_sum(terms: [Term], times: [F64], options: Options = Options {}) ->
         allows_contour(time, earlier.singularities, earlier.delays, options.max_evaluations)
       }) {
         findings[i].is_confirmed
+      }
+    }
+
+    invariant every i, time in times {
+      if is_compared(findings[i]) {
+        every earlier in terms[..done] {
+          agreed_on_each_copy(time, earlier.singularities, earlier.delays, findings[i].disagreement)
+        }
       }
     }
 
@@ -214,6 +240,13 @@ fn add_term(
     }
   }
 
+  claim every i, time in times {
+    if is_compared(findings[i]) {
+      keeps_doubts(findings[i], (old findings)[i])
+        and agreed_on_each_copy(time, singularities, delays, findings[i].disagreement)
+    }
+  }
+
   var inverse = Inverse(singularities, max_evaluations)
   for i, time in times {
     add_copies(edit findings[i], time, edit inverse, transform, delays)
@@ -242,7 +275,17 @@ fn add_copies(
     finding.is_confirmed
   }
 
+  claim if is_compared(finding) {
+    keeps_doubts(finding, old finding)
+      and agreed_on_each_copy(time, singularities, delays, finding.disagreement)
+  }
+
   for done, delay in delays {
+    invariant if is_compared(finding) {
+      keeps_doubts(finding, old finding)
+        and agreed_on_each_copy(time, singularities, delays[..done], finding.disagreement)
+    }
+
     invariant identical(inverse.singularities, singularities)
       and inverse.max_evaluations == evaluations
     invariant if is_before(time, delays) { identical(finding, old finding) }
@@ -359,4 +402,33 @@ spec fn is_without_contour(found: Answer) -> Bool {
 
 spec fn lacks_contour(finding: Finding) -> Bool {
   not finding.is_confirmed and finding.method is not :contour | :before_start
+}
+
+// An infinite disagreement means that one of the methods gave no value.
+spec fn is_compared(finding: Finding) -> Bool {
+  finding.is_confirmed and finding.disagreement.is_finite()
+}
+
+// Whether the later finding could be the earlier one with more parts added.
+spec fn keeps_doubts(later: Finding, earlier: Finding) -> Bool {
+  is_compared(earlier) and earlier.disagreement <= later.disagreement
+}
+
+// Both methods were run on each copy that has started, and differed by no more than the limit.
+spec fn agreed_on_each_copy(
+  time: F64,
+  singularities: [Singularity],
+  delays: [Delay],
+  limit: F64,
+) -> Bool {
+  every delay in delays {
+    if has_started(delay, time) {
+      any Inverse.at(inverse, _, age) returned part {
+        identical(inverse.singularities, singularities)
+          and identical(age, time - delay.time)
+          and is_compared(part)
+          and delay.weight.abs() * part.disagreement <= limit
+      }
+    }
+  }
 }

@@ -49,7 +49,14 @@ pub spec fn Answer.is_within(self, tolerance: Tolerance) -> Bool {
 }
 
 // An answer that hasn't been judged yet.
-pub data Finding { value: F64, error: F64, disagreement: F64, method: Method, is_confirmed: Bool }
+pub type Finding {
+  pub readonly value: F64,
+  pub readonly error: F64,
+  pub readonly disagreement: F64,
+  pub readonly method: Method,
+  pub readonly is_confirmed: Bool,
+}
+  claim not @disagreement < 0.0
 
 pub const nothing = Finding {
   value: 0.0,
@@ -106,10 +113,8 @@ pub fn Finding.plus(self, part: Finding, weight: F64) -> Finding {
     not result.error < @error and not result.error < weight.abs() * part.error
   }
 
-  claim if not (@disagreement < 0.0 or part.disagreement < 0.0) {
-    not result.disagreement < @disagreement
-      and not result.disagreement < weight.abs() * part.disagreement
-  }
+  claim not result.disagreement < @disagreement
+    and not result.disagreement < weight.abs() * part.disagreement
 
   value = @value + weight * part.value
   rounding = if value.is_finite() { F64.epsilon() * value.abs() } else { F64.infinity() }

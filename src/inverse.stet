@@ -59,7 +59,6 @@ pub fn Inverse.at(edit self, transform: fn(Complex) -> Complex, time: F64) -> Fi
   }
 
   // A confirmed finding has both methods behind it, unless its disagreement is infinite.
-  claim result.disagreement >= 0.0
   claim if result.is_confirmed and result.disagreement.is_finite() {
     any Contour.estimate(_, _, contour_time) returned by_contour {
       any Series.estimate(_, _, series_time) returned by_series {
