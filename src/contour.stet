@@ -98,6 +98,10 @@ pub spec fn Contour.rises_past(self, singularities: [Singularity]) -> Bool {
   }
 }
 
+pub spec fn Contour.has_the_curve_of(self, other: Contour) -> Bool {
+  identical(@band, other.band) and identical(@height, other.height)
+}
+
 // A point is in reach while its frequency times the band's end, which is 2 to the power of the
 // exponent, is within a tenth of the evaluations. These two leave 1% for rounding on either side.
 
@@ -119,7 +123,7 @@ pub spec fn is_low_enough(singularities: [Singularity], exponent: Int, evaluatio
 // Doubles the nodes until that changes the sum by no more than rounding does, or stops helping,
 // or evaluations run out.
 pub fn Contour.estimate(edit self, transform: fn(Complex) -> Complex, time: F64) -> Estimate {
-  claim identical(@band, old @band) and identical(@height, old @height)
+  claim @has_the_curve_of(old self)
 
   local_time = @band.local_time(time)
   noise = @band.noise(@height)

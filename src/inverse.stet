@@ -21,13 +21,7 @@ pub type Inverse {
   claim @growth_rate >= 0.0
     and every singularity in @singularities { not singularity.place().re > @growth_rate }
   claim every exponent, methods in @bands {
-    if methods.contour is some(contour) {
-      contour.band.exponent == exponent
-        and contour.encloses(@singularities)
-        and not is_too_high(@singularities, exponent, @max_evaluations)
-    } else {
-      not is_low_enough(@singularities, exponent, @max_evaluations)
-    }
+    methods.are_planned_for(@singularities, exponent, @max_evaluations)
   }
 
 type Methods { contour: Contour?, series: Series? }
@@ -60,13 +54,7 @@ pub fn Inverse.at(edit self, transform: fn(Complex) -> Complex, time: F64) -> Fi
 
   // A confirmed finding has both methods behind it, unless its disagreement is infinite.
   claim if result.is_confirmed and result.disagreement.is_finite() {
-    any Contour.estimate(_, _, contour_time) returned by_contour {
-      any Series.estimate(_, _, series_time) returned by_series {
-        identical(contour_time, time)
-          and identical(series_time, time)
-          and result.disagreement == (by_contour.value - by_series.value).abs()
-      }
-    }
+    is_gap_between_methods(result.disagreement, time)
   }
 
   if time == 0.0 {
@@ -81,15 +69,50 @@ pub fn Inverse.at(edit self, transform: fn(Complex) -> Complex, time: F64) -> Fi
     series: Series.plan(band, @singularities, @max_evaluations),
   })
 
-  by_series = if edit methods.series is some(series) {
-    series.estimate(transform, time)
+  methods.find(transform, time)
+}
+
+fn Methods.find(edit self, transform: fn(Complex) -> Complex, time: F64) -> Finding {
+  claim if (old self).contour is some(earlier) {
+    @contour is some(contour) and contour.has_the_curve_of(earlier) and result.is_confirmed
   } else {
-    unknown
+    @contour is none and not result.is_confirmed and result.method is :series
   }
 
-  if edit methods.contour is some(contour) {
+  claim if result.is_confirmed and result.disagreement.is_finite() {
+    is_gap_between_methods(result.disagreement, time)
+  }
+
+  by_series = if edit @series is some(series) { series.estimate(transform, time) } else { unknown }
+  if edit @contour is some(contour) {
     Finding.compared(contour.estimate(transform, time), by_series)
   } else {
     Finding.unconfirmed(by_series, :series)
+  }
+}
+
+spec fn Methods.are_planned_for(
+  self,
+  singularities: [Singularity],
+  exponent: Int,
+  max_evaluations: Int,
+) -> Bool {
+  if @contour is some(contour) {
+    contour.band.exponent == exponent
+      and contour.encloses(singularities)
+      and not is_too_high(singularities, exponent, max_evaluations)
+  } else {
+    not is_low_enough(singularities, exponent, max_evaluations)
+  }
+}
+
+// Whether both methods have been run for this time, and their values were this far apart.
+spec fn is_gap_between_methods(gap: F64, time: F64) -> Bool {
+  any Contour.estimate(_, _, contour_time) returned by_contour {
+    any Series.estimate(_, _, series_time) returned by_series {
+      identical(contour_time, time)
+        and identical(series_time, time)
+        and gap == (by_contour.value - by_series.value).abs()
+    }
   }
 }
