@@ -121,7 +121,8 @@ fn resonators(s: Complex, order: Int) -> Complex {
 test "a repeated pole isn't taken to have died away while its power of time keeps it up" {
   order = each(1, 4, 20, 60, 100, 250, 900)
   times = [100.0, 128.0, 200.0, 256.0, 600.0, 1_024.0, 5_000.0]
-  for answer in invert(s => resonators(s, order), times, [:point(Complex(-1.0, 50.0))]) {
+  pole = Complex(-1.0, each(50.0, -50.0))
+  for answer in invert(s => resonators(s, order), times, [:point(pole)]) {
     t = answer.time
     log_size = List.filled_by(order - 1, k => (t / F64(k + 1)).ln()).sum() - t
     expect answer.value.is_near(log_size.exp() * (50.0 * t).cos(), answer.error)
@@ -255,6 +256,11 @@ test "exactly at a delay, the answer is the value just after it, and is unconfir
   expect invert(s => 1 / s.sqrt(), [0.0])[0].verdict is :doubtful
 }
 
+test "a start is found beyond the fastest growth that's declared" {
+  answer = invert(s => 1 / (s - 1e60), [0.0], [:point(Complex(1e60))])[0]
+  expect answer.verdict is :unconfirmed and answer.value.is_near(1.0, answer.error)
+}
+
 test "a later copy changes nothing before its delay" {
   early = Delay { time: 0.25 }
   late = Delay { time: 2.0, weight: 1e300 }
@@ -374,6 +380,9 @@ test "a refusal says which term is at fault" {
   early = Term { transform: sine, delays: [Delay { time: -1.0 }] }
   expect invert_sum([Term { transform: charging }, early], []) fails :delay(1, 0)
   expect invert_sum([], [F64.nan()]) fails :time(0)
+
+  lost = Term { transform: sine, singularities: [:point(Complex(F64.nan()))] }
+  expect invert_sum([Term { transform: charging }, lost], []) fails :singularity(1, 0)
 }
 
 test "input that has no meaning is refused" {

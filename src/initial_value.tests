@@ -41,6 +41,13 @@ test "a fast part counts, though the samples settle on the slow part before they
   expect finds(s => (1 + weight * (-rate / s).exp()) / s, 1.0 + weight, within)
 }
 
+test "the wandering of lost digits isn't taken for a fast part" {
+  for k in 0..200 {
+    rate = 1.05.powi(k)
+    expect initial_value(s => (1 + rate / s).ln() / rate, 0.0).value.is_near(1.0, 1e-4)
+  }
+}
+
 test "there's no value if the samples settle, and then leave for good" {
   expect initial_value(s => 1 / s + 1e-20 / s.sqrt(), 0.0).value.is_nan()
   expect initial_value(s => 1 / s + 1 / (s + 1e50), 0.0).value.is_nan()

@@ -35,6 +35,9 @@ test "the series declines an oscillation that it can't reach, unless that has di
   expect plan_for(1e3, square_wave_poles) is none
   expect plan_for(1.0, [], 224) is none
   expect plan_for(1e5, [:point(Complex(-0.1, 1.0))]) is not none
+
+  // This one is steady, but the growth beside it has left it far behind.
+  expect plan_for(1e3, [:point(Complex(0.0, 100.0)), :point(Complex(0.5))]) is not none
 }
 
 test "the samples that measure faded parts count toward the limit" {

@@ -39,3 +39,13 @@ test "the wait in an M/D/1 queue, whose poles have no end, comes from the series
   poles: List<Singularity> = [:row(Complex(0.0))]
   expect_values(s => (1 - 0.3 * s / (s - 0.7 + 0.7 * (-s).exp())) / s, poles, :unconfirmed, exact)
 }
+
+test "a growth is followed almost until it overflows" {
+  exact = [
+    (513.1, 9.672729998635092e155),
+    (700.3, 7.861365234086827e212),
+    (900.7, 6.581545608256281e273),
+    (1001.9, 3.834855404015855e304),
+  ]
+  expect_values(s => 1 / (s - 0.7), [:point(Complex(0.7))], :trusted, exact)
+}
