@@ -86,9 +86,9 @@ fn first_count_for(height: F64, max_evaluations: Int) -> Count? {
 
 // That a curve which meets this goes round the points is geometry, and is only tested.
 pub spec fn Contour.encloses(self, singularities: [Singularity]) -> Bool {
-  @rises_past(singularities)
-    and @band.growth_rate >= 0.0
-    and every singularity in singularities { not singularity.place().re > @band.growth_rate }
+  @rises_past(singularities) and @band.growth_rate >= 0.0 and every singularity in singularities {
+    singularity is :point(s) and not s.re > @band.growth_rate
+  }
 }
 
 // Whether there's no row, and no point is above the curve's height.
