@@ -50,16 +50,28 @@ Times are grouped in bands, from one power of two to the next, and a band shares
 
 Expect doubtful answers beside a jump that isn't a declared delay, for growth as steep as t^10, and where your formula loses many digits to cancellation. An unconfirmed answer's error estimate can miss such a loss.
 
+An error estimate is known to miss these, so an `unconfirmed` answer can be wrong for them:
+- A row's poles that the series doesn't get near, once their frequency times the time passes about half of `max_evaluations`. So declare a row's lowest pole if you know it. A square wave that's declared as `:row(Complex(0.0))` comes out as 0 at time 100,000, where `:row(Complex(0.0, pi))` makes it doubtful.
+- An oscillating pole that's repeated more than about 1,000 times.
+- Exactly at a start, a part that's over within about 1e-45, or sooner than your formula can show before it overflows.
+
 ## What's proved
-These hold for any transform, in calls that return.
+These hold for any transform, in calls of `invert` and `invert_sum` that return. A *part* is a copy of a term that has started and has a weight, and its *age* is the time since its delay.
 - A call is refused exactly when a number isn't finite, a delay or a tolerance is negative, or `max_evaluations` is under 256.
 - Otherwise there's one answer for each time, carrying that time, in the order given.
 - Before the earliest of its delays, a term leaves the sum exactly as it was. If no term has started, the value and the error are exactly 0.
-- An answer is doubtful exactly when its value, error or disagreement isn't finite, or either of those two is beyond tolerance. For one copy of a term, that disagreement is the gap between the two methods, or else infinite.
-- Once a term with an endless row has started, the answer isn't trusted, and its method isn't `contour`.
+- An answer is doubtful exactly when its value, error or disagreement isn't finite, or either of those two is beyond tolerance.
+- If an answer is trusted, both methods were run on each of its parts, at that part's age. The gap between them, times the size of the part's weight, is no more than the answer's disagreement.
+- An answer isn't trusted, and its method isn't `contour`, if any part is exactly at its start, has an endless row, or has a point that's too high. That's when its frequency, times the next power of two above the part's age, is over `max_evaluations` / 9.9.
+- An answer is never `unconfirmed` if no part is at its start or has a row, and that product is at most `max_evaluations` / 10.1 for each point.
+- A contour is only run in the band that it was planned for, with a height that reaches every declared point, and a shift to the right that does too.
+
+The proofs stop at the two methods, and take whatever numbers those give. They don't say that any answer is accurate, or that a call can't panic. They know a part by its singularities and its age, so it's only tested that each is given its own term's transform.
 
 ## What's only tested
-- The values and their error estimates, against closed forms and mpmath. An estimate isn't a guaranteed bound.
-- That the contour goes round each declared point, or is skipped. Only its height is proved to reach the highest one.
-- That a later copy of a term adds nothing while an earlier one is running, and that the disagreements of a sum's parts add up.
-- That evaluations are shared and stay within their limit, and that an answer doesn't depend on the other times.
+- The values and their error estimates, against mpmath, and against closed forms for generated sums of delayed terms. An estimate isn't a guaranteed bound.
+- That a contour with that height and shift goes round each declared point, for generated points, times and limits.
+- That a later copy of a term adds nothing while an earlier one is running.
+- That the errors and disagreements of a sum's parts add up, at their weights. One addition is proved not to lessen either, as long as no error is negative.
+- That an answer doesn't depend on the other times or their order, and that the tolerance changes only verdicts. Both are tested on those generated sums, which have points, rows and delays.
+- That evaluations are shared and stay within their limit.
