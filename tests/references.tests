@@ -1,7 +1,7 @@
 // Problems with no elementary inverse, as a user would write them. The exact values are from
 // mpmath, working to 60 digits.
 
-import laplace { Complex, Singularity, Verdict }
+import laplace { Complex, Options, Singularity, Tolerance, Verdict }
 
 fn expect_values(
   transform: fn(Complex) -> Complex,
@@ -48,4 +48,18 @@ test "a growth is followed almost until it overflows" {
     (1001.9, 3.834855404015855e304),
   ]
   expect_values(s => 1 / (s - 0.7), [:point(Complex(0.7))], :trusted, exact)
+}
+
+test "a sharp front in a flow isn't trusted where the methods only happen to be close" {
+  // A rise of 1% arrives at time 1, with a Peclet number of 1e8.
+  answers = laplace.invert(
+    s => (1 + 0.01 * (-2 * s / (1 + (1 + 4e-8 * s).sqrt())).exp()) / s,
+    [0.9996, 1.0003],
+    options: Options { tolerance: Tolerance { absolute: 1e-4 } },
+  )
+
+  for i, exact in [1.0000233525200846, 1.009830421673396] {
+    expect answers[i].value.is_near(exact, answers[i].error)
+    expect answers[i].verdict is :doubtful
+  }
 }
