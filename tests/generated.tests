@@ -160,3 +160,44 @@ test "the tolerance changes nothing but the verdicts" (problem: Problem, absolut
     expect "{Answer { ..answer, verdict: usual[i].verdict }}" == "{usual[i]}"
   }
 }
+
+// A pulse that a flow carries past a detector, on top of a steady level. Its width runs from half
+// of its time of arrival down to a part in 30,000, and its area from 1 down to 1e-12.
+type Sharpness = Int where 3 <= it <= 31
+type Faintness = Int where 0 <= it <= 12
+type Arrival = Int where 16 <= it <= 31
+
+data Pulse { sharpness: Sharpness, faintness: Faintness, arrival: Arrival, has_level: Bool }
+
+fn Pulse.peclet(self) -> F64 { 2.0.powi(@sharpness) }
+fn Pulse.area(self) -> F64 { 10.0.powi(-@faintness) }
+fn Pulse.time(self) -> F64 { F64(@arrival) / 16.0 }
+
+fn Pulse.level(self) -> F64 {
+  if @has_level { 1.0 } else { 0.0 }
+}
+
+fn Pulse.transform(self, s: Complex) -> Complex {
+  z = s * @time()
+  @level() / s + @area() * (-2 * z / (1 + (1 + 4 * z / @peclet()).sqrt())).exp()
+}
+
+fn Pulse.value_at(self, time: F64) -> F64 {
+  t = time / @time()
+  height = @area() / @time() * (@peclet() / (4.0 * pi * t * t * t)).sqrt()
+  @level() + height * (-@peclet() * (1.0 - t) * (1.0 - t) / (4.0 * t)).exp()
+}
+
+test "an answer is within its error estimate, however sharp a pulse is" (
+  pulse: Pulse,
+  limit: Limit,
+) {
+  // The first times cross the pulse itself, and the rest follow what comes after it.
+  across = List.filled_by(13, i => (F64(i - 6) / pulse.peclet().sqrt()).exp())
+  times = (across + List.filled_by(12, i => 1.01 + 0.04 * F64(i))).map(t => t * pulse.time())
+  options = Options { max_evaluations: limit }
+  for answer in laplace.invert(s => pulse.transform(s), times, options: options) {
+    expect answer.value.is_near(pulse.value_at(answer.time), answer.error)
+    if pulse.peclet() < 30.0 { expect answer.verdict is :trusted }
+  }
+}
