@@ -17,6 +17,7 @@ const reach = 1.5 * pi
 const least_height = 14.0
 
 // The curve goes on to an angle of pi, but from here exp(s t) is below 1e-21 for the whole band.
+// A transform can grow enough to make up for that, so the error allows for the rest of the curve.
 const last_angle = 3.0
 
 // With this many nodes for each unit of height, the first sum is usually right to within rounding.
@@ -34,10 +35,13 @@ pub type Contour {
 }
 
 type Count = Int where it > 0
-type Round { first_angle: F64, step: F64, nodes: List<Node> }
+type Round { first_angle: F64, step: F64, nodes: List<Node>, end: End }
 
 // The weight is the transform times the curve's slope, and the size is its absolute value.
 type Node { re: F64, weight: Complex, size: F64 }
+
+// The transform's size at a round's last node, and the derivative of its logarithm there.
+type End { re: F64, size: F64, rate: Complex }
 
 // Returns none if no curve encloses the singularities, or one that does would need too many nodes.
 pub fn Contour.plan(band: Band, singularities: [Singularity], max_evaluations: Int) -> Contour? {
@@ -145,10 +149,11 @@ pub fn Contour.estimate(edit self, transform: fn(Complex) -> Complex, time: F64)
     index += 1
   }
 
-  // Where a formula loses digits, the change is a single random draw of that loss, and may be low.
-  error = 8.0 * change + noise * size
   scale = last_angle / F64(count) / pi
-  @band.restore(Estimate { value: sum * scale, error: error * scale }, time)
+
+  // Where a formula loses digits, the change is a single random draw of that loss, and may be low.
+  error = (8.0 * change + noise * size) * scale + @rounds[index].end.remainder(local_time)
+  @band.restore(Estimate { value: sum * scale, error }, time)
 }
 
 // Adds the nodes that bring their number up to `count`.
@@ -156,17 +161,37 @@ fn Contour.add_round(edit self, transform: fn(Complex) -> Complex, count: Int) {
   added = if @rounds.is_empty() { count } else { count / 2 }
   step = last_angle / F64(added)
   first_angle = if @rounds.is_empty() { 0.0 } else { step / 2.0 }
+  angles = List.filled_by(added, k => first_angle + step * F64(k))
+  points = angles.map(angle => @point(angle))
+  samples = points.map(point => @band.sample(transform, point))
   nodes = List.filled_by(added, k => {
-    angle = first_angle + step * F64(k)
-    point = @point(angle)
-
     // Every other node also stands for its mirror image.
-    share = if angle == 0.0 { 0.5 } else { 1.0 }
-    weight = @band.sample(transform, point) * @slope(angle) * share
-    Node { re: point.re, weight, size: weight.abs() }
+    share = if angles[k] == 0.0 { 0.5 } else { 1.0 }
+    weight = samples[k] * @slope(angles[k]) * share
+    Node { re: points[k].re, weight, size: weight.abs() }
   })
 
-  @rounds.push(Round { first_angle, step, nodes })
+  @rounds.push(Round { first_angle, step, nodes, end: End(points, samples) })
+}
+
+fn End.new(points: [Complex], samples: [Complex]) -> End {
+  last = points.size - 1
+  rate = (samples[last] / samples[last - 1]).ln() / (points[last] - points[last - 1])
+
+  // A sample that has underflowed or canceled to 0 has no logarithm, and shows no growth.
+  End {
+    re: points[last].re,
+    size: samples[last].abs(),
+    rate: if rate.is_finite() { rate } else { Complex(0.0) },
+  }
+}
+
+// Allows for the curve beyond the last node, which no number of nodes would reveal. It matters
+// beside a sharp pulse or front, whose transform grows to the left as a delay's does. The integrand
+// is taken to go on as an exponential, whose integral is its size over its rate. That isn't divided
+// by pi as the value is, which leaves a margin.
+fn End.remainder(self, local_time: F64) -> F64 {
+  @size * (@re * local_time).exp() / (@rate + local_time).abs()
 }
 
 fn Contour.point(self, angle: F64) -> Complex {
