@@ -130,6 +130,13 @@ test "a repeated pole isn't taken to have died away while its power of time keep
   }
 }
 
+test "a pole that's repeated thousands of times is doubtful at its peak, and 0 long after it" {
+  [peak, after] = invert(s => resonators(s, 5_000), [5_000.0, 1e6], [:point(Complex(-1.0, 50.0))])
+    else panic("two times")
+  expect peak.verdict is :doubtful and peak.error > 0.005
+  expect after.verdict is :unconfirmed and after.value.is_near(0.0, after.error)
+}
+
 test "the contour is skipped once a point is too high for it, unless it's allowed more nodes" {
   [early, late] = invert(sine, [1_000.0, 1_100.0], unit_pole) else panic("two times")
   expect is_trusted_near(early, 1_000.0.sin())
