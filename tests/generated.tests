@@ -201,3 +201,47 @@ test "an answer is within its error estimate, however sharp a pulse is" (
     if pulse.peclet() < 30.0 { expect answer.verdict is :trusted }
   }
 }
+
+// A chain of equal resonators, whose response swells until a time equal to their number.
+type Resonators = Int where 1 <= it <= 100_000
+type Quality = Int where 2 <= it <= 200
+
+// Returns exp(-t) t^(count - 1) / (count - 1)!. Adding logarithms would lose too many digits, so
+// this takes some of the decay whenever the product gets large.
+fn swell(t: F64, count: Resonators) -> F64 {
+  var product = 1.0, decay = t
+  for k in 1..count {
+    product *= t / F64(k)
+    if product > 1e100 {
+      product *= (-128.0).exp()
+      decay -= 128.0
+    }
+  }
+
+  product * (-decay).exp()
+}
+
+test "a pole's part is within the error estimate, however often it's repeated" (
+  count: Resonators,
+  quality: Quality,
+) {
+  (order, place) = (F64(count), Complex(-1.0, F64(quality)))
+  answers = laplace.invert(
+    s => ((s - place).pow(-order) + (s - place.conj()).pow(-order)) / 2,
+    [0.5, 0.9, 1.0, 1.1, 2.0].map(share => share * order) + [1e8],
+    [:point(place)],
+    options: Options { max_evaluations: 1_000 },
+  )
+
+  for answer in answers {
+    t = answer.time
+    exact = swell(t, count) * (place.im * t).cos()
+    if t < 1e8 {
+      expect answer.error == F64.infinity() or answer.value.is_near(exact, answer.error)
+    } else {
+      // All that's left is the formula's own rounding, since its halves cancel near the origin.
+      rounding = F64.epsilon() * place.abs().pow(-order)
+      expect answer.verdict is :unconfirmed and answer.value.is_near(exact, answer.error + rounding)
+    }
+  }
+}
