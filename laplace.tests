@@ -137,6 +137,18 @@ test "a pole that's repeated thousands of times is doubtful at its peak, and 0 l
   expect after.verdict is :unconfirmed and after.value.is_near(0.0, after.error)
 }
 
+test "a long-faded oscillation does no harm, though the formula overflows at its frequency" {
+  // A slab is heated through a circuit that rings for a microsecond.
+  slab = invert(s => 1 / (s * s.sqrt().cosh()), [1.0])[0]
+  driven = invert(
+    s => 101e14 / (((s + 1e7) * (s + 1e7) + 1e16) * s * s.sqrt().cosh()),
+    [1.0],
+    [:point(Complex(-1e7, 1e8))],
+  )[0]
+
+  expect driven.verdict is :unconfirmed and driven.value.is_near(slab.value, 1e-8)
+}
+
 test "the contour is skipped once a point is too high for it, unless it's allowed more nodes" {
   [early, late] = invert(sine, [1_000.0, 1_100.0], unit_pole) else panic("two times")
   expect is_trusted_near(early, 1_000.0.sin())

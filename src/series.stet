@@ -29,6 +29,9 @@ const least_lead = 32.0
 // that the sample doesn't fall on another one.
 const approach = pi / 6.0
 
+// Once exp(s t) would underflow there, it's measured at this real part, where that's about 1e-44.
+const late_approach = -64.0 * pi
+
 type Width = Int where it > 0
 
 pub type Series {
@@ -59,9 +62,8 @@ pub fn Series.plan(band: Band, singularities: [Singularity], max_evaluations: In
   frequencies = lasting.map(singularity => band.local_rate(singularity.place().im.abs())) + [0.0]
   top = band.local_rate(top_frequency(lasting))
   lead = try (top / spacing + least_lead).ceil().to_int(0, max_evaluations)
-  left_out = singularities
-    .map(singularity => local_place(singularity, band))
-    .filter(place => place.im > top and fading(place) > 0.0)
+  left_out =
+    singularities.map(singularity => local_place(singularity, band)).filter(place => place.im > top)
   max_width = max_evaluations - lead - frequencies.size - left_out.size
   if max_width / 2 < narrowest_width { return none }
 
@@ -84,8 +86,8 @@ fn local_place(singularity: Singularity, band: Band) -> Complex {
   Complex(band.local_rate(place.re - band.growth_rate), band.local_rate(place.im.abs()))
 }
 
-// Returns exp(s t) when the band starts, for the sample that measures a faded part.
-fn fading(place: Complex) -> F64 { (approach * place.re * 0.5).exp() }
+// Returns the size of exp(s t) when the band starts, given the real part of s.
+fn fading(re: F64) -> F64 { (re * 0.5).exp() }
 
 // Widens the average until that changes it by no more than rounding does, or stops helping, or
 // evaluations run out.
@@ -127,13 +129,23 @@ fn Series.measure_leak(self, transform: fn(Complex) -> Complex) -> F64 {
   2.0 * size * (slight * (period + 1.0) - damping * period).exp()
 }
 
-// Allows for the faded parts, since a repeated pole's power of time can make up for its decay. Each
-// part is an integral round its singularity, whose size shows in a sample to the right of that.
+// Allows for the faded parts, since a repeated pole's power of time can make up for its decay.
 fn Series.measure_left_out(self, transform: fn(Complex) -> Complex) -> F64 {
   @left_out.sum(place => {
-    radius = -place.re * (1.0 - approach)
-    2.0 * radius * @band.sample(transform, place + radius).abs() * fading(place)
+    re = approach * place.re
+    if fading(re) > 0.0 { return @measure_part(transform, place, re) }
+
+    // A pole that overflows this sample is repeated so often that its part is still 0. It's more
+    // likely that the formula can't be evaluated at so high a frequency.
+    size = @measure_part(transform, place, late_approach)
+    if size.is_finite() { size } else { 0.0 }
   })
+}
+
+// A part is an integral round its singularity, whose size shows in a sample to the right of that.
+fn Series.measure_part(self, transform: fn(Complex) -> Complex, place: Complex, re: F64) -> F64 {
+  radius = re - place.re
+  2.0 * radius * @band.sample(transform, Complex(re, place.im)).abs() * fading(re)
 }
 
 fn Series.add_round(edit self, transform: fn(Complex) -> Complex, width: Int) {
