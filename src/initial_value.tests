@@ -61,3 +61,24 @@ test "a part that's lost to overflow far out still counts" {
     1e-12,
   )
 }
+
+// The temperature at some depth below the heated face of a slab. It starts at 0, and the formula
+// overflows once s times the slab's time scale passes about 500,000.
+fn slab(s: Complex, depth: F64, time_scale: F64) -> Complex {
+  root = (s * time_scale).sqrt()
+  ((1.0 - depth) * root).cosh() / (s * root.cosh())
+}
+
+fn is_right_or_unknown(estimate: Estimate, exact: F64) -> Bool {
+  estimate.error == F64.infinity() or estimate.value.is_near(exact, estimate.error)
+}
+
+test "a level isn't taken for the start if the samples are leaving it when the formula overflows" {
+  expect is_right_or_unknown(initial_value(s => 1 / (s + 1) + slab(s, 0.05, 1e-9), 0.0), 1.0)
+  expect is_right_or_unknown(initial_value(s => slab(s, 0.05, 1e-20), 0.0), 0.0)
+}
+
+test "a turning point isn't taken for the start if the samples go on creeping away from it" {
+  expect is_right_or_unknown(initial_value(s => 1 / (s + 1) + 1e-7 * s.pow(-1.01), 0.0), 1.0)
+  expect initial_value(s => 1 / (s + 1) + 1e-7 * s.ln() / s, 0.0).value.is_nan()
+}
