@@ -82,3 +82,33 @@ test "a turning point isn't taken for the start if the samples go on creeping aw
   expect is_right_or_unknown(initial_value(s => 1 / (s + 1) + 1e-7 * s.pow(-1.01), 0.0), 1.0)
   expect initial_value(s => 1 / (s + 1) + 1e-7 * s.ln() / s, 0.0).value.is_nan()
 }
+
+type Decade = Int where -30 <= it <= 0
+type Hundredths = Int where 1 <= it <= 99
+type Faintness = Int where 0 <= it <= 9
+
+// Each of these starts at 0, and is slow to show it.
+type Creep = heat(Hundredths) | heat_flow(Hundredths) | power(Hundredths) | logarithm
+
+fn Creep.transform(self, s: Complex, time_scale: F64) -> Complex {
+  match self {
+    :heat(depth) => slab(s, F64(depth) / 100.0, time_scale)
+    :heat_flow(depth) => (s * time_scale).sqrt() * slab(s, F64(depth) / 100.0, time_scale)
+    :power(exponent) => (1 + s * time_scale).pow(-F64(exponent) / 100.0) / s
+    :logarithm => 1 / (s * (2 + s * time_scale).ln())
+  }
+}
+
+test "a start is right or unknown, whatever creeps up beside a decay" (
+  creep: Creep,
+  scale: Decade,
+  faintness: Faintness,
+  is_negative: Bool,
+) {
+  // A weight of -1 would cancel the decay, and the formula wouldn't keep its digits.
+  weight = 10.0.powi(-faintness) * if is_negative { -0.5 } else { 1.0 }
+  estimate = initial_value(s => 1 / (s + 1) + weight * creep.transform(s, 10.0.powi(scale)), 0.0)
+
+  // The last 1e-13 of a creep moves each sample by little more than rounding does.
+  expect is_right_or_unknown(estimate, 1.0) or estimate.value.is_near(1.0, 1e-13)
+}
