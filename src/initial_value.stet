@@ -11,13 +11,17 @@ import ./complex { Complex }
 const ratio = 5.3
 const sample_count = 64
 
+// Why the samples stop where they do.
+type Ending = limit | overflow | cancellation
+
 // `beyond` is a point on the real axis that has no singularity to its right.
 //
 // The furthest samples aren't always the best, since a formula such as ln(1 + 1 / s) loses all of
-// its digits there. So this takes the sample at which they have most nearly stopped changing.
+// its digits there. So unless they can be believed, this takes the sample at which they have most
+// nearly stopped changing.
 pub fn initial_value(transform: fn(Complex) -> Complex, beyond: F64) -> Estimate {
-  samples = limit_samples(transform, beyond)
-  var best = unknown
+  (samples, ending) = limit_samples(transform, beyond)
+  var best = unknown, furthest = unknown
   for i in 3..samples.size {
     [a, b, c, latest] = samples[i - 3..i + 1] else panic("the slice has four samples")
 
@@ -27,36 +31,38 @@ pub fn initial_value(transform: fn(Complex) -> Complex, beyond: F64) -> Estimate
     // Changes that aren't shrinking may be the start of a climb to infinity.
     is_slowing = second <= 0.75 * first + rounding and third <= 0.75 * second + rounding
     error = 2.0 * (second + third) + rounding
+    furthest = if is_slowing { Estimate { value: latest, error } } else { unknown }
 
     // The samples can settle on a slow part of the function long before they reach a fast one. Lost
     // digits move them too, but don't leave them this still.
     has_moved_on = (latest - best.value).abs() > best.error + 1_000.0 * (second + third)
-    if is_slowing and (error < best.error or has_moved_on) {
-      best = Estimate { value: latest, error }
-    }
+    if is_slowing and (error < best.error or has_moved_on) { best = furthest }
   }
 
-  if ends_leaving(samples, best) { unknown } else { best }
+  if can_believe_last(samples, ending) { furthest } else { best }
 }
 
 fn rounding_in(sample: F64) -> F64 { 8.0 * F64.epsilon() * sample.abs() }
 
-// Whether the samples end by heading steadily away from an estimate, which then wasn't their limit.
-fn ends_leaving(samples: [F64], estimate: Estimate) -> Bool {
-  gaps = samples.last_items(6).map(sample => sample - estimate.value)
-  samples.size == sample_count
-    and gaps[5].abs() > 10.0 * estimate.error
-    and (gaps.is_sorted() or gaps.reversed().is_sorted())
+// Whether the last samples show the function itself, so that no earlier level can be its start.
+// Lost digits move them at random, and seldom make a formula overflow.
+fn can_believe_last(samples: [F64], ending: Ending) -> Bool {
+  last = samples.last_items(6)
+  match ending {
+    :limit => last.is_sorted() or last.reversed().is_sorted()
+    :overflow => true
+    :cancellation => false
+  }
 }
 
 // Returns s F(s) at growing values of s, until the formula breaks down.
-fn limit_samples(transform: fn(Complex) -> Complex, beyond: F64) -> List<F64> {
+fn limit_samples(transform: fn(Complex) -> Complex, beyond: F64) -> (List<F64>, Ending) {
   var samples = List<F64>(), s = beyond + 1.0
   for _ in 0..sample_count {
     s *= ratio
-    if not s.is_finite() { break }
+    if not s.is_finite() { return (samples, :overflow) }
     sample = s * transform(Complex(s)).re
-    if not sample.is_finite() { break }
+    if not sample.is_finite() { return (samples, :overflow) }
 
     // A fall to exactly 0 is real only if the samples were already vanishing. Otherwise the digits
     // have canceled.
@@ -64,17 +70,17 @@ fn limit_samples(transform: fn(Complex) -> Complex, beyond: F64) -> List<F64> {
         and samples.last() is some(last)
         and last != 0.0
         and not is_vanishing(samples) {
-      break
+      return (samples, :cancellation)
     }
 
     samples.push(sample)
     if ends_in_a_step(samples) {
       samples.truncate(samples.size - 2)
-      break
+      return (samples, :overflow)
     }
   }
 
-  samples
+  (samples, :limit)
 }
 
 fn is_vanishing(samples: [F64]) -> Bool {
