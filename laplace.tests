@@ -423,3 +423,14 @@ test "input that has no meaning is refused" {
   expect invert(sine, [1.0], options: Options { max_evaluations: 255 }) fails :max_evaluations
   expect "{InvalidInput.time(1)}" == "time 1 isn't finite"
 }
+
+test "a slab that takes hours to heat starts at 0, when its times are in seconds" {
+  pulse = [Delay { time: 0.0 }, Delay { time: 3_000.0, weight: -1.0 }]
+  [start, switch_off] = invert(s => 1 / (s * (1e4 * s).sqrt().cosh()), [0.0, 3e3], delays: pulse)
+    else panic("two times")
+
+  // The second value is from mpmath.
+  expect start.verdict is :unconfirmed and start.value.is_near(0.0, start.error)
+  expect switch_off.verdict is :unconfirmed
+  expect switch_off.value.is_near(0.39319618278091223, switch_off.error)
+}
