@@ -112,3 +112,13 @@ test "a start is right or unknown, whatever creeps up beside a decay" (
   // The last 1e-13 of a creep moves each sample by little more than rounding does.
   expect is_right_or_unknown(estimate, 1.0) or estimate.value.is_near(1.0, 1e-13)
 }
+
+type Unit = Int where -300 <= it <= 300
+
+test "a start is found whatever the unit of time is" (unit: Unit) {
+  scale = 10.0.pow(F64(unit) / 10.0)
+  expect finds(s => slab(s, 1.0, scale), 0.0, 1e-8)
+  expect finds(s => 1 / s - slab(s, 1.0, scale), 1.0, 1e-8)
+  expect finds(s => (s * scale).sqrt() * slab(s, 1.0, scale), 0.0, 1e-8)
+  expect finds(s => scale * (s * scale).pow(11.0) / (s * scale + 1).pow(12.0), 1.0, 1e-8)
+}
