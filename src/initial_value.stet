@@ -20,7 +20,9 @@ type Ending = limit | overflow | cancellation
 // its digits there. So unless they can be believed, this takes the sample at which they have most
 // nearly stopped changing.
 pub fn initial_value(transform: fn(Complex) -> Complex, beyond: F64) -> Estimate {
-  (samples, ending) = limit_samples(transform, beyond)
+  var (samples, ending) = limit_samples(transform, beyond)
+  if ending is :overflow { add_nearer_samples(edit samples, transform, beyond) }
+
   var best = unknown, furthest = unknown
   for i in 3..samples.size {
     [a, b, c, latest] = samples[i - 3..i + 1] else panic("the slice has four samples")
@@ -81,6 +83,20 @@ fn limit_samples(transform: fn(Complex) -> Complex, beyond: F64) -> (List<F64>, 
   }
 
   (samples, :limit)
+}
+
+// With a long time scale, a formula can overflow before it has given the four samples that an
+// estimate needs. This goes back toward `beyond` for the rest.
+fn add_nearer_samples(edit samples: List<F64>, transform: fn(Complex) -> Complex, beyond: F64) {
+  var s = beyond + 1.0
+
+  // It has taken at most five evaluations to get so few samples.
+  for _ in 0..sample_count - 5 {
+    if samples.size >= 4 or s < ratio * beyond { return }
+    sample = s * transform(Complex(s)).re
+    if sample.is_finite() { samples.insert(0, sample) } else if not samples.is_empty() { return }
+    s /= ratio
+  }
 }
 
 fn is_vanishing(samples: [F64]) -> Bool {

@@ -122,3 +122,14 @@ test "a start is found whatever the unit of time is" (unit: Unit) {
   expect finds(s => (s * scale).sqrt() * slab(s, 1.0, scale), 0.0, 1e-8)
   expect finds(s => scale * (s * scale).pow(11.0) / (s * scale + 1).pow(12.0), 1.0, 1e-8)
 }
+
+test "a formula that overflows at once stays within the limit on evaluations" {
+  first_overflow = each(0.0, 1e-20, 10.0, 200.0)
+  var evaluations = 0
+  _ = initial_value(s => {
+    evaluations += 1
+    if s.re < first_overflow { 1 / s } else { Complex(F64.nan()) }
+  }, 0.0)
+
+  expect evaluations <= 64
+}
