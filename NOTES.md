@@ -4,7 +4,8 @@
 - **Is an answer trusted when the contour was skipped?** The spec trusts only answers on which the methods agree, and calls a result doubtful when they disagree. With one method there is neither, so such an answer gets a third verdict, `unconfirmed`.
 - **What is the value exactly at a delay, or at time 0?** Neither method works there. The answer is the value just after the start, found as the limit of s F(s), and it's never trusted.
 - **Is a NaN or an infinity a requested time?** It's taken not to be, and the whole call is refused.
-- **Can rule 5 hold for what no sample shows?** A row that's declared without its lowest pole can hide an oscillation above anything that the series reaches, and README.md lists two rarer cases. Such an answer is `unconfirmed` and never trusted, but its error estimate is too small. Calling them all doubtful would also reject good answers, such as the M/D/1 queue's, so the rule stands and these are known to fall short of it.
+- **Can rule 5 hold for a row's poles that are out of reach?** The series can't tell them from poles that have died away. So a square wave that's declared without its lowest pole, or a stepped sine that's declared with it, is smoothed out at late times. The answer is `unconfirmed` and never trusted, but its error estimate is far too small. Calling every such answer doubtful would also reject good ones, such as the M/D/1 queue's. The alternative is for a row to declare its spacing and its decay. For now the rule stands, and these and README.md's rarer cases fall short of it.
+- **Should a time within rounding of a delay count as exactly at it?** It doesn't, so `0.003 * 3.0` is 2e-18 after a delay of 0.009. A formula that cancels can be exactly 0 at every sample for so small an age, and both methods then agree on 0. Rule 5 leaves such formulas out. Snapping to the delay would mend that, but would make a sound formula's answer `unconfirmed` there. It also wouldn't save a sum such as ln(1 + 1/s) + 1/(s + 1), which starts at 1 and not at 2.
 
 ## Rules that must always hold
 1. Each time that I ask for gets exactly one answer, in the order that I gave.
@@ -19,8 +20,8 @@
 - An empty list of delays or terms is an empty sum, which is zero. A copy whose weight is 0 is left out.
 - A sum's error and disagreement are those of its parts added up, so parts that are wrong in opposite ways are still doubtful. Its method is `mixed` if its parts used different ones.
 - The value comes from the method with the smaller error estimate. If the methods differ by more than their estimates, it comes from the series.
-- If the series can't reach a declared oscillation either, the value is NaN and the error is infinite. The same goes for a start at which the function is unbounded, or is seen to be still changing within about 1e-45 of it.
-- The series leaves out an oscillation that has decayed by exp(-100), and counts what's left of it in the error. So a pole that's repeated dozens of times can be doubtful from then on.
+- If the series can't reach a declared oscillation either, the value is NaN and the error is infinite. The same goes for a start at which the function is unbounded, or is seen to be still changing within about 1e-45 of it, or as near to it as the formula can show before it overflows.
+- The series leaves out an oscillation that has decayed by exp(-100), and counts what's left of it in the error. That takes one of the band's evaluations for each such pole, and one that's repeated dozens of times can be doubtful for long after.
 - An impulse at a function's start isn't reported. Later times get the rest of the function.
 - The tolerance decides only the verdicts, and never the values. However wide it is, an infinite error is doubtful.
 - The value at a start takes up to 64 evaluations of its own for each term.

@@ -31,7 +31,7 @@ This prints `f(0.5) = 0.00000000`, `f(5) = 1.09453495` and `f(8) = 0.21247421`. 
 - **The transform,** as a function of a `Complex`, which has the arithmetic operators and `sqrt`, `exp`, `ln`, `pow`, `sinh`, `cosh` and `tanh`.
 - **Its singularities,** apart from those at the origin and on the negative real axis. Mirror images are implied. **Both methods can miss one that you leave out, and agree on a wrong answer.**
   - `:point(s)` is a pole or a branch point. A branch cut has to run left, or straight to another point, so write `(s - i).sqrt() * (s + i).sqrt()` and not `(s * s + 1).sqrt()`.
-  - `:row(s)` is the lowest of an endless row, none of it further right, as a periodic function has. If you only know that nothing is right of `x`, declare `:row(Complex(x))`.
+  - `:row(s)` is the lowest off the real axis of an endless row, none of it further right, as a periodic function has. If you only know that nothing is right of `x`, declare `:row(Complex(x))`.
 - **Its delays,** in place of factors of `exp(-s * delay)`. The function is the sum of one weighted copy for each.
 - **`Options`,** if you like: a `tolerance` (1e-8 absolute plus 1e-8 relative) and `max_evaluations` (20,000). Lower the absolute tolerance if your values are tiny.
 
@@ -46,14 +46,17 @@ Each `Answer` has its `time`, `value`, an `error` estimate, the methods' `disagr
 
 The contour is skipped for an endless row, and for a point that's too high to enclose within `max_evaluations`. By default that's once the point's frequency times the time passes 1,000 to 2,000. The series alone goes about 15 times as far, and has no such limit once an oscillation has died away.
 
-Times are grouped in bands, from one power of two to the next, and a band shares its evaluations among all of its times and delays. A smooth function takes about 365 evaluations for each band and 3 µs for each time, and is usually right to 12 digits or more of its largest values. A row takes all of `max_evaluations` for each band, and 100 µs for each time.
+Times are grouped in bands, from one power of two to the next, and a band shares its evaluations among all of its times and delays. A smooth function takes about 365 evaluations for each band and 3 µs for each time, and is usually right to 12 digits or more of its largest values. A row takes all of `max_evaluations` for each band, and 100 µs for each time. Every evaluation is kept in memory, so don't pass a huge limit to mean none.
 
-Expect doubtful answers beside a jump that isn't a declared delay, for growth as steep as t^10, and where your formula loses many digits to cancellation. An unconfirmed answer's error estimate can miss such a loss.
+Expect doubtful answers beside a jump that isn't a declared delay, before and around a sharp pulse or front, for growth as steep as t^10, and where your formula overflows or loses many digits.
 
-An error estimate is known to miss these, so an `unconfirmed` answer can be wrong for them:
-- A row's poles that the series doesn't get near, once their frequency times the time passes about half of `max_evaluations`. So declare a row's lowest pole if you know it. A square wave that's declared as `:row(Complex(0.0))` comes out as 0 at time 100,000, where `:row(Complex(0.0, pi))` makes it doubtful.
-- An oscillating pole that's repeated more than about 1,000 times.
-- Exactly at a start, a part that's over within about 1e-45, or sooner than your formula can show before it overflows.
+## What an error estimate can miss
+**A term of your formula that cancels to exactly 0 is lost without warning, even from a trusted answer.** That happens at a start, and within rounding of one. `(s + 2).ln() - (s + 1).ln()` with a delay of 0.009 gives a trusted 0 at time `0.003 * 3.0`, and should give 1. So write formulas that keep their digits when `s` is large.
+
+An answer that isn't trusted can also miss a smaller loss of digits, and these:
+- A row's poles that the series doesn't get near, once their frequency times the time passes about half of `max_evaluations`. A square wave that's declared as `:row(Complex(0.0))` comes out as 0 at time 100,000, where `:row(Complex(0.0, pi))` makes it doubtful. The lowest pole isn't enough if the next is far above it: a sine in 32 steps comes out smooth after about 130 cycles. Declare that next pole too, as a `:point`.
+- Where the contour is skipped, the height of a pulse that's narrower than about 1/200 of its age, or a fast oscillation that has no pole or branch point, as `exp(-1e4 / s) / s` has.
+- Exactly at a start, a part that's over within about 1e-45, or sooner than your formula can show before it overflows. A slow creep's last 1e-13 of the value can be missed too.
 
 ## What's proved
 These hold for any transform, in calls of `invert` and `invert_sum` that return. A *part* is a copy of a term that has started and has a weight, and its *age* is the time since its delay.
@@ -66,10 +69,10 @@ These hold for any transform, in calls of `invert` and `invert_sum` that return.
 - An answer is never `unconfirmed` if no part is at its start or has a row, and that product is at most `max_evaluations` / 10.1 for each point.
 - A contour is only run in the band that it was planned for, with a height that reaches every declared point, and a shift to the right that does too.
 
-The proofs stop at the two methods, and take whatever numbers those give. They don't say that any answer is accurate, or that a call can't panic. They know a part by its singularities and its age, so it's only tested that each is given its own term's transform.
+The proofs stop at the two methods, and take whatever numbers those give. They don't say that any answer is accurate, or that a call can't panic. It's only tested that each part is given its own term's transform, and that an answer's value is the weighted sum of its parts.
 
 ## What's only tested
-- The values and their error estimates, against mpmath, and against closed forms for generated sums of delayed terms. An estimate isn't a guaranteed bound.
+- The values and their error estimates, against mpmath, and against closed forms for generated sums of delayed terms, sharp pulses, repeated poles and starts. An estimate isn't a guaranteed bound.
 - That a contour with that height and shift goes round each declared point, for generated points, times and limits.
 - That a later copy of a term adds nothing while an earlier one is running.
 - That the errors and disagreements of a sum's parts add up, at their weights. One addition is proved not to lessen either, as long as no error is negative.
