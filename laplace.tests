@@ -275,6 +275,44 @@ test "exactly at a delay, the answer is the value just after it, and is unconfir
   expect invert(s => 1 / s.sqrt(), [0.0])[0].verdict is :doubtful
 }
 
+test "a time that rounds to just after a delay gets the answer at the delay" {
+  options = Options { tolerance: Tolerance { absolute: 1e-4, relative: 1e-4 } }
+  [at, rounded, later] = invert(
+    s => (1 + 1 / s).ln(),
+    [0.3, 0.1 * 3.0, 0.4],
+    [],
+    [Delay { time: 0.3 }],
+    options,
+  ) else panic("three times")
+
+  expect at.value.is_near(1.0, 1e-6) and at.method is :initial_value and at.verdict is :unconfirmed
+  expect rounded == Answer { ..at, time: 0.30000000000000004 }
+  expect later.verdict is :trusted and later.value.is_near(0.95162582, 1e-8)
+}
+
+test "a formula that cancels to 0 just after its delay isn't trusted to be 0" {
+  delays = [Delay { time: 0.009 }]
+  answer = invert(s => (s + 2).ln() - (s + 1).ln(), [0.003 * 3.0], delays: delays)[0]
+  expect answer.value.is_near(1.0, answer.error) and answer.verdict is not :trusted
+}
+
+test "a time that rounds to just after one delay is still an ordinary time for another" {
+  pulse = [Delay { time: 0.0 }, Delay { time: 0.3, weight: -1.0 }]
+  answer = invert(s => 1 / (s + 1), [0.1 * 3.0], delays: pulse)[0]
+  expect answer.value.is_near(-0.25918178, 1e-8)
+  expect answer.method is :mixed and answer.verdict is :unconfirmed
+}
+
+test "there's no margin before a delay, far after it, or for a delay of 0" {
+  [before, after] = invert(s => 1 / (s + 1), [0.3 * 3.0, 0.9 + 1e-12], [], [Delay { time: 0.9 }])
+    else panic("two times")
+  expect before.value == 0.0 and before.error == 0.0 and before.verdict is :trusted
+  expect after.value.is_near(1.0, 1e-8) and after.verdict is :trusted
+
+  fast = invert(s => 1 / (s + 1e20), [1e-20])[0]
+  expect fast.value.is_near(0.36787944, 1e-8) and fast.verdict is :trusted
+}
+
 test "a start is found beyond the fastest growth that's declared" {
   answer = invert(s => 1 / (s - 1e60), [0.0], [:point(Complex(1e60))])[0]
   expect answer.verdict is :unconfirmed and answer.value.is_near(1.0, answer.error)
