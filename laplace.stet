@@ -368,7 +368,13 @@ spec fn is_exact_zero(found: Answer) -> Bool {
 
 spec fn has_started(delay: Delay, time: F64) -> Bool { delay.time <= time and delay.weight != 0.0 }
 
-// Some copy is exactly at its start, or has a row or a point that's too high for its age.
+// Whether a copy that has started is exactly at its delay, or no older than 1e-15 times that.
+spec fn is_at_start(delay: Delay, time: F64) -> Bool {
+  age = time - delay.time
+  age == 0.0 or age * 1e15 <= delay.time
+}
+
+// Some copy is at its start, or has a row or a point that's too high for its age.
 spec fn rules_out_contour(
   time: F64,
   singularities: [Singularity],
@@ -378,7 +384,7 @@ spec fn rules_out_contour(
   any delay in delays {
     age = time - delay.time
     has_started(delay, time)
-      and (age == 0.0 or is_too_high(singularities, age.frexp().1, evaluations))
+      and (is_at_start(delay, time) or is_too_high(singularities, age.frexp().1, evaluations))
   }
 }
 
@@ -391,7 +397,7 @@ spec fn allows_contour(
   every delay in delays {
     age = time - delay.time
     if has_started(delay, time) {
-      age != 0.0 and is_low_enough(singularities, age.frexp().1, evaluations)
+      not is_at_start(delay, time) and is_low_enough(singularities, age.frexp().1, evaluations)
     }
   }
 }

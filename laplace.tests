@@ -313,6 +313,28 @@ test "there's no margin before a delay, far after it, or for a delay of 0" {
   expect fast.value.is_near(0.36787944, 1e-8) and fast.verdict is :trusted
 }
 
+// A delay is this many of its last digit, so that counting digits in Ints says where the margin is.
+type Mantissa = Int where 1 << 52 <= it <= (1 << 53) - 12
+type Exponent = Int where -1_074 <= it <= 900
+
+test "a time near a delay is before it, at it or after it, to the last digit" (
+  mantissa: Mantissa,
+  exponent: Exponent,
+  pair: Pair,
+) {
+  delays = [Delay { time: F64(mantissa).ldexp(exponent) }]
+  for digits in -2..=11 {
+    time = F64(mantissa + digits).ldexp(exponent)
+    is_at_it = 0 <= digits * 1_000_000_000_000_000 <= mantissa
+    age = if is_at_it { 0.0 } else { F64(digits).ldexp(exponent) }
+    answer = invert(s => pair.transform(s), [time], pair.singularities(), delays)[0]
+    undelayed = invert(s => pair.transform(s), [age], pair.singularities())[0]
+    expect "{answer}" == "{Answer { ..undelayed, time }}"
+    if digits < 0 { expect answer.value == 0.0 and answer.error == 0.0 }
+    if is_at_it { expect answer.verdict is not :trusted }
+  }
+}
+
 test "a start is found beyond the fastest growth that's declared" {
   answer = invert(s => 1 / (s - 1e60), [0.0], [:point(Complex(1e60))])[0]
   expect answer.verdict is :unconfirmed and answer.value.is_near(1.0, answer.error)
