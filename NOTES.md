@@ -5,15 +5,15 @@
 - **What is the value exactly at a delay, or at time 0?** Neither method works there. The answer is the value just after the start, found as the limit of s F(s), and it's never trusted.
 - **Is a NaN or an infinity a requested time?** It's taken not to be, and the whole call is refused.
 - **Can rule 5 hold for a row's poles that are out of reach?** The series can't tell them from poles that have died away. So a square wave that's declared without its lowest pole, or a stepped sine that's declared with it, is smoothed out at late times. The answer is `unconfirmed` and never trusted, but its error estimate is far too small. Calling every such answer doubtful would also reject good ones, such as the M/D/1 queue's. The alternative is for a row to declare its spacing and its decay. For now the rule stands, and these and README.md's rarer cases fall short of it.
-- **Should a time within rounding of a delay count as exactly at it?** It doesn't, so `0.003 * 3.0` is 2e-18 after a delay of 0.009. A formula that cancels can be exactly 0 at every sample for so small an age, and both methods then agree on 0. Rule 5 leaves such formulas out. Snapping to the delay would mend that, but would make a sound formula's answer `unconfirmed` there. It also wouldn't save a sum such as ln(1 + 1/s) + 1/(s + 1), which starts at 1 and not at 2.
 
 ## Rules that must always hold
 1. Each time that I ask for gets exactly one answer, in the order that I gave.
-2. A delayed term adds exactly nothing before its delay.
+2. A delayed term adds exactly nothing before its delay, however slightly before.
 3. The contour is never used unless it encloses every singular point that I declared.
 4. An answer is trusted only if both methods agree on it within my tolerance. If they disagree by more, it's doubtful.
 5. If I've declared the singular points and delays truthfully, and my formula keeps its digits, an answer is within its error estimate of the true value.
 6. Sharing evaluations never changes an answer: a time gets the same one whichever other times I ask for.
+7. A time that's after a delay by no more than 1e-15 times that delay counts as exactly at it. So it's never trusted, unless that copy has no weight.
 
 ## Other rules
 - A negative time gets an exact zero, since every function starts at time 0 or later.

@@ -32,7 +32,7 @@ This prints `f(0.5) = 0.00000000`, `f(5) = 1.09453495` and `f(8) = 0.21247421`. 
 - **Its singularities,** apart from those at the origin and on the negative real axis. Mirror images are implied. **Both methods can miss one that you leave out, and agree on a wrong answer.**
   - `:point(s)` is a pole or a branch point. A branch cut has to run left, or straight to another point, so write `(s - i).sqrt() * (s + i).sqrt()` and not `(s * s + 1).sqrt()`.
   - `:row(s)` is the lowest off the real axis of an endless row, none of it further right, as a periodic function has. If you only know that nothing is right of `x`, declare `:row(Complex(x))`.
-- **Its delays,** in place of factors of `exp(-s * delay)`. The function is the sum of one weighted copy for each.
+- **Its delays,** in place of factors of `exp(-s * delay)`. The function is the sum of one weighted copy for each. A time that's after a delay by no more than 1e-15 times that delay counts as exactly at it, as `0.1 * 3.0` does for 0.3. There's no margin before a delay, or for a delay of 0.
 - **`Options`,** if you like: a `tolerance` (1e-8 absolute plus 1e-8 relative) and `max_evaluations` (20,000). Lower the absolute tolerance if your values are tiny.
 
 ## What you get
@@ -51,7 +51,7 @@ Times are grouped in bands, from one power of two to the next, and a band shares
 Expect doubtful answers beside a jump that isn't a declared delay, before and around a sharp pulse or front, for growth as steep as t^10, and where your formula overflows or loses many digits.
 
 ## What an error estimate can miss
-**A term of your formula that cancels to exactly 0 is lost without warning, even from a trusted answer.** That happens at a start, and within rounding of one. `(s + 2).ln() - (s + 1).ln()` with a delay of 0.009 gives a trusted 0 at time `0.003 * 3.0`, and should give 1. So write formulas that keep their digits when `s` is large.
+**A term of your formula that cancels to exactly 0 is lost without warning, even from a trusted answer.** That happens at a start, and **can still happen beyond the margin after a delay.** `(s + 2).ln() - (s + 1).ln()` with a delay of 0.001 gives a trusted 0 at time `0.001 + 2e-18`, and should give 1. So write formulas that keep their digits when `s` is large.
 
 An answer that isn't trusted can also miss a smaller loss of digits, and these:
 - A row's poles that the series doesn't get near, once their frequency times the time passes about half of `max_evaluations`. A square wave that's declared as `:row(Complex(0.0))` comes out as 0 at time 100,000, where `:row(Complex(0.0, pi))` makes it doubtful. The lowest pole isn't enough if the next is far above it: a sine in 32 steps comes out smooth after about 130 cycles. Declare that next pole too, as a `:point`.
@@ -59,13 +59,13 @@ An answer that isn't trusted can also miss a smaller loss of digits, and these:
 - Exactly at a start, a part that's over within about 1e-45, or sooner than your formula can show before it overflows. A slow creep's last 1e-13 of the value can be missed too.
 
 ## What's proved
-These hold for any transform, in calls of `invert` and `invert_sum` that return. A *part* is a copy of a term that has started and has a weight, and its *age* is the time since its delay.
+These hold for any transform, in calls of `invert` and `invert_sum` that return. A *part* is a copy of a term that has started and has a weight, and its *age* is the time since its delay. It's *at its start* while that's at most 1e-15 times the delay.
 - A call is refused exactly when a number isn't finite, a delay or a tolerance is negative, or `max_evaluations` is under 256.
 - Otherwise there's one answer for each time, carrying that time, in the order given.
 - Before the earliest of its delays, a term leaves the sum exactly as it was. If no term has started, the value and the error are exactly 0.
 - An answer is doubtful exactly when its value, error or disagreement isn't finite, or either of those two is beyond tolerance.
 - If an answer is trusted, both methods were run on each of its parts, at that part's age. The gap between them, times the size of the part's weight, is no more than the answer's disagreement.
-- An answer isn't trusted, and its method isn't `contour`, if any part is exactly at its start, has an endless row, or has a point that's too high. That's when its frequency, times the next power of two above the part's age, is over `max_evaluations` / 9.9.
+- An answer isn't trusted, and its method isn't `contour`, if any part is at its start, has an endless row, or has a point that's too high. That's when its frequency, times the next power of two above the part's age, is over `max_evaluations` / 9.9.
 - An answer is never `unconfirmed` if no part is at its start or has a row, and that product is at most `max_evaluations` / 10.1 for each point.
 - A contour is only run in the band that it was planned for, with a height that reaches every declared point, and a shift to the right that does too.
 
@@ -75,6 +75,7 @@ The proofs stop at the two methods, and take whatever numbers those give. They d
 - The values and their error estimates, against mpmath, and against closed forms for generated sums of delayed terms, sharp pulses, repeated poles and starts. An estimate isn't a guaranteed bound.
 - That a contour with that height and shift goes round each declared point, for generated points, times and limits.
 - That a later copy of a term adds nothing while an earlier one is running.
+- That a time within the margin after a delay gets the same value as the delay itself.
 - That the errors and disagreements of a sum's parts add up, at their weights. One addition is proved not to lessen either, as long as no error is negative.
 - That an answer doesn't depend on the other times or their order, and that the tolerance changes only verdicts. Both are tested on those generated sums, which have points, rows and delays.
 - That evaluations are shared and stay within their limit.

@@ -16,7 +16,8 @@ pub type Singularity = singularities.Singularity
 pub type Tolerance = answer.Tolerance
 pub type Verdict = answer.Verdict
 
-// A copy of the function that starts at `time`, and is multiplied by `weight`.
+// A copy of the function that starts at `time`, and is multiplied by `weight`. A time that's later
+// by no more than 1e-15 times `time` counts as exactly at its start.
 pub data Delay { time: F64, weight: F64 = 1.0 }
 
 // One term of a sum, with what `invert` would be told about it. The transform is a named function,
@@ -300,13 +301,22 @@ fn add_copies(
     }
 
     if delay.is_active_at(time) {
-      finding = finding.plus(inverse.at(transform, time - delay.time), delay.weight)
+      finding = finding.plus(inverse.at(transform, delay.age_at(time)), delay.weight)
     }
   }
 }
 
 // A copy with no weight is left out, since its value could be NaN.
 fn Delay.is_active_at(self, time: F64) -> Bool { time >= @time and @weight != 0.0 }
+
+// A time on a grid often rounds to just after the delay that was meant. Many formulas cancel at so
+// small an age, and in the same way for both methods, so it counts as 0.
+fn Delay.age_at(self, time: F64) -> F64 {
+  age = time - @time
+
+  // Near the margin this product is exact, where 1e-15 times the delay would be rounded.
+  if age * 1e15 <= @time { 0.0 } else { age }
+}
 
 fn check_term(term: Int, singularities: [Singularity], delays: [Delay]) fails InvalidInput {
   if singularities.find_where(each => not each.place().is_finite()) is some(at) {
