@@ -484,6 +484,17 @@ test "input that has no meaning is refused" {
   expect "{InvalidInput.time(1)}" == "time 1 isn't finite"
 }
 
+test "a limit of ten million is accepted, and one more is refused" {
+  answer = invert(s => 1 / (s + 1), [1.0], options: Options { max_evaluations: 10_000_000 })[0]
+  expect answer.verdict is :trusted and answer.value.is_near(0.36787944, 1e-8)
+
+  options = Options { max_evaluations: each(10_000_001, Int.max_value()) }
+  expect invert(sine, [], options: options) fails :max_evaluations
+  expect invert(square_wave, [1.5], square_wave_poles, options: options) fails :max_evaluations
+  expect invert_sum([], [], options) fails :max_evaluations
+  expect "{InvalidInput.max_evaluations}" == "max_evaluations has to be from 256 to 10,000,000"
+}
+
 test "a slab that takes hours to heat starts at 0, when its times are in seconds" {
   pulse = [Delay { time: 0.0 }, Delay { time: 3_000.0, weight: -1.0 }]
   [start, switch_off] = invert(s => 1 / (s * (1e4 * s).sqrt().cosh()), [0.0, 3e3], delays: pulse)
