@@ -346,7 +346,7 @@ spec fn is_valid_request(times: [F64], options: Options) -> Bool {
   (every time in times { time.is_finite() })
     and 0.0 <= options.tolerance.absolute < F64.infinity()
     and 0.0 <= options.tolerance.relative < F64.infinity()
-    and options.max_evaluations >= 256
+    and 256 <= options.max_evaluations <= 10_000_000
 }
 
 spec fn is_valid_term(singularities: [Singularity], delays: [Delay]) -> Bool {

@@ -17,7 +17,8 @@ pub type Inverse {
   bands: Map<Int, Methods>,
   start: Estimate? = none,
 }
-  claim @max_evaluations >= 256
+  // A band may keep this many evaluations in memory.
+  claim 256 <= @max_evaluations <= 10_000_000
   claim @growth_rate >= 0.0
     and every singularity in @singularities { not singularity.place().re > @growth_rate }
   claim every exponent, methods in @bands {
