@@ -33,7 +33,7 @@ This prints `f(0.5) = 0.00000000`, `f(5) = 1.09453495` and `f(8) = 0.21247421`. 
   - `:point(s)` is a pole or a branch point. A branch cut has to run left, or straight to another point, so write `(s - i).sqrt() * (s + i).sqrt()` and not `(s * s + 1).sqrt()`.
   - `:row(s)` is the lowest off the real axis of an endless row, none of it further right, as a periodic function has. If you only know that nothing is right of `x`, declare `:row(Complex(x))`.
 - **Its delays,** in place of factors of `exp(-s * delay)`. The function is the sum of one weighted copy for each. A time that's after a delay by no more than 1e-15 times that delay counts as exactly at it, as `0.1 * 3.0` does for 0.3. There's no margin before a delay, or for a delay of 0.
-- **`Options`,** if you like: a `tolerance` (1e-8 absolute plus 1e-8 relative) and `max_evaluations` (20,000). Lower the absolute tolerance if your values are tiny.
+- **`Options`,** if you like: a `tolerance` (1e-8 absolute plus 1e-8 relative) and `max_evaluations` (20,000, and from 256 to 10,000,000). Lower the absolute tolerance if your values are tiny.
 
 ## What you get
 Each `Answer` has its `time`, `value`, an `error` estimate, the methods' `disagreement`, the `method` that gave the value, and a `verdict`.
@@ -46,7 +46,7 @@ Each `Answer` has its `time`, `value`, an `error` estimate, the methods' `disagr
 
 The contour is skipped for an endless row, and for a point that's too high to enclose within `max_evaluations`. By default that's once the point's frequency times the time passes 1,000 to 2,000. The series alone goes about 15 times as far, and has no such limit once an oscillation has died away.
 
-Times are grouped in bands, from one power of two to the next, and a band shares its evaluations among all of its times and delays. A smooth function takes about 365 evaluations for each band and 3 µs for each time, and is usually right to 12 digits or more of its largest values. A row takes all of `max_evaluations` for each band, and 100 µs for each time. Every evaluation is kept in memory, so don't pass a huge limit to mean none.
+Times are grouped in bands, from one power of two to the next, and a band shares its evaluations among all of its times and delays. A smooth function takes about 365 evaluations for each band and 3 µs for each time, and is usually right to 12 digits or more of its largest values. A row takes all of `max_evaluations` for each band, and 100 µs for each time. A band with a row takes about 50 bytes of memory for each of `max_evaluations`, which is 1 MB by default and 500 MB at the largest limit. One in which both methods run to the limit can take twice that. A term keeps all of its bands until it's done, so ask for far-apart times in separate calls if the limit is large.
 
 Expect doubtful answers beside a jump that isn't a declared delay, before and around a sharp pulse or front, for growth as steep as t^10, and where your formula overflows or loses many digits.
 
@@ -60,7 +60,7 @@ An answer that isn't trusted can also miss a smaller loss of digits, and these:
 
 ## What's proved
 These hold for any transform, in calls of `invert` and `invert_sum` that return. A *part* is a copy of a term that has started and has a weight, and its *age* is the time since its delay. It's *at its start* while that's at most 1e-15 times the delay.
-- A call is refused exactly when a number isn't finite, a delay or a tolerance is negative, or `max_evaluations` is under 256.
+- A call is refused exactly when a number isn't finite, a delay or a tolerance is negative, or `max_evaluations` is under 256 or over 10,000,000.
 - Otherwise there's one answer for each time, carrying that time, in the order given.
 - Before the earliest of its delays, a term leaves the sum exactly as it was. If no term has started, the value and the error are exactly 0.
 - An answer is doubtful exactly when its value, error or disagreement isn't finite, or either of those two is beyond tolerance.

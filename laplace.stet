@@ -39,6 +39,10 @@ pub data Options {
 // The series needs at least 225 to give any answer.
 pub const fewest_evaluations = 256
 
+// Evaluations are kept in memory, where this many take each method about half a gigabyte for a
+// band.
+pub const most_evaluations = 10_000_000
+
 // Positions count from 0. A singularity or a delay has its term's position, and then its own.
 pub type InvalidInput =
   | time(Int)
@@ -54,7 +58,8 @@ pub InvalidInput is Shown {
       :singularity(term, at) => "singularity {at} of term {term} isn't finite"
       :delay(term, at) => "delay {at} of term {term} starts before time 0, or isn't finite"
       :tolerance => "a tolerance has to be finite, and can't be negative"
-      :max_evaluations => "max_evaluations has to be at least {fewest_evaluations}"
+      :max_evaluations =>
+        "max_evaluations has to be from {fewest_evaluations} to {most_evaluations.with_commas()}"
     }
   }
 }
@@ -220,7 +225,7 @@ fn add_term(
   delays: [Delay],
   max_evaluations: Int,
 ) {
-  require findings.size == times.size, max_evaluations >= fewest_evaluations
+  require findings.size == times.size, fewest_evaluations <= max_evaluations <= most_evaluations
 
   // A term adds nothing before its delay, whatever the other terms have added.
   claim every i, time in times {
@@ -335,7 +340,7 @@ fn check_request(times: [F64], options: Options) fails InvalidInput {
     fail :tolerance
   }
 
-  if options.max_evaluations < fewest_evaluations { fail :max_evaluations }
+  if not fewest_evaluations <= options.max_evaluations <= most_evaluations { fail :max_evaluations }
 }
 
 fn is_amount(x: F64) -> Bool { x.is_finite() and x >= 0.0 }

@@ -28,7 +28,7 @@ pub type Inverse {
 type Methods { contour: Contour?, series: Series? }
 
 pub fn Inverse.new(singularities: [Singularity], max_evaluations: Int) -> Inverse {
-  require max_evaluations >= 256
+  require 256 <= max_evaluations <= 10_000_000
 
   Inverse { singularities, growth_rate: growth_rate(singularities), max_evaluations, bands: Map() }
 }
