@@ -4,7 +4,7 @@
 - **Is an answer trusted when the contour was skipped?** The spec trusts only answers on which the methods agree, and calls a result doubtful when they disagree. With one method there is neither, so such an answer gets a third verdict, `unconfirmed`.
 - **What is the value exactly at a delay, or at time 0?** Neither method works there. The answer is the value just after the start, found as the limit of s F(s), and it's never trusted.
 - **Is a NaN or an infinity a requested time?** It's taken not to be, and the whole call is refused.
-- **Can rule 5 hold for a row's poles that are out of reach?** The series can't tell them from poles that have died away. So a square wave that's declared without its lowest pole, or a stepped sine that's declared with it, is smoothed out at late times. The answer is `unconfirmed` and never trusted, but its error estimate is far too small. Calling every such answer doubtful would also reject good ones, such as the M/D/1 queue's. The alternative is for a row to declare its spacing and its decay. For now the rule stands, and these and README.md's rarer cases fall short of it.
+- **Should a row that has died away get an answer, if its gap is too wide to search?** A pole that's repeated dozens of times outlasts its decay, and a row no longer says where its first pole is. So the gap is sampled in steps of the row's rate of decay. If that takes more evaluations than the limit allows, the answer is NaN and doubtful however late it is, which keeps rule 8. By default that's a gap of about 20,000 times the decay. The alternative is to answer, and leave such poles out of rule 8.
 
 ## Rules that must always hold
 1. Each time that I ask for gets exactly one answer, in the order that I gave.
@@ -14,6 +14,7 @@
 5. If I've declared the singular points and delays truthfully, and my formula keeps its digits, an answer is within its error estimate of the true value.
 6. Sharing evaluations never changes an answer: a time gets the same one whichever other times I ask for.
 7. A time that's after a delay by no more than 1e-15 times that delay counts as exactly at it. So it's never trusted, unless that copy has no weight.
+8. If I declare a row truthfully, and my formula keeps its digits, rule 5 holds however late the time. Where the limit on evaluations is too low for its gap, and it hasn't died away, the answer is doubtful.
 
 ## Other rules
 - A negative time gets an exact zero, since every function starts at time 0 or later.
@@ -21,7 +22,7 @@
 - A sum's error and disagreement are those of its parts added up, so parts that are wrong in opposite ways are still doubtful. Its method is `mixed` if its parts used different ones.
 - The value comes from the method with the smaller error estimate. If the methods differ by more than their estimates, it comes from the series.
 - If the series can't reach a declared oscillation either, the value is NaN and the error is infinite. The same goes for a start at which the function is unbounded, or is seen to be still changing within about 1e-45 of it, or as near to it as the formula can show before it overflows.
-- The series leaves out an oscillation that has decayed by exp(-100), and counts what's left of it in the error. That takes one of the band's evaluations for each such pole, and one that's repeated dozens of times can be doubtful for long after.
+- The series leaves out an oscillation that has decayed by exp(-100), and counts what's left of it in the error. That takes one of the band's evaluations for each such point, and a pole that's repeated dozens of times can be doubtful for long after. A row whose poles are repeated over about 600 times stays doubtful.
 - An impulse at a function's start isn't reported. Later times get the rest of the function.
 - The tolerance decides only the verdicts, and never the values. However wide it is, an infinite error is doubtful.
 - The value at a start takes up to 64 evaluations of its own for each term.

@@ -31,7 +31,7 @@ This prints `f(0.5) = 0.00000000`, `f(5) = 1.09453495` and `f(8) = 0.21247421`. 
 - **The transform,** as a function of a `Complex`, which has the arithmetic operators and `sqrt`, `exp`, `ln`, `pow`, `sinh`, `cosh` and `tanh`.
 - **Its singularities,** apart from those at the origin and on the negative real axis. Mirror images are implied. **Both methods can miss one that you leave out, and agree on a wrong answer.**
   - `:point(s)` is a pole or a branch point. A branch cut has to run left, or straight to another point, so write `(s - i).sqrt() * (s + i).sqrt()` and not `(s * s + 1).sqrt()`.
-  - `:row(s)` is the lowest off the real axis of an endless row, none of it further right, as a periodic function has. If you only know that nothing is right of `x`, declare `:row(Complex(x))`.
+  - `:row(rightmost: x, gap: g)` is an endless row of poles, as a periodic function has. See [Declaring a row](#declaring-a-row).
 - **Its delays,** in place of factors of `exp(-s * delay)`. The function is the sum of one weighted copy for each. A time that's after a delay by no more than 1e-15 times that delay counts as exactly at it, as `0.1 * 3.0` does for 0.3. There's no margin before a delay, or for a delay of 0.
 - **`Options`,** if you like: a `tolerance` (1e-8 absolute plus 1e-8 relative) and `max_evaluations` (20,000, and from 256 to 10,000,000). Lower the absolute tolerance if your values are tiny.
 
@@ -50,17 +50,35 @@ Times are grouped in bands, from one power of two to the next, and a band shares
 
 Expect doubtful answers beside a jump that isn't a declared delay, before and around a sharp pulse or front, for growth as steep as t^10, and where your formula overflows or loses many digits.
 
+## Declaring a row
+- **`rightmost`** is how far right it goes. No pole of it has a greater real part.
+- **`gap`** is its largest step in frequency (the imaginary part) from one pole to the next, with the first counted from the real axis. A pole that's far weaker than later ones counts as missing. Any larger figure is truthful too, but the answers end sooner.
+
+**A periodic input** of period T has its poles at multiples of 2π/T on the imaginary axis, so `rightmost` is 0. For the gap, find the widest step between the harmonics of its Fourier series, and multiply by 2π/T. If you add up several periodic inputs, declare a row for each.
+
+| Input | Harmonics | Gap |
+|-|-|-|
+| A sawtooth | 1, 2, 3, … | 2π/T |
+| A square or triangle wave | 1, 3, 5, … | 2 × 2π/T |
+| A sine that's held in 32 steps | 1, 31, 33, 63, … | 30 × 2π/T |
+| Any levels that are held in N equal steps | They repeat after N, more weakly | N × 2π/T is enough |
+
+**The M/D/1 queue,** at a load ρ and a service time of 1, has its poles where s − ρ + ρ exp(−s) = 0. To find the kth, start from s = 2πik and repeat s ← 2πik − ln(1 − s/ρ). At a load of 0.7 that gives −2.45 + 7.45i, −3.02 + 13.88i and so on. The first is the furthest right and its step is the widest, so declare `:row(rightmost: -2.0, gap: 8.0)`. A gap of 8 is enough at any load. Divide both numbers by any other service time.
+
+**How late an answer can be had.** While a row lasts, there's an answer until its gap times the time since the delay passes somewhere from 1/12 to 1/6 of `max_evaluations`, or less if that's under 1,000. After that it's NaN and doubtful. By default that's time 512 for a square wave of period 2, and time 16 for a sine of period 1 in 32 steps. The largest limit goes 500 times as far. Jumps blur well before then, so that square wave is only within 1e-8 at the middle of its steps until time 64.
+
+A row that's left of 0 has died away once −`rightmost` times the time passes 100 to 200, and then there's an answer however late it is. Checking what's left of it takes `gap` / −`rightmost` evaluations, so `max_evaluations` has to be about 230 more than that.
+
 ## What an error estimate can miss
 **A term of your formula that cancels to exactly 0 is lost without warning, even from a trusted answer.** That happens at a start, and **can still happen beyond the margin after a delay.** `(s + 2).ln() - (s + 1).ln()` with a delay of 0.001 gives a trusted 0 at time `0.001 + 2e-18`, and should give 1. So write formulas that keep their digits when `s` is large.
 
 An answer that isn't trusted can also miss a smaller loss of digits, and these:
-- A row's poles that the series doesn't get near, once their frequency times the time passes about half of `max_evaluations`. A square wave that's declared as `:row(Complex(0.0))` comes out as 0 at time 100,000, where `:row(Complex(0.0, pi))` makes it doubtful. The lowest pole isn't enough if the next is far above it: a sine in 32 steps comes out smooth after about 130 cycles. Declare that next pole too, as a `:point`.
 - Where the contour is skipped, the height of a pulse that's narrower than about 1/200 of its age, or a fast oscillation that has no pole or branch point, as `exp(-1e4 / s) / s` has.
 - Exactly at a start, a part that's over within about 1e-45, or sooner than your formula can show before it overflows. A slow creep's last 1e-13 of the value can be missed too.
 
 ## What's proved
 These hold for any transform, in calls of `invert` and `invert_sum` that return. A *part* is a copy of a term that has started and has a weight, and its *age* is the time since its delay. It's *at its start* while that's at most 1e-15 times the delay.
-- A call is refused exactly when a number isn't finite, a delay or a tolerance is negative, or `max_evaluations` is under 256 or over 10,000,000.
+- A call is refused exactly when a number isn't finite, a delay or a tolerance is negative, a row's gap isn't above 0, or `max_evaluations` is under 256 or over 10,000,000.
 - Otherwise there's one answer for each time, carrying that time, in the order given.
 - Before the earliest of its delays, a term leaves the sum exactly as it was. If no term has started, the value and the error are exactly 0.
 - An answer is doubtful exactly when its value, error or disagreement isn't finite, or either of those two is beyond tolerance.
@@ -72,7 +90,7 @@ These hold for any transform, in calls of `invert` and `invert_sum` that return.
 The proofs stop at the two methods, and take whatever numbers those give. They don't say that any answer is accurate, or that a call can't panic. It's only tested that each part is given its own term's transform, and that an answer's value is the weighted sum of its parts.
 
 ## What's only tested
-- The values and their error estimates, against mpmath, and against closed forms for generated sums of delayed terms, sharp pulses, repeated poles and starts. An estimate isn't a guaranteed bound.
+- The values and their error estimates, against mpmath, and against closed forms for generated sums of delayed terms, sharp pulses, repeated poles, starts, and rows at any time. An estimate isn't a guaranteed bound.
 - That a contour with that height and shift goes round each declared point, for generated points, times and limits.
 - That a later copy of a term adds nothing while an earlier one is running.
 - That a time within the margin after a delay gets the same value as the delay itself.

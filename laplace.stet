@@ -55,7 +55,8 @@ pub InvalidInput is Shown {
   fn text(self) -> Text {
     match self {
       :time(at) => "time {at} isn't finite"
-      :singularity(term, at) => "singularity {at} of term {term} isn't finite"
+      :singularity(term, at) =>
+        "singularity {at} of term {term} isn't finite, or is a row whose gap isn't above 0"
       :delay(term, at) => "delay {at} of term {term} starts before time 0, or isn't finite"
       :tolerance => "a tolerance has to be finite, and can't be negative"
       :max_evaluations =>
@@ -324,7 +325,7 @@ fn Delay.age_at(self, time: F64) -> F64 {
 }
 
 fn check_term(term: Int, singularities: [Singularity], delays: [Delay]) fails InvalidInput {
-  if singularities.find_where(each => not each.place().is_finite()) is some(at) {
+  if singularities.find_where(each => not each.is_valid()) is some(at) {
     fail :singularity(term, at)
   }
 
@@ -357,7 +358,8 @@ spec fn is_valid_request(times: [F64], options: Options) -> Bool {
 spec fn is_valid_term(singularities: [Singularity], delays: [Delay]) -> Bool {
   (every singularity in singularities {
     match singularity {
-      :point(s) | :row(s) => s.re.is_finite() and s.im.is_finite()
+      :point(s) => s.re.is_finite() and s.im.is_finite()
+      :row(rightmost, gap) => rightmost.is_finite() and 0.0 < gap < F64.infinity()
     }
   })
     and every delay in delays {

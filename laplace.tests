@@ -65,7 +65,7 @@ test "the value at a start is found once, for all the times and delays that need
 
 test "a row takes all of the caller's evaluations, even if fewer would seem to do" {
   max_evaluations = each(300, 1_001, 25_000)
-  count = evaluations_for([1.5], [:row(Complex(0.0))], options: Options { max_evaluations })
+  count = evaluations_for([1.5], [:row(0.0, 1.0)], options: Options { max_evaluations })
   expect max_evaluations - 1 <= count <= max_evaluations
 }
 
@@ -96,9 +96,13 @@ test "a square wave isn't doubtful late in a band, where rounding is magnified m
 }
 
 test "a square wave isn't taken for a sine, late on when its poles are many terms apart" {
-  for answer in invert(square_wave, [100.5, 200.5, 400.25, 1_000.5], square_wave_poles) {
+  by_default = invert(square_wave, [100.5, 200.5, 400.25], square_wave_poles)
+  options = Options { max_evaluations: 40_000 }
+  for answer in by_default + invert(square_wave, [1_000.5], square_wave_poles, options: options) {
     expect answer.value.is_near(1.0, answer.error) and answer.error < 1.0
   }
+
+  expect invert(square_wave, [1_000.5], square_wave_poles)[0].value.is_nan()
 }
 
 test "an oscillation that's too high for the contour is followed until it has died away" {
@@ -467,7 +471,9 @@ test "a refusal says which term is at fault" {
 test "input that has no meaning is refused" {
   bad = each(F64.nan(), F64.infinity(), -F64.infinity())
   expect invert(sine, [1.0, bad]) fails :time(1)
-  expect invert(sine, [1.0], [:row(Complex(0.0, bad))]) fails :singularity(0, 0)
+  expect invert(sine, [1.0], [:point(Complex(0.0, bad))]) fails :singularity(0, 0)
+  expect invert(sine, [1.0], [:row(0.0, bad)]) fails :singularity(0, 0)
+  expect invert(sine, [1.0], [:row(bad, 1.0)]) fails :singularity(0, 0)
   for delay in [Delay { time: bad }, Delay { time: -1.0 }, Delay { time: 1.0, weight: bad }] {
     expect invert(sine, [1.0], delays: [Delay { time: 0.0 }, delay]) fails :delay(0, 1)
   }

@@ -35,7 +35,7 @@ fn main() {
 
   hum = Term {
     transform: ripple,
-    singularities: [:row(Complex(0.0, 3.14159))],
+    singularities: [:row(rightmost: 0.0, gap: 6.3)],
     delays: [Delay { time: 10.0, weight: 0.1 }],
   }
 

@@ -113,7 +113,7 @@ pub spec fn is_too_high(singularities: [Singularity], exponent: Int, evaluations
   any singularity in singularities {
     match singularity {
       :point(s) => s.im.abs().ldexp(exponent) > F64(evaluations) / 9.9
-      :row(_) => true
+      :row(_, _) => true
     }
   }
 }

@@ -77,7 +77,7 @@ test "any contour goes once round each declared point, and only a high point rul
 
 test "there's no contour round an endless row, or a point that's too high for the limit" {
   expect plan_for(0.001, square_wave_poles) is none
-  expect plan_for(0.001, [:point(Complex(0.0)), :row(Complex(0.0))]) is none
+  expect plan_for(0.001, [:point(Complex(0.0)), :row(0.0, 1e-9)]) is none
   expect plan_for(0.9, [:point(Complex(-1.0, 400.0))]) is not none
   expect plan_for(0.9, [:point(Complex(-1.0, 401.0))]) is none
   expect plan_for(0.9, [:point(Complex(-1.0, -401.0))]) is none

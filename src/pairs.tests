@@ -71,4 +71,4 @@ pub fn Pair.singularities(self) -> List<Singularity> {
 // This is 1 until time 1, then -1 until time 2, and so on.
 pub fn square_wave(s: Complex) -> Complex { (s / 2).tanh() / s }
 
-pub const square_wave_poles: List<Singularity> = [:row(Complex(0.0, pi))]
+pub const square_wave_poles: List<Singularity> = [:row(rightmost: 0.0, gap: 2.0 * pi)]

@@ -9,7 +9,7 @@
 import math { pi, tau }
 import ./band { Band, Estimate, has_stalled }
 import ./complex { Complex }
-import ./singularities { Singularity, has_row, top_frequency }
+import ./singularities { Singularity, top_frequency }
 
 // In a band's units. The next period leaks in by exp(-damping * period), which is 2e-15, and
 // rounding is magnified by up to exp(damping), which is 5,000. The damping isn't a round number, so
@@ -32,14 +32,21 @@ const approach = pi / 6.0
 // Once exp(s t) would underflow there, it's measured at this real part, where that's about 1e-44.
 const late_approach = -64.0 * pi
 
+// A faded row is measured along a line this share of the way to it. That's nearer than for a point,
+// since a pole may be well above or below the nearest sample.
+const row_approach = pi / 4.5
+
 type Width = Int where it > 0
 
 pub type Series {
   band: Band,
-  // The local frequencies at which the function may have a part, including 0.
+  // The local frequencies of the points that haven't faded, and 0.
   frequencies: List<F64>,
-  // The local places of the faded singularities that the series stops short of.
+  // How many terms span the widest gap of the rows that haven't faded.
+  gap_terms: Int,
+  // The local places of the faded points that the series stops short of.
   left_out: List<Complex>,
+  faded_rows: List<FadedRow>,
   // How many terms are taken in full, to get past the declared oscillations.
   lead: Int,
   // How many partial sums the first average covers. Each later one covers twice as many.
@@ -52,6 +59,10 @@ pub type Series {
   rounds: List<Round> = [],
 }
 
+// The first gap of a row that the series stops short of, from the local place `start` upward. No
+// step is longer than the row's distance from the imaginary axis.
+type FadedRow { start: Complex, step: F64, count: Int }
+
 // The coefficients that turn the previous average into the next, and the sum of their sizes.
 type Round { coefficients: List<Complex>, size: F64 }
 
@@ -59,19 +70,44 @@ type Round { coefficients: List<Complex>, size: F64 }
 // on an answer that leaves them out.
 pub fn Series.plan(band: Band, singularities: [Singularity], max_evaluations: Int) -> Series? {
   lasting = singularities.filter(singularity => not has_faded(singularity, band))
-  frequencies = lasting.map(singularity => band.local_rate(singularity.place().im.abs())) + [0.0]
-  top = band.local_rate(top_frequency(lasting))
+  points = lasting.filter(singularity => singularity is :point(_))
+  rows = lasting.filter(singularity => singularity is :row(_, _))
+  frequencies = points.map(point => local_place(point, band).im) + [0.0]
+  top = band.local_rate(top_frequency(points))
+  gap = band.local_rate(top_frequency(rows))
   lead = try (top / spacing + least_lead).ceil().to_int(0, max_evaluations)
-  left_out =
-    singularities.map(singularity => local_place(singularity, band)).filter(place => place.im > top)
-  max_width = max_evaluations - lead - frequencies.size - left_out.size
+  gap_terms = try (gap / spacing).round().to_int(0, max_evaluations)
+
+  var left_out = List<Complex>(), faded_rows = List<FadedRow>()
+  for singularity in singularities {
+    if not has_faded(singularity, band) { continue }
+    place = local_place(singularity, band)
+    if singularity is :row(_, _) {
+      faded_rows.push(try FadedRow.plan(singularity, band, top, max_evaluations))
+    } else if place.im > top {
+      left_out.push(place)
+    }
+  }
+
+  measurements = frequencies.size + gap_terms + left_out.size + faded_rows.sum(row => row.count + 1)
+  max_width = max_evaluations - lead - measurements
   if max_width / 2 < narrowest_width { return none }
 
-  // Two short averages could agree only because both stop before a row's next pole. So a row gets
-  // every evaluation that's allowed, which has to be enough for its first few poles.
-  if has_row(lasting) and max_width / 8 < lead { return none }
-  first_width = if has_row(lasting) { max_width / 2 } else { narrowest_width }
-  Series { band, frequencies, left_out, lead, first_width, max_width, noise: band.noise(top) }
+  // Two averages could agree only because none of a row's poles lies between them. So a row gets
+  // every evaluation that's allowed, which has to be enough to put a few there.
+  if not rows.is_empty() and max_width / 8 < max(lead, gap_terms) { return none }
+  first_width = if rows.is_empty() { narrowest_width } else { max_width / 2 }
+  noise = band.noise(max(top, gap))
+  Series { band, frequencies, gap_terms, left_out, faded_rows, lead, first_width, max_width, noise }
+}
+
+// Returns none if the gap has too many steps to measure. The count is found in the caller's units,
+// since the band's may overflow.
+fn FadedRow.plan(row: Singularity, band: Band, top: F64, max_evaluations: Int) -> FadedRow? {
+  steps = row.place().im / (band.growth_rate - row.place().re)
+  count = try (steps + 1.0).floor().to_int(1, max_evaluations)
+  place = local_place(row, band)
+  FadedRow { start: Complex(place.re, top), step: place.im / F64(count), count }
 }
 
 // A part of the function that has decayed by exp(-100) when the band starts is usually far below
@@ -126,7 +162,14 @@ fn undamping(local_time: F64) -> F64 { (damping * local_time).exp() * 2.0 / peri
 fn Series.measure_leak(self, transform: fn(Complex) -> Complex) -> F64 {
   slight = damping / 8.0
   size = @frequencies.sum(frequency => @band.sample(transform, Complex(slight, frequency)).abs())
-  2.0 * size * (slight * (period + 1.0) - damping * period).exp()
+
+  // A row's first pole may be anywhere in its gap.
+  var row_size = 0.0
+  for k in 1..=@gap_terms {
+    row_size = max(row_size, @band.sample(transform, Complex(slight, spacing * F64(k))).abs())
+  }
+
+  2.0 * (size + row_size) * (slight * (period + 1.0) - damping * period).exp()
 }
 
 // Allows for the faded parts, since a repeated pole's power of time can make up for its decay.
@@ -148,6 +191,29 @@ fn Series.measure_part(self, transform: fn(Complex) -> Complex, place: Complex, 
   2.0 * radius * @band.sample(transform, Complex(re, place.im)).abs() * fading(re)
 }
 
+// Any gap holds a pole that isn't far weaker than those above it, but it may be anywhere there. So
+// each sample stands for a pole as far away as the nearest one can be.
+fn Series.measure_faded_row(self, transform: fn(Complex) -> Complex, row: FadedRow) -> F64 {
+  re = row_approach * row.start.re
+  radius = (re - row.start.re).hypot(row.step / 2.0)
+  reach = row.start.re + radius
+  var total = 0.0
+  for k in 0..row.count {
+    im = row.start.im + row.step * (F64(k) + 0.5)
+    size = @band.sample(transform, Complex(re, im)).abs()
+    if not size.is_finite() {
+      // No pole is to blame if the formula can't be evaluated at so high a frequency at all.
+      is_too_high = not @band.sample(transform, Complex(damping, im)).is_finite()
+      return if is_too_high and fading(reach) == 0.0 { total } else { F64.infinity() }
+    }
+
+    // A huge sample can make up for a weight that would underflow by itself.
+    total += 2.0 * radius * (size.ln() + reach * 0.5).exp()
+  }
+
+  total
+}
+
 fn Series.add_round(edit self, transform: fn(Complex) -> Complex, width: Int) {
   for k in @samples.size..@lead + width {
     @samples.push(@band.sample(transform, Complex(damping, spacing * F64(k))))
@@ -160,7 +226,9 @@ fn Series.add_round(edit self, transform: fn(Complex) -> Complex, width: Int) {
 
   coefficients = List.filled_by(weights.size, k => @samples[k] * weights[k])
   if @rounds.is_empty() {
-    @hidden_error = @measure_leak(transform) + @measure_left_out(transform)
+    @hidden_error = @measure_leak(transform)
+      + @measure_left_out(transform)
+      + @faded_rows.sum(row => @measure_faded_row(transform, row))
   }
 
   @rounds.push(Round { size: coefficients.sum(c => c.abs()), coefficients })

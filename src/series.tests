@@ -42,7 +42,8 @@ test "the series declines an oscillation that it can't reach, unless that has di
 
 test "the samples that measure faded parts count toward the limit" {
   faded = List.filled_by(50, i => Singularity.point(Complex(-200.0, 1e6 + F64(i))))
-  var series = plan_for(1.0, faded + [:row(Complex(0.0))], 1_000) else panic("it's in reach")
+  var series =
+    plan_for(1.0, faded + [:row(-200.0, 9e3), :row(0.0, 30.0)], 1_000) else panic("it's in reach")
   var evaluations = 0
   _ = series.estimate(s => {
     evaluations += 1

@@ -7,12 +7,23 @@ import ./complex { Complex }
 pub type Singularity =
   // A pole or a branch point. A branch cut may run left from it, or straight to another point.
   | point(Complex)
-  // The lowest of an endless row, such as a periodic function has. None of it is further right.
-  | row(Complex)
+  // An endless row of poles, such as a periodic function has. No real part is over `rightmost`. No
+  // step in frequency is over `gap`, from the real axis to the first pole or from one to the next.
+  // A pole that's far weaker than later ones counts as missing.
+  | row(rightmost: F64, gap: F64)
 
+// For a row, this is as far right and as high as its first pole can be.
 pub fn Singularity.place(self) -> Complex {
   match self {
-    :point(place) | :row(place) => place
+    :point(place) => place
+    :row(rightmost, gap) => Complex(rightmost, gap)
+  }
+}
+
+pub fn Singularity.is_valid(self) -> Bool {
+  match self {
+    :point(place) => place.is_finite()
+    :row(rightmost, gap) => rightmost.is_finite() and gap.is_finite() and gap > 0.0
   }
 }
 
@@ -42,5 +53,5 @@ pub fn top_frequency(singularities: [Singularity]) -> F64 {
 }
 
 pub fn has_row(singularities: [Singularity]) -> Bool {
-  singularities.any(singularity => singularity is :row(_))
+  singularities.any(singularity => singularity is :row(_, _))
 }

@@ -11,7 +11,7 @@ fn main() -> u8 {
       (s / 2).tanh() / s
     },
     [20_000.5],
-    [:row(Complex(0.0, pi))],
+    [:row(rightmost: 0.0, gap: 2.0 * pi)],
     options: Options {
       // Rounding grows with the number of cycles, and its estimate is over 1e-8 by then.
       tolerance: Tolerance { absolute: 1e-6 },

@@ -75,7 +75,7 @@ fn Shape.value_at(self, t: F64) -> F64 {
 fn Shape.singularities(self, unit: F64) -> List<laplace.Singularity> {
   match self {
     :ringing(_, envelope, octave) => [:point(Complex(-envelope.decay(), rate(octave)) / unit)]
-    :square_wave(octave) => [:row(Complex(0.0, pi * rate(octave) / unit))]
+    :square_wave(octave) => [:row(0.0, 2.0 * pi * rate(octave) / unit)]
     :decay(_, _) | :heat_front(_) => []
   }
 }
@@ -117,7 +117,7 @@ fn Problem.answers(self, times: [F64], tolerance: Tolerance = Tolerance {}) -> L
 fn Problem.is_in_reach(self, time: F64) -> Bool {
   @terms().all(term => term.singularities.all(singularity => match singularity {
     :point(place) => place.im * time < 0.75 * F64(@limit - 230)
-    :row(place) => place.im * time < 0.08 * F64(@limit - 300)
+    :row(_, gap) => gap * time < 0.08 * F64(@limit - 300)
   }))
 }
 

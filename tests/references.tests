@@ -36,7 +36,7 @@ test "a Bessel function is trusted only if its branch cuts run left" {
 
 test "the wait in an M/D/1 queue, whose poles have no end, comes from the series alone" {
   exact = [(0.5, 0.5742797354220228), (2.5, 0.14770393318277636), (20.5, 7.740975037280536e-07)]
-  poles: List<Singularity> = [:row(Complex(0.0))]
+  poles: List<Singularity> = [:row(rightmost: 0.0, gap: 8.0)]
   expect_values(s => (1 - 0.3 * s / (s - 0.7 + 0.7 * (-s).exp())) / s, poles, :unconfirmed, exact)
 }
 

@@ -1,7 +1,7 @@
 // Functions whose transforms have an endless row of poles, from their first cycle to long after the
 // series can follow them.
 
-import laplace { Answer, Complex, Options, Singularity }
+import laplace { Answer, Complex, InvalidInput, Options, Singularity, Term }
 import math { pi }
 
 fn is_unknown_or_near(answer: Answer, exact: F64) -> Bool {
@@ -20,14 +20,14 @@ fn stepped_sine(s: Complex) -> Complex {
 }
 
 test "a stepped sine isn't taken for a smooth one, once its steps are out of reach" {
-  row: Singularity = :row(Complex(0.0, 2.0 * pi))
+  row: Singularity = :row(rightmost: 0.0, gap: 60.0 * pi)
   [early, late] = laplace.invert(stepped_sine, [0.3, 130.03], [row]) else panic("two times")
   expect is_unconfirmed_near(early, 0.98078528)
   expect late.verdict is :doubtful and is_unknown_or_near(late, 0.0)
 }
 
 test "a square wave isn't taken for 0, once all of its poles are out of reach" {
-  row: Singularity = :row(Complex(0.0))
+  row: Singularity = :row(rightmost: 0.0, gap: 2.0 * pi)
   [early, late] =
     laplace.invert(s => (s / 2).tanh() / s, [10.5, 10_000.5], [row]) else panic("two times")
   expect is_unconfirmed_near(early, 1.0)
@@ -35,11 +35,51 @@ test "a square wave isn't taken for 0, once all of its poles are out of reach" {
 }
 
 test "the wait in an M/D/1 queue has an answer both before and after its row has died away" {
-  row: Singularity = :row(Complex(-2.45, 7.45))
+  row: Singularity = :row(rightmost: -2.0, gap: 8.0)
   answers =
     laplace.invert(s => (1 - 0.3 * s / (s - 0.7 + 0.7 * (-s).exp())) / s, [2.5, 10.5, 300.5], [row])
 
   for i, exact in [0.14770393, 0.00066425, 0.0] { expect is_unconfirmed_near(answers[i], exact) }
+}
+
+test "a row whose gap isn't above 0 is refused, by its term and position" {
+  term = Term {
+    transform: stepped_sine,
+    singularities: [:row(0.0, 5e-324), :row(0.0, each(0.0, -0.0, -1.0))],
+  }
+
+  expect laplace.invert(stepped_sine, [10.5], term.singularities) fails :singularity(0, 1)
+  expect laplace.invert_sum([Term { transform: stepped_sine }, term], []) fails :singularity(1, 1)
+  expect "{InvalidInput.singularity(1, 2)}"
+    == "singularity 2 of term 1 isn't finite, or is a row whose gap isn't above 0"
+}
+
+test "of several rows, the widest gap that hasn't died away decides how late an answer can be" {
+  rows: List<Singularity> = [:row(0.0, 2.0 * pi), :row(-1.0, 1e3)]
+  answers = laplace.invert(s => (s / 2).tanh() / s, [0.5, 10.5, 140.5], each(rows, rows.reversed()))
+  expect is_unconfirmed_near(answers[0], 1.0) and answers[1].value.is_nan()
+  expect answers[2].value.is_near(1.0, answers[2].error)
+}
+
+test "a gap or a time at the end of the floats' range gives a doubtful answer" {
+  (row, time): (Singularity, F64) = each(
+    (:row(0.0, F64.max_value()), 1.5),
+    (:row(-1.0, F64.max_value()), 1e3),
+    (:row(0.0, 7.0), F64.max_value()),
+  )
+  expect laplace.invert(s => (s / 2).tanh() / s, [time], [row])[0].verdict is :doubtful
+}
+
+test "a long-faded row does no harm, though the formula overflows at its frequency" {
+  // A slab is heated through a cable whose echoes last for a microsecond.
+  slab = laplace.invert(s => 1 / (s * s.sqrt().cosh()), [1.0])[0]
+  driven = laplace.invert(
+    s => 1.5 / ((1 + 0.5 * (-1e-8 * s).exp()) * s * s.sqrt().cosh()),
+    [1.0],
+    [:row(rightmost: 1e8 * 0.5.ln(), gap: 2e8 * pi)],
+  )[0]
+
+  expect is_unconfirmed_near(driven, slab.value)
 }
 
 // Generated functions that hold a level for each unit of time, so that their values are exact.
@@ -58,7 +98,8 @@ type Staircase =
 type Octave = Int where 0 <= it <= 6
 type Limit = Int where 256 <= it <= 3_000
 
-data Wave { staircase: Staircase, damping: Octave?, limit: Limit }
+// The declared gap is 1.7 times wider than it has to be for each step of slack.
+data Wave { staircase: Staircase, damping: Octave?, slack: Octave, limit: Limit }
 
 // The rate at which the levels fade from one step to the next.
 fn Wave.decay(self) -> F64 { @damping.map(octave => 0.5.powi(octave)) else 0.0 }
@@ -107,7 +148,19 @@ fn Wave.level(self, step: Int) -> F64 {
   }
 }
 
-fn Wave.row(self) -> Singularity { :row(Complex(-@decay())) }
+fn Wave.gap(self) -> F64 { 2.0 * pi * 1.7.powi(@slack) }
+fn Wave.row(self) -> Singularity { :row(-@decay(), @gap()) }
+
+// Whether README.md says that there's an answer: early on, or once the row has died away.
+fn Wave.is_in_reach(self, time: F64) -> Bool {
+  has_died_away = @decay() * time > 200.0 and @gap() / @decay() < F64(@limit - 230)
+  has_died_away or @gap() * time < 0.08 * F64(@limit - 300)
+}
+
+// Whether the limit is too low for the gap, with the row still there.
+fn Wave.is_out_of_reach(self, time: F64) -> Bool {
+  @decay() * time < 100.0 and @gap() * time > 0.18 * F64(@limit)
+}
 
 type Sixteenths = Int where 1 <= it <= 15
 
@@ -123,5 +176,7 @@ test "a staircase is within its error estimate, however late the time" (
     rounding = if wave.decay() * answer.time > 100.0 { 1e-14 } else { 0.0 }
     exact = wave.level(steps[i])
     expect answer.value.is_nan() or answer.value.is_near(exact, answer.error + rounding)
+    if wave.is_in_reach(answer.time) { expect not answer.value.is_nan() }
+    if wave.is_out_of_reach(answer.time) { expect answer.verdict is :doubtful }
   }
 }
