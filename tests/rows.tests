@@ -42,6 +42,29 @@ test "the wait in an M/D/1 queue has an answer both before and after its row has
   for i, exact in [0.14770393, 0.00066425, 0.0] { expect is_unconfirmed_near(answers[i], exact) }
 }
 
+test "a train of pulses or spikes isn't taken to be low, once they're too narrow to resolve" {
+  // The first is on for 1% of each period. The second is a square wave through a capacitor.
+  pulse = laplace.invert(s => rise(0.01 * s) / (s * rise(s)), [200.005], [:row(0.0, 4.0 * pi)])[0]
+  spike = laplace.invert(s => (s / 2).tanh() / (s + 100), [300.001], [:row(0.0, 2.0 * pi)])[0]
+  expect is_unknown_or_near(pulse, 1.0)
+  expect is_unknown_or_near(spike, 2.0 * (-0.1).exp())
+}
+
+test "a row's error isn't lost at a time when the nearest jumps cancel in its estimate" {
+  (staircase, damping, limit, step, offset): (Staircase, Octave?, Limit, Int, F64) = each(
+    (:sine(19), none, 760, 13, 161.0),
+    (:sine(7), none, 1_360, 16, 105.0),
+    (:repeating([1, 2, -3, 2, -1]), none, 1_360, 23, 151.0),
+    (:repeating([-3, 1, 3, -2]), 0, 360, 6, 1.0),
+  )
+
+  wave = Wave { staircase, damping, slack: 0, limit }
+  options = Options { max_evaluations: limit }
+  times = [F64(step) + offset / 256.0]
+  answer = laplace.invert(s => wave.transform(s), times, [wave.row()], options: options)[0]
+  expect answer.value.is_near(wave.level(step), answer.error)
+}
+
 test "a row whose gap isn't above 0 is refused, by its term and position" {
   term = Term {
     transform: stepped_sine,
