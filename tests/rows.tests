@@ -203,3 +203,53 @@ test "a staircase is within its error estimate, however late the time" (
     if wave.is_out_of_reach(answer.time) { expect answer.verdict is :doubtful }
   }
 }
+
+// Something brief happens once in each unit of time, and lasts for 1/2 to 1/20,000 of it.
+type Brevity = Int where 1 <= it <= 16
+type Event = pulse | spike | filtered_pulse
+data Train { event: Event, brevity: Brevity, limit: Limit } where limit >= 400
+
+fn Train.width(self) -> F64 { 0.5 / 1.85.powi(@brevity - 1) }
+
+fn Train.transform(self, s: Complex) -> Complex {
+  x = s * @width()
+  match @event {
+    :pulse => rise(x) / (s * rise(s))
+    :spike => @width() / ((1 + x) * rise(s))
+    :filtered_pulse => rise(x) / (s * (1 + x) * rise(s))
+  }
+}
+
+// Returns the response to one event, at an age that's measured in its widths.
+fn Event.value_at(self, age: F64) -> F64 {
+  match self {
+    :pulse => if age < 1.0 { 1.0 } else { 0.0 }
+    :spike => (-age).exp()
+    :filtered_pulse => (-max(age - 1.0, 0.0)).exp() - (-age).exp()
+  }
+}
+
+fn Train.value_at(self, time: F64) -> F64 {
+  count = time.ceil().to_int() else panic("the time is finite")
+  List.filled_by(count, k => @event.value_at((time - F64(k)) / @width())).sum()
+}
+
+test "a train is within its error estimate, during and around each event, however brief" (
+  train: Train,
+) {
+  // These cycles are in the last bands that have answers, and the times cross a whole cycle.
+  last = (F64(train.limit) / 150.0).ceil()
+  offsets = List.filled_by(30, i => train.width() * F64(2 * i - 19) / 16.0)
+    + List.filled_by(40, i => (F64(i) + 0.3) / 40.0)
+  times = [last, (last / 2.0).ceil()].flat_map(cycle => offsets.map(offset => cycle + offset))
+  options = Options { max_evaluations: train.limit }
+  for answer in laplace.invert(
+    s => train.transform(s),
+    times,
+    [:row(0.0, 4.0 * pi)],
+    options: options,
+  ) {
+    expect is_unknown_or_near(answer, train.value_at(answer.time))
+    if train.brevity == 1 and train.limit > 1_000 { expect not answer.value.is_nan() }
+  }
+}
