@@ -46,7 +46,9 @@ Each `Answer` has its `time`, `value`, an `error` estimate, the methods' `disagr
 
 The contour is skipped for an endless row, and for a point that's too high to enclose within `max_evaluations`. By default that's once the point's frequency times the time passes 1,000 to 2,000. The series alone goes about 15 times as far, and has no such limit once an oscillation has died away.
 
-Times are grouped in bands, from one power of two to the next, and a band shares its evaluations among all of its times and delays. A smooth function takes about 365 evaluations for each band and 3 µs for each time, and is usually right to 12 digits or more of its largest values. A row takes all of `max_evaluations` for each band, and 100 µs for each time. A band with a row takes about 50 bytes of memory for each of `max_evaluations`, which is 1 MB by default and 500 MB at the largest limit. One in which both methods run to the limit can take twice that. A term keeps all of its bands until it's done, so ask for far-apart times in separate calls if the limit is large.
+Times are grouped in bands, from one power of two to the next, and a band shares its evaluations among all of its times and delays. A smooth function takes about 365 evaluations for each band and 3 µs for each time, and is usually right to 12 digits or more of its largest values. A row takes all of `max_evaluations` for each band, and 100 to 200 µs for each time.
+
+A band with a row takes about 50 bytes of memory for each of `max_evaluations`, which is 1 MB by default and 500 MB at the largest limit. One in which both methods run to the limit can take twice that. A term keeps all of its bands until it's done, so ask for far-apart times in separate calls if the limit is large.
 
 Expect doubtful answers beside a jump that isn't a declared delay, before and around a sharp pulse or front, for growth as steep as t^10, and where your formula overflows or loses many digits.
 
@@ -65,7 +67,7 @@ Expect doubtful answers beside a jump that isn't a declared delay, before and ar
 
 **The M/D/1 queue,** at a load ρ and a service time of 1, has its poles where s − ρ + ρ exp(−s) = 0. To find the kth, start from s = 2πik and repeat s ← 2πik − ln(1 − s/ρ). At a load of 0.7 that gives −2.45 + 7.45i, −3.02 + 13.88i and so on. The first is the furthest right and its step is the widest, so declare `:row(rightmost: -2.0, gap: 8.0)`. A gap of 8 is enough at any load. Divide both numbers by any other service time.
 
-**How late an answer can be had.** While a row lasts, there's an answer until its gap times the time since the delay passes somewhere from 1/12 to 1/6 of `max_evaluations`, or less if that's under 1,000. After that it's NaN and doubtful. By default that's time 512 for a square wave of period 2, and time 16 for a sine of period 1 in 32 steps. The largest limit goes 500 times as far. Jumps blur well before then, so that square wave is only within 1e-8 at the middle of its steps until time 64.
+**How late an answer can be had.** While a row lasts, there's an answer until its gap times the time since the delay passes somewhere from 1/12 to 1/6 of `max_evaluations`, or less if that's under 1,000. After that it's NaN and doubtful. By default that's time 512 for a square wave of period 2, and time 16 for a sine of period 1 in 32 steps. The largest limit goes 500 times as far. Jumps blur well before then, so that square wave is only within 1e-8 at the middle of its steps until time 64. A pulse or a spike that has become too narrow to measure is NaN sooner, at the times around it.
 
 A row that's left of 0 has died away once −`rightmost` times the time passes 100 to 200, and then there's an answer however late it is. Checking what's left of it takes `gap` / −`rightmost` evaluations, so `max_evaluations` has to be about 230 more than that.
 
@@ -73,7 +75,7 @@ A row that's left of 0 has died away once −`rightmost` times the time passes 1
 **A term of your formula that cancels to exactly 0 is lost without warning, even from a trusted answer.** That happens at a start, and **can still happen beyond the margin after a delay.** `(s + 2).ln() - (s + 1).ln()` with a delay of 0.001 gives a trusted 0 at time `0.001 + 2e-18`, and should give 1. So write formulas that keep their digits when `s` is large.
 
 An answer that isn't trusted can also miss a smaller loss of digits, and these:
-- Where the contour is skipped, the height of a pulse that's narrower than about 1/200 of its age, or a fast oscillation that has no pole or branch point, as `exp(-1e4 / s) / s` has.
+- Where the contour is skipped, the height of a pulse that's narrower than about 1/200 of its age, or a fast oscillation that has no pole or branch point, as `exp(-1e4 / s) / s` has. A row's pulses are only missed if they're hidden beside a jump, or are very faint.
 - Exactly at a start, a part that's over within about 1e-45, or sooner than your formula can show before it overflows. A slow creep's last 1e-13 of the value can be missed too.
 
 ## What's proved

@@ -6,6 +6,7 @@
 // a Kaiser-like bell in place of Euler's binomial one, which needs a quarter of the terms. They
 // don't depend on the time, so for a whole band the series is one polynomial.
 
+import arrays
 import math { pi, tau }
 import ./band { Band, Estimate, has_stalled }
 import ./complex { Complex }
@@ -42,6 +43,7 @@ pub type Series {
   band: Band,
   // The local frequencies of the points that haven't faded, and 0.
   frequencies: List<F64>,
+  has_lasting_row: Bool,
   // How many terms span the widest gap of the rows that haven't faded.
   gap_terms: Int,
   // The local places of the faded points that the series stops short of.
@@ -57,6 +59,8 @@ pub type Series {
   hidden_error: F64 = 0.0,
   samples: List<Complex> = [],
   rounds: List<Round> = [],
+  // For a row, the coefficients that would turn an average of half the first width into the first.
+  earlier_change: List<Complex> = [],
 }
 
 // The first gap of a row that the series stops short of, from the local place `start` upward. No
@@ -95,10 +99,22 @@ pub fn Series.plan(band: Band, singularities: [Singularity], max_evaluations: In
 
   // Two averages could agree only because none of a row's poles lies between them. So a row gets
   // every evaluation that's allowed, which has to be enough to put a few there.
-  if not rows.is_empty() and max_width / 8 < max(lead, gap_terms) { return none }
-  first_width = if rows.is_empty() { narrowest_width } else { max_width / 2 }
+  has_lasting_row = not rows.is_empty()
+  if has_lasting_row and max_width / 8 < max(lead, gap_terms) { return none }
+  first_width = if has_lasting_row { max_width / 2 } else { narrowest_width }
   noise = band.noise(max(top, gap))
-  Series { band, frequencies, gap_terms, left_out, faded_rows, lead, first_width, max_width, noise }
+  Series {
+    band,
+    frequencies,
+    has_lasting_row,
+    gap_terms,
+    left_out,
+    faded_rows,
+    lead,
+    first_width,
+    max_width,
+    noise,
+  }
 }
 
 // Returns none if the gap has too many steps to measure. The count is found in the caller's units,
@@ -151,8 +167,47 @@ pub fn Series.estimate(edit self, transform: fn(Complex) -> Complex, time: F64) 
   }
 
   // Beside a jump, the change is only about a fifth of the jump, and the error can be half of it.
-  error = (4.0 * change + @noise * size) * undamping(local_time) + @hidden_error
+  var error = (4.0 * change + @noise * size) * undamping(local_time)
+  if @has_lasting_row and change > F64.epsilon() * size {
+    error = max(error, @unresolved_error(local_time, size))
+  }
+
+  error += @hidden_error
   @band.restore(Estimate { value: sum * undamping(local_time), error }, time)
+}
+
+// A row's jumps can be too close together to resolve, and the last change then says too little. So
+// this looks to each side of the time, and compares that change with the one before it.
+fn Series.unresolved_error(edit self, local_time: F64, size: F64) -> F64 {
+  if @earlier_change.is_empty() { @earlier_change = @widening(@first_width) }
+
+  // This is about a third as far as one jump spreads in the last change.
+  shift = 3.0 / F64(@first_width)
+  latest = envelope(@rounds[1].coefficients, local_time, shift)
+  earlier = envelope(@earlier_change, local_time, 2.0 * shift)
+
+  // A jump's changes stay the same size. A narrow pulse's double, with no sign of where they'll
+  // end. Digits that are lost, in the formula or to underflow, make them grow too, but not far.
+  if latest > 1.5 * earlier and latest > 1e-6 * max(size, 1e-300) { return F64.infinity() }
+
+  // Changes that have shrunk a hundredfold come from jumps that are well clear of the time.
+  8.0 * latest * min(100.0 * latest / earlier, 1.0)
+}
+
+// Returns the size of a change around a time. Two jumps can cancel in it at the time itself, but
+// it's then larger on both sides.
+fn envelope(coefficients: [Complex], local_time: F64, shift: F64) -> F64 {
+  times = [local_time - shift, local_time, local_time + shift]
+  turns = arrays.map(times, time => Complex.at_angle(spacing * time))
+
+  // Three sums in one loop take little longer than one, whose steps wait for each other.
+  var sums = [Complex(0.0); 3]
+  for coefficient in reverse coefficients {
+    for i in 0..3 { sums[i] = sums[i] * turns[i] + coefficient }
+  }
+
+  [before, at, after] = arrays.map([0, 1, 2], i => sums[i].abs() * undamping(times[i]))
+  max(at, min(before, after))
 }
 
 fn undamping(local_time: F64) -> F64 { (damping * local_time).exp() * 2.0 / period }
@@ -219,19 +274,30 @@ fn Series.add_round(edit self, transform: fn(Complex) -> Complex, width: Int) {
     @samples.push(@band.sample(transform, Complex(damping, spacing * F64(k))))
   }
 
-  var weights = term_weights(@lead, width)
-  if not @rounds.is_empty() {
-    for k, previous in term_weights(@lead, width / 2) { weights[k] -= previous }
-  }
-
-  coefficients = List.filled_by(weights.size, k => @samples[k] * weights[k])
   if @rounds.is_empty() {
     @hidden_error = @measure_leak(transform)
       + @measure_left_out(transform)
       + @faded_rows.sum(row => @measure_faded_row(transform, row))
   }
 
+  coefficients = if @rounds.is_empty() {
+    @weighted(term_weights(@lead, width))
+  } else {
+    @widening(width)
+  }
+
   @rounds.push(Round { size: coefficients.sum(c => c.abs()), coefficients })
+}
+
+// Returns the coefficients that turn an average of half this width into one of this width.
+fn Series.widening(self, width: Int) -> List<Complex> {
+  var weights = term_weights(@lead, width)
+  for k, previous in term_weights(@lead, width / 2) { weights[k] -= previous }
+  @weighted(weights)
+}
+
+fn Series.weighted(self, weights: [F64]) -> List<Complex> {
+  List.filled_by(weights.size, k => @samples[k] * weights[k])
 }
 
 // Returns each term's share in the average of `width` partial sums, the first of which has just

@@ -56,6 +56,7 @@ test "a row's error isn't lost at a time when the nearest jumps cancel in its es
     (:sine(7), none, 1_360, 16, 105.0),
     (:repeating([1, 2, -3, 2, -1]), none, 1_360, 23, 151.0),
     (:repeating([-3, 1, 3, -2]), 0, 360, 6, 1.0),
+    (:repeating([3, -1, -2]), 1, 1_360, 30, 153.0),
   )
 
   wave = Wave { staircase, damping, slack: 0, limit }
@@ -63,6 +64,13 @@ test "a row's error isn't lost at a time when the nearest jumps cancel in its es
   times = [F64(step) + offset / 256.0]
   answer = laplace.invert(s => wave.transform(s), times, [wave.row()], options: options)[0]
   expect answer.value.is_near(wave.level(step), answer.error)
+}
+
+test "samples that have all but underflowed aren't taken for a narrow pulse" {
+  wave = Wave { staircase: :echoes(359), damping: 3, slack: 1, limit: 1_746 }
+  options = Options { max_evaluations: wave.limit }
+  answer = laplace.invert(s => wave.transform(s), [2.25], [wave.row()], options: options)[0]
+  expect is_unconfirmed_near(answer, 0.0)
 }
 
 test "a row whose gap isn't above 0 is refused, by its term and position" {
@@ -250,6 +258,8 @@ test "a train is within its error estimate, during and around each event, howeve
     options: options,
   ) {
     expect is_unknown_or_near(answer, train.value_at(answer.time))
-    if train.brevity == 1 and train.limit > 1_000 { expect not answer.value.is_nan() }
+    if train.brevity == 1 and 4.0 * pi * answer.time < 0.08 * F64(train.limit - 300) {
+      expect not answer.value.is_nan()
+    }
   }
 }
