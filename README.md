@@ -41,7 +41,7 @@ Each `Answer` has its `time`, `value`, an `error` estimate, the methods' `disagr
 | Verdict | Meaning |
 |-|-|
 | `trusted` | The methods agree and the error is within tolerance, or nothing has started and the value is exactly 0. |
-| `unconfirmed` | The error is within tolerance, but only one method applied. Either the contour was skipped, or the time is exactly at a start. |
+| `unconfirmed` | The error is within tolerance, but only one method applied. Either the contour was skipped, or the time is at a start, which gets the value just after it. |
 | `doubtful` | The disagreement or the error is beyond tolerance. The value may be NaN. |
 
 The contour is skipped for an endless row, and for a point that's too high to enclose within `max_evaluations`. By default that's once the point's frequency times the time passes 1,000 to 2,000. The series alone goes about 15 times as far, and has no such limit once an oscillation has died away.
