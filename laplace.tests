@@ -350,7 +350,7 @@ test "a start is found beyond the fastest growth that's declared" {
 test "a later copy changes nothing before its delay" {
   early = Delay { time: 0.25 }
   late = Delay { time: 2.0, weight: 1e300 }
-  times = [0.1, 1.0, 1.999]
+  times = [0.1, 1.0, 1.999, 2.0.nextafter(0.0)]
   alone = invert(charging, times, delays: [early])
   expect invert(charging, times, delays: each([early, late], [late, early])) == alone
 }
