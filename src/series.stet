@@ -6,7 +6,6 @@
 // a Kaiser-like bell in place of Euler's binomial one, which needs a quarter of the terms. They
 // don't depend on the time, so for a whole band the series is one polynomial.
 
-import arrays
 import math { pi, tau }
 import ./band { Band, Estimate, has_stalled }
 import ./complex { Complex }
@@ -198,7 +197,7 @@ fn Series.unresolved_error(edit self, local_time: F64, size: F64) -> F64 {
 // it's then larger on both sides.
 fn envelope(coefficients: [Complex], local_time: F64, shift: F64) -> F64 {
   times = [local_time - shift, local_time, local_time + shift]
-  turns = arrays.map(times, time => Complex.at_angle(spacing * time))
+  turns = times.map(time => Complex.at_angle(spacing * time))
 
   // Three sums in one loop take little longer than one, whose steps wait for each other.
   var sums = [Complex(0.0); 3]
@@ -206,8 +205,8 @@ fn envelope(coefficients: [Complex], local_time: F64, shift: F64) -> F64 {
     for i in 0..3 { sums[i] = sums[i] * turns[i] + coefficient }
   }
 
-  [before, at, after] = arrays.map([0, 1, 2], i => sums[i].abs() * undamping(times[i]))
-  max(at, min(before, after))
+  sizes = List.filled_by(3, i => sums[i].abs() * undamping(times[i]))
+  max(sizes[1], min(sizes[0], sizes[2]))
 }
 
 fn undamping(local_time: F64) -> F64 { (damping * local_time).exp() * 2.0 / period }
