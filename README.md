@@ -65,7 +65,7 @@ Expect doubtful answers beside a jump that isn't a declared delay, before and ar
 | A sine that's held in 32 steps | 1, 31, 33, 63, … | 30 × 2π/T |
 | Any levels that are held in N equal steps | They repeat after N, more weakly | N × 2π/T is enough |
 
-**The M/D/1 queue,** at a load ρ and a service time of 1, has its poles where s − ρ + ρ exp(−s) = 0. To find the kth, start from s = 2πik and repeat s ← 2πik − ln(1 − s/ρ). At a load of 0.7 that gives −2.45 + 7.45i, −3.02 + 13.88i and so on. The first is the furthest right and its step is the widest, so declare `:row(rightmost: -2.0, gap: 8.0)`. A gap of 8 is enough at any load. Divide both numbers by any other service time.
+**The M/D/1 queue,** at a load ρ and a service time of 1, has its poles where s − ρ + ρ exp(−s) = 0. To find the kth, start from s = 2πik and repeat s ← 2πik − ln(1 − s/ρ). At a load of 0.7 that gives −2.45 + 7.45i, −3.02 + 13.88i and so on. The first is the furthest right and its step is the widest, so declare `:row(rightmost: -2.0, gap: 8.0)`. A gap of 8 is enough at any load. Divide both numbers by any other service time. The usual formula cancels near the origin, so a late answer can be out by more than its error, as it is by 1e-13 at time 300.
 
 **How late an answer can be had.** While a row lasts, there's an answer until its gap times the time since the delay passes somewhere from 1/12 to 1/6 of `max_evaluations`, or less if that's under 1,000. After that it's NaN and doubtful. By default that's time 512 for a square wave of period 2, and time 16 for a sine of period 1 in 32 steps. The largest limit goes 500 times as far. Jumps blur well before then, so that square wave is only within 1e-8 at the middle of its steps until time 64. A pulse or a spike that has become too narrow to measure is NaN sooner, at the times around it.
 
