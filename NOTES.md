@@ -1,8 +1,7 @@
 # Notes
 
 ## Open questions about the spec
-- **Should a row that has died away get an answer, if its gap is too wide to search?** A pole that's repeated dozens of times outlasts its decay, and a row no longer says where its first pole is. So the gap is sampled in steps of the row's rate of decay. If that takes more evaluations than the limit allows, the answer is NaN and doubtful however late it is, which keeps rule 8. By default that's a gap of about 20,000 times the decay. The alternative is to answer, and leave such poles out of rule 8.
-- **Does rule 8 have rule 5's limits?** It's taken to, since no gap makes a narrow pulse show beside a larger jump. Nor does one show a faint, fast periodic part whose poles are no stronger than a slower part's. So each periodic part is taken to be a row of its own, with its own gap.
+There are none.
 
 ## Rules that must always hold
 1. Each time that I ask for gets exactly one answer, in the order that I gave.
@@ -11,8 +10,12 @@
 4. An answer is trusted only if both methods agree on it within my tolerance. If they disagree by more, it's doubtful.
 5. If I've declared the singular points and delays truthfully, and my formula keeps its digits, an answer is within its error estimate of the true value. That leaves out what no sample can show, which README.md lists as limits: a term that cancels to 0; where the contour is skipped, a very narrow pulse, or a fast oscillation with no pole or branch point; and at a start, a part that's over too soon, or the last of a slow creep.
 6. Sharing evaluations never changes an answer: a time gets the same one whichever other times I ask for.
-7. A time that's after a delay by no more than 1e-15 times that delay counts as exactly at it. So it's never trusted, unless that copy has no weight.
-8. If I declare a row truthfully, and my formula keeps its digits, rule 5 holds however late the time. Where the limit on evaluations is too low for its gap, and it hasn't died away, the answer is doubtful.
+7. A time that's after a delay by no more than 1e-15 times that delay counts as exactly at it. So it's never trusted, unless that copy has no weight. For a driven term, rule 9 replaces this.
+8. If I declare a row truthfully, and my formula keeps its digits, rule 5 holds however late the time. Where the limit on evaluations is too low for its gap, and it hasn't died away, the answer is doubtful. This has rule 5's limits, and each periodic part is a row of its own, with its own gap.
+9. A corner of a drive is at its time, plus the delay, plus whole periods, unrounded. A time within 1e-15 times that place, on either side, counts as at the earliest such corner, unless it's before the delay. At a jump I get the value just after it, which is never trusted. At any other corner I get the value just before it.
+10. Until its input first leaves 0, a driven term adds exactly nothing.
+11. If my input doesn't repeat, adding corners to its end never changes an answer, even in the last digit, for a time that counts as before its old end.
+12. A driven answer is within its error estimate, as any other is, and is trusted only if both methods agree on every part of it, however many cycles came before.
 
 ## Other rules
 - An answer that only one method gave is `unconfirmed` if its error is within tolerance, and is never trusted.
@@ -24,6 +27,10 @@
 - The value comes from the method with the smaller error estimate. If the methods differ by more than their estimates, it comes from the series.
 - If the series can't reach a declared oscillation either, the value is NaN and the error is infinite. The same goes for a start at which the function is unbounded, or is seen to be still changing within about 1e-45 of it, or as near to it as the formula can show before it overflows.
 - The series leaves out an oscillation that has decayed by exp(-100), and counts what's left of it in the error. That takes one of the band's evaluations for each such point, and a pole that's repeated dozens of times can be doubtful for long after. A row whose poles are repeated over about 600 times can stay doubtful for good.
+- A row that has died away is NaN and doubtful, however late it is, if its gap is too wide to search within the limit on evaluations. By default that's a gap of about 20,000 times the decay.
 - An impulse at a function's start isn't reported. Later times get the rest of the function.
 - The tolerance decides only the verdicts, and never the values. However wide it is, an infinite error is doubtful.
 - The value at a start takes up to 64 evaluations of its own for each term.
+- Sharp edges and many cycles don't make a driven answer doubtful where the response stays modest, and the work for one time doesn't grow in proportion to the cycles.
+- More than a billion periods after its delay, a driven copy that has left 0 is NaN and doubtful.
+- A drive is refused, even if no times are asked for, if a corner's time or level isn't finite, or its time is negative, earlier than the one before, or later than the period. So is a period that isn't finite, or isn't above 0.
