@@ -3,6 +3,8 @@
 
 pub module
 
+part driven
+
 import ./src/answer { Finding }
 import ./src/complex
 import ./src/contour { is_low_enough, is_too_high }

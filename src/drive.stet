@@ -17,12 +17,15 @@ pub data Segment { start: F64, end: F64, first: F64, last: F64 }
 
 pub fn Segment.width(self) -> F64 { @end - @start }
 
+pub fn Segment.is_zero(self) -> Bool { @first == 0.0 and @last == 0.0 }
+
 // A drive as segments, none of which is empty. They cover one cycle, or if it doesn't repeat, all
 // time from its first corner. They're numbered on through the cycles, and corner n starts segment
 // n.
 pub type Input {
   pub readonly segments: List<Segment>,
   pub readonly period: F64?,
+  pub readonly is_always_zero: Bool,
   // This is 1 if the first cycle starts before its first corner.
   first_corner: Int,
 }
@@ -45,7 +48,13 @@ pub fn Input.new(drive: Drive) -> Input {
   }
 
   starts_late = drive.period is not none and (drive.corners.first() else end).time > 0.0
-  Input { segments, period: drive.period, first_corner: if starts_late { 1 } else { 0 } }
+  is_always_zero = segments.all(segment => segment.is_zero())
+  Input {
+    segments,
+    period: drive.period,
+    is_always_zero,
+    first_corner: if starts_late { 1 } else { 0 },
+  }
 }
 
 pub fn Input.segment(self, number: Int) -> Segment { @segments[number % @segments.size] }

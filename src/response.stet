@@ -1,0 +1,63 @@
+// A system's response to an input. Each part of the input is inverted as a transform of its own,
+// which is the system's times that of the part's shape.
+
+import ./answer { Finding }
+import ./band { unknown }
+import ./complex { Complex }
+import ./drive { Input }
+import ./inverse { Inverse }
+import ./parts { Part, Shape, parts_at }
+import ./singularities { Singularity }
+import ./spectrum { spectrum }
+
+// Every call on a Response has to be given the same transfer function.
+pub type Response {
+  input: Input,
+  singularities: List<Singularity>,
+  max_evaluations: Int,
+  inverses: Map<Shape, Inverse> = Map(),
+  // The transfer function's values, by the bits of s. Every shape asks for the same ones in a band.
+  samples: Map<(u64, u64), Complex> = Map(),
+}
+
+pub fn Response.new(
+  take input: Input,
+  singularities: [Singularity],
+  max_evaluations: Int,
+) -> Response {
+  Response { input, singularities, max_evaluations }
+}
+
+// Adds a copy of the response to a finding. The time can't be before the copy's delay.
+pub fn Response.add_copy(
+  edit self,
+  edit finding: Finding,
+  transfer: fn(Complex) -> Complex,
+  time: F64,
+  delay: F64,
+  weight: F64,
+) {
+  if @input.is_always_zero { return }
+  position = @input.position(time, delay) else {
+    finding = finding.plus(Finding.unconfirmed(unknown, :series), weight)
+    return
+  }
+
+  for part in parts_at(@input, position) {
+    finding = finding.plus(@invert(transfer, part), weight * part.weight)
+  }
+}
+
+fn Response.invert(edit self, transfer: fn(Complex) -> Complex, part: Part) -> Finding {
+  edit inverse =
+    @inverses.get_or_insert_by(part.shape, () => Inverse(@singularities, @max_evaluations))
+  inverse.at(s => sample(edit @samples, transfer, s) * spectrum(part.shape, s), part.age)
+}
+
+fn sample(
+  edit samples: Map<(u64, u64), Complex>,
+  transfer: fn(Complex) -> Complex,
+  s: Complex,
+) -> Complex {
+  samples.get_or_insert_by((s.re.bits(), s.im.bits()), () => transfer(s))
+}

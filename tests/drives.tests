@@ -1,0 +1,140 @@
+// Driven systems, as a user would write them.
+
+import laplace {
+  Answer, Complex, Corner, Delay, Drive, InvalidDrive, InvalidInput, Options, Verdict,
+}
+
+fn drive_of(corners: [(F64, F64)], period: F64? = none) -> Drive {
+  Drive { corners: corners.map(((time, level)) => Corner { time, level }), period }
+}
+
+fn rc(s: Complex) -> Complex { 1 / (s + 1) }
+
+fn high_pass(s: Complex) -> Complex { s / (s + 1) }
+
+// For a value that's known to eight places.
+fn expect_about(answer: Answer, value: F64, verdict: Verdict = :trusted) {
+  expect answer.value.is_near(value, 1e-8)
+  expect answer.verdict == verdict
+}
+
+// For a value that's known in full.
+fn expect_exact(answer: Answer, value: F64, verdict: Verdict = :trusted) {
+  expect answer.value.is_near(value, answer.error)
+  expect answer.verdict == verdict
+}
+
+fn expect_nothing(answer: Answer) {
+  expect answer.value == 0.0 and answer.error == 0.0
+  expect answer.method is :before_start and answer.verdict is :trusted
+}
+
+test "a circuit follows a ramp, and is trusted at its corners" {
+  answers = laplace.invert_driven(rc, drive_of([(1.0, 0.0), (3.0, 2.0)]), [0.5, 1.0, 2.0, 3.0, 5.0])
+  for answer in answers[..2] { expect_nothing(answer) }
+  for i, value in [0.36787944, 1.13533528, 1.88298036] { expect_about(answers[i + 2], value) }
+}
+
+test "until its input leaves 0, a system isn't evaluated" {
+  // The jumps at time 2 cancel.
+  input = drive_of(
+    [(0.0, 0.0), (2.0, 0.0), (2.0, 5.0), (2.0, 0.0), (3.0, 0.0), (4.0, 1.0)],
+    each(none, 9.0),
+  )
+  times = [-1.0, 0.0, 1.0, 2.0, 2.5, 3.0, 3.0.nextafter(4.0)]
+  for answer in laplace.invert_driven(_ => panic("it's at rest"), input, times) {
+    expect_nothing(answer)
+  }
+}
+
+test "an input that's always 0 is exactly 0, however late" {
+  input = drive_of(each([], [(0.5, 0.0)], [(1.0, 4.0)]), 1.0)
+  for answer in laplace.invert_driven(rc, input, [1.0, 3e9]) { expect_nothing(answer) }
+  expect_nothing(laplace.invert_driven(rc, drive_of([]), [1.0])[0])
+}
+
+test "a sawtooth jumps back at the end of each cycle, on whichever side a time has rounded" {
+  sawtooth = drive_of([(0.0, 0.0), (0.1, 1.0)], 0.1)
+  answers = laplace.invert_driven(high_pass, sawtooth, [0.25, 0.3, 0.1 * 3.0])
+  expect_about(answers[0], 0.40005477)
+  expect_about(answers[1], -0.13175038, :unconfirmed)
+  expect answers[2] == Answer { ..answers[1], time: 0.1 * 3.0 }
+}
+
+test "there's no margin before a driven term's delay" {
+  delays = [Delay { time: 0.9 }]
+  answers = laplace.invert_driven(high_pass, drive_of([(0.0, 1.0)]), [0.3 * 3.0, 0.9], [], delays)
+  expect_nothing(answers[0])
+  expect_exact(answers[1], 1.0, :unconfirmed)
+}
+
+test "at a corner with no net jump, the answer is the value just before it" {
+  // This system's response is its input's slope.
+  input = drive_of([(0.0, 0.0), (0.3, 0.6), (0.3, 7.0), (0.3, 0.6), (1.3, -2.4)])
+  answers = laplace.invert_driven(s => s, input, [0.3, 0.1 * 3.0, 0.3 + 1e-12, 1.3, 2.0])
+  for i, slope in [2.0, 2.0, -3.0, -3.0, 0.0] { expect_about(answers[i], slope) }
+}
+
+test "a response that's unbounded just after a jump has no value there" {
+  [at, after] =
+    laplace.invert_driven(s => s.sqrt(), drive_of([(1.0, 1.0)]), [1.0, 2.0]) else panic("two times")
+  expect at.value.is_nan() and at.verdict is :doubtful
+  expect_about(after, 0.56418958)
+}
+
+test "each delay shifts and weights the whole response, and one with no weight is left out" {
+  delays = [
+    Delay { time: 1.0, weight: 3.0 },
+    Delay { time: 3.0, weight: -1.0 },
+    Delay { time: 4.0, weight: 0.0 },
+  ]
+  answers = laplace.invert_driven(rc, drive_of([(0.0, 1.0)]), [0.5, 2.0, 4.0], delays: delays)
+  expect_nothing(answers[0])
+  expect_exact(answers[1], -3.0 * (-1.0).expm1())
+  expect_exact(answers[2], (-1.0).expm1() - 3.0 * (-3.0).expm1())
+}
+
+test "a corner that has no meaning is refused, even if no times are asked for" {
+  bad = each(F64.nan(), F64.infinity(), -F64.infinity())
+  (input, at) = each(
+    (drive_of([(0.0, 0.0), (2.0, 1.0), (1.0, 0.0)]), 2),
+    (drive_of([(0.0, 0.0), (3.0, 1.0)], 2.0), 1),
+    (drive_of([(-1.0, 0.0)]), 0),
+    (drive_of([(0.0, bad)]), 0),
+    (drive_of([(0.0, 0.0), (bad, 0.0), (-1.0, 0.0)]), 1),
+  )
+
+  expect laplace.invert_driven(rc, input, []) fails InvalidDrive.corner(0, at)
+  expect "{InvalidDrive.corner(1, 2)}".starts_with("corner 2 of term 1 ")
+}
+
+test "a period that has no meaning is refused, and so is all that's refused without a drive" {
+  period = each(0.0, -1.0, F64.infinity(), F64.nan())
+  expect laplace.invert_driven(rc, drive_of([(1.0, 1.0)], period), []) fails InvalidDrive.period(0)
+  expect "{InvalidDrive.period(1)}" == "the period of term 1 isn't finite, or isn't above 0"
+
+  input = drive_of([])
+  expect laplace.invert_driven(rc, input, [F64.nan()]) fails InvalidInput.time(0)
+  expect laplace.invert_driven(rc, input, [], [:row(0.0, 0.0)]) fails InvalidInput.singularity(0, 0)
+  expect laplace.invert_driven(rc, input, [], [], [Delay { time: -1.0 }]) fails InvalidInput.delay(
+    0,
+    0,
+  )
+  expect laplace.invert_driven(rc, input, [], options: Options {
+    max_evaluations: 255,
+  }) fails InvalidInput.max_evaluations
+}
+
+test "a program without a drive can still name every refusal" {
+  term = laplace.Term { transform: rc, delays: [Delay { time: -1.0 }] }
+  _ = laplace.invert_sum([term], []) catch refusal {
+    expect match refusal {
+      :delay(_, _) => true
+      :time(_) | :singularity(_, _) | :tolerance | :max_evaluations => false
+    }
+
+    return
+  }
+
+  panic("it should be refused")
+}
