@@ -17,15 +17,14 @@ pub data Segment { start: F64, end: F64, first: F64, last: F64 }
 
 pub fn Segment.width(self) -> F64 { @end - @start }
 
-pub fn Segment.is_zero(self) -> Bool { @first == 0.0 and @last == 0.0 }
-
 // A drive as segments, none of which is empty. They cover one cycle, or if it doesn't repeat, all
 // time from its first corner. They're numbered on through the cycles, and corner n starts segment
 // n.
 pub type Input {
   pub readonly segments: List<Segment>,
   pub readonly period: F64?,
-  pub readonly is_always_zero: Bool,
+  // How many segments aren't 0, of those before each position.
+  nonzero_counts: List<Int>,
   // This is 1 if the first cycle starts before its first corner.
   first_corner: Int,
 }
@@ -47,20 +46,41 @@ pub fn Input.new(drive: Drive) -> Input {
     previous = corner
   }
 
-  starts_late = drive.period is not none and (drive.corners.first() else end).time > 0.0
-  is_always_zero = segments.all(segment => segment.is_zero())
-  Input {
-    segments,
-    period: drive.period,
-    is_always_zero,
-    first_corner: if starts_late { 1 } else { 0 },
+  var nonzero_counts: List<Int> = [0]
+  for at, segment in segments {
+    is_zero = segment.first == 0.0 and segment.last == 0.0
+    nonzero_counts.push(nonzero_counts[at] + if is_zero { 0 } else { 1 })
   }
+
+  starts_late = drive.period is not none and (drive.corners.first() else end).time > 0.0
+  first_corner = if starts_late { 1 } else { 0 }
+  Input { segments, period: drive.period, nonzero_counts, first_corner }
 }
 
 pub fn Input.segment(self, number: Int) -> Segment { @segments[number % @segments.size] }
 
-pub fn Input.level_before(self, corner: Int) -> F64 {
+fn Input.level_before(self, corner: Int) -> F64 {
   if corner == 0 { 0.0 } else { @segment(corner - 1).last }
+}
+
+// Segments that follow each other within one cycle.
+pub data Run { first: Int, count: Int }
+
+// The earlier half's count is a power of two.
+pub fn Run.halves(self) -> (Run, Run) {
+  var count = 1
+  while 2 * count < @count { count *= 2 }
+  (Run { first: @first, count }, Run { first: @first + count, count: @count - count })
+}
+
+pub fn Input.whole(self) -> Run { Run { first: 0, count: @segments.size } }
+
+pub fn Input.width(self, run: Run) -> F64 {
+  @segments[run.first + run.count - 1].end - @segments[run.first].start
+}
+
+pub fn Input.is_zero(self, run: Run) -> Bool {
+  @nonzero_counts[run.first] == @nonzero_counts[run.first + run.count]
 }
 
 // A time that counts as at a corner is at the end of the segment before it.

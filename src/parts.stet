@@ -1,6 +1,11 @@
 // Splits the input so far into parts, whose responses add up to the system's.
+//
+// A step and a ramp at each corner would do, but those of a sharp edge cancel. So a stretch of the
+// input that's short for its age is one part, however many corners it has. The parts grow with
+// their age, and there are about four each time that it doubles.
 
-import ./drive { Input, Position, Segment }
+import ./drive { Input, Position, Run, Segment }
+import ./wide { Wide }
 
 pub type Shape =
   // A level of 1 that goes on for ever.
@@ -8,8 +13,14 @@ pub type Shape =
   // A rise of 1 in each 2 to this power of time, which goes on for ever. With a slope of 1, the
   // transform would underflow in a very sharp edge.
   | ramp(Int)
+  | run(Run)
 
-pub data Part { shape: Shape, age: F64, weight: F64 }
+// A stretch's age is the time since it ended.
+pub data Part { shape: Shape, age: F64, weight: F64 = 1.0 }
+
+// The most that a stretch may last, as a share of its age. Its start is that far beyond its band,
+// where the methods magnify rounding more.
+const widest = 0.25
 
 const silence = Segment { start: 0.0, end: 1.0, first: 0.0, last: 0.0 }
 
@@ -22,18 +33,41 @@ pub fn parts_at(input: Input, position: Position) -> List<Part> {
 
   if position.begun == 0 { return parts }
 
-  // This goes back from the latest corner. The segment after that corner still has to be started.
-  var corner = position.begun - 1, age = position.elapsed, after = input.segment(corner)
+  // This goes back from the latest corner. The line after that corner still has to be started.
+  var corner = position.begun - 1, age = Wide(position.elapsed), after = input.segment(corner)
   while corner > 0 {
-    before = input.segment(corner - 1)
-    add_corner(edit parts, before, after, age)
-    after = before
-    age += before.width()
-    corner -= 1
+    if longest_run(input, corner, widest * age.high) is some(run) {
+      add_corner(edit parts, silence, after, age.high)
+      if not input.is_zero(run) { parts.push(Part { shape: :run(run), age: age.high }) }
+      after = silence
+      age = age.plus(Wide(input.width(run)))
+      corner -= run.count
+    } else {
+      before = input.segment(corner - 1)
+      add_corner(edit parts, before, after, age.high)
+      after = before
+      age = age.plus(Wide(before.width()))
+      corner -= 1
+    }
   }
 
-  add_corner(edit parts, silence, after, age)
+  add_corner(edit parts, silence, after, age.high)
   parts
+}
+
+// Returns the longest run that ends at a corner and is no wider than the limit. Its count is a
+// power of two that divides its position, so that the same few runs serve every time.
+fn longest_run(input: Input, corner: Int, limit: F64) -> Run? {
+  end = (corner - 1) % input.segments.size + 1
+  var longest: Run? = none, count = 1
+  while end % count == 0 {
+    run = Run { first: end - count, count }
+    if input.width(run) > limit { break }
+    longest = run
+    count *= 2
+  }
+
+  longest
 }
 
 // Adds the step and the ramp that turn one segment's line into the next one's.

@@ -8,13 +8,14 @@ import ./drive { Input }
 import ./inverse { Inverse }
 import ./parts { Part, Shape, parts_at }
 import ./singularities { Singularity }
-import ./spectrum { spectrum }
+import ./spectrum { Spectra }
 
 // Every call on a Response has to be given the same transfer function.
 pub type Response {
   input: Input,
   singularities: List<Singularity>,
   max_evaluations: Int,
+  spectra: Spectra = Spectra(),
   inverses: Map<Shape, Inverse> = Map(),
   // The transfer function's values, by the bits of s. Every shape asks for the same ones in a band.
   samples: Map<(u64, u64), Complex> = Map(),
@@ -37,7 +38,7 @@ pub fn Response.add_copy(
   delay: F64,
   weight: F64,
 ) {
-  if @input.is_always_zero { return }
+  if @input.is_zero(@input.whole()) { return }
   position = @input.position(time, delay) else {
     finding = finding.plus(Finding.unconfirmed(unknown, :series), weight)
     return
@@ -51,7 +52,7 @@ pub fn Response.add_copy(
 fn Response.invert(edit self, transfer: fn(Complex) -> Complex, part: Part) -> Finding {
   edit inverse =
     @inverses.get_or_insert_by(part.shape, () => Inverse(@singularities, @max_evaluations))
-  inverse.at(s => sample(edit @samples, transfer, s) * spectrum(part.shape, s), part.age)
+  inverse.at(s => sample(edit @samples, transfer, s) * @spectra.at(@input, part.shape, s), part.age)
 }
 
 fn sample(

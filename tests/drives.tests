@@ -138,3 +138,62 @@ test "a program without a drive can still name every refusal" {
 
   panic("it should be refused")
 }
+
+test "an edge can be as sharp as a float allows" {
+  expect_about(
+    laplace.invert_driven(rc, drive_of([(0.0, 0.0), (1e-9, 1.0)]), [10.0])[0],
+    0.99995460,
+  )
+
+  width = each(1e-9, 1e-20, 1e-200)
+  edge = drive_of([(0.0, 0.0), (width, 1.0)])
+  times = [0.5 * width, width, 3.0 * width, 7.0 * width, 1.0]
+  for answer in laplace.invert_driven(high_pass, edge, times) {
+    risen = min(answer.time, width)
+    expect_exact(answer, -(-risen).expm1() / width * (risen - answer.time).exp())
+  }
+}
+
+test "a tall, narrow pulse acts as an impulse" {
+  pulse = drive_of([(0.0, 0.0), (1e-15, 1e15), (2e-15, 0.0)])
+  expect_about(laplace.invert_driven(rc, pulse, [1.0])[0], 0.36787944)
+}
+
+fn wall(s: Complex) -> Complex { (-s.sqrt()).exp() }
+
+fn log_to(last: Int) -> Drive {
+  drive_of(List.filled_by(last + 1, k => (F64(k), F64(k * k % 11) / 10.0)))
+}
+
+test "a wall is trusted at each time of its log, and a longer log changes no earlier answer" {
+  times = List.filled_by(1_000, k => F64(k + 1))
+  answers = laplace.invert_driven(wall, log_to(1_000), times)
+  expect answers.all(answer => answer.verdict is :trusted)
+  expect_about(answers[0], 0.02798589)
+  expect_about(answers[499], 0.41812561)
+  expect_about(answers[999], 0.35905628)
+  expect laplace.invert_driven(wall, log_to(500), times[..499]) == answers[..499].list()
+}
+
+test "a long log takes no more evaluations than one part in each band" {
+  var count = 0
+  _ = laplace.invert_driven(
+    s => {
+      count += 1
+      wall(s)
+    },
+    log_to(200),
+    List.filled_by(200, k => F64(k + 1)),
+  )
+
+  expect count < 8 * 1_000
+}
+
+test "a stretch in which the input is 0 costs no contour" {
+  // The point is too high for any age over 1,024.
+  quiet =
+    drive_of(List.filled_by(200, k => (10.0 * F64(k), 0.0)) + [(2_000.0, 0.0), (2_000.0, 1.0)])
+  answers =
+    laplace.invert_driven(s => 1 / (s * s + 1), quiet, [2_003.0], [:point(Complex(0.0, 1.0))])
+  expect_exact(answers[0], 1.0 - 3.0.cos())
+}
