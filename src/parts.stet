@@ -13,7 +13,14 @@ pub type Shape =
   // A rise of 1 in each 2 to this power of time, which goes on for ever. With a slope of 1, the
   // transform would underflow in a very sharp edge.
   | ramp(Int)
-  | run(Run)
+  | stretch(Stretch)
+
+// Only a whole cycle is repeated.
+pub data Stretch { run: Run, repeats: Int = 1 }
+
+pub fn Stretch.segments(self) -> Int { @run.count * @repeats }
+
+pub fn Stretch.width(self, input: Input) -> F64 { input.width(@run) * F64(@repeats) }
 
 // A stretch's age is the time since it ended.
 pub data Part { shape: Shape, age: F64, weight: F64 = 1.0 }
@@ -36,12 +43,15 @@ pub fn parts_at(input: Input, position: Position) -> List<Part> {
   // This goes back from the latest corner. The line after that corner still has to be started.
   var corner = position.begun - 1, age = Wide(position.elapsed), after = input.segment(corner)
   while corner > 0 {
-    if longest_run(input, corner, widest * age.high) is some(run) {
+    if longest_stretch(input, corner, widest * age.high) is some(stretch) {
       add_corner(edit parts, silence, after, age.high)
-      if not input.is_zero(run) { parts.push(Part { shape: :run(run), age: age.high }) }
+      if not input.is_zero(stretch.run) {
+        parts.push(Part { shape: :stretch(stretch), age: age.high })
+      }
+
       after = silence
-      age = age.plus(Wide(input.width(run)))
-      corner -= run.count
+      age = age.plus(Wide(stretch.width(input)))
+      corner -= stretch.segments()
     } else {
       before = input.segment(corner - 1)
       add_corner(edit parts, before, after, age.high)
@@ -55,15 +65,26 @@ pub fn parts_at(input: Input, position: Position) -> List<Part> {
   parts
 }
 
-// Returns the longest run that ends at a corner and is no wider than the limit. Its count is a
-// power of two that divides its position, so that the same few runs serve every time.
-fn longest_run(input: Input, corner: Int, limit: F64) -> Run? {
-  end = (corner - 1) % input.segments.size + 1
-  var longest: Run? = none, count = 1
+// Returns the longest stretch that ends at a corner and is no wider than the limit. Lengths go by
+// powers of two, so that the same few shapes serve every time.
+fn longest_stretch(input: Input, corner: Int, limit: F64) -> Stretch? {
+  whole = input.whole()
+  end = (corner - 1) % whole.count + 1
+
+  // Old cycles are never cut, since their pieces could be far larger than their sum.
+  if end == whole.count and input.width(whole) <= limit {
+    all = Stretch { run: whole, repeats: corner / whole.count }
+    if all.width(input) <= limit { return all }
+    var repeats = 1
+    while input.width(whole) * F64(2 * repeats) <= limit { repeats *= 2 }
+    return Stretch { run: whole, repeats }
+  }
+
+  var longest: Stretch? = none, count = 1
   while end % count == 0 {
     run = Run { first: end - count, count }
     if input.width(run) > limit { break }
-    longest = run
+    longest = Stretch { run }
     count *= 2
   }
 

@@ -1,11 +1,12 @@
 // The transforms of the shapes that an input is split into.
 //
-// A run of segments is taken to end at time 0. Its transform is then the integral of its level
+// A stretch of the input is taken to end at time 0. Its transform is then the integral of its level
 // times exp(s x), where x is how long before its end that level was.
 
+import math { tau }
 import ./complex { Complex }
 import ./drive { Input, Run, Segment }
-import ./parts { Shape }
+import ./parts { Shape, Stretch }
 import ./wide { Wide }
 
 // A run's power series is used while |s| times its width is within this reach, where this many
@@ -25,8 +26,25 @@ pub fn Spectra.at(edit self, input: Input, shape: Shape, s: Complex) -> Complex 
   match shape {
     :step => 1 / s
     :ramp(exponent) => 1 / s / Complex(s.re.ldexp(exponent), s.im.ldexp(exponent))
-    :run(run) => @of_run(input, run, s, s.abs())
+    :stretch(Stretch { run, repeats }) =>
+      @of_run(input, run, s, s.abs()) * geometric_sum(s * input.width(run), repeats)
   }
+}
+
+// Returns 1 + exp(z) + exp(2 z) and so on, to this many terms.
+fn geometric_sum(z: Complex, count: Int) -> Complex {
+  if count == 1 { return Complex(1.0) }
+
+  // Near a harmonic both sides of the ratio vanish, so they have to share their angle's rounding.
+  near = Complex(z.re, z.im - tau * (z.im / tau).round())
+  exp_less_one(near * F64(count)) / exp_less_one(near)
+}
+
+// This keeps its digits near 0.
+fn exp_less_one(z: Complex) -> Complex {
+  if z.re.abs() > 1.0 { return z.exp() - 1 }
+  half = Complex.at_angle(z.im / 2.0)
+  Complex(-half.im, half.re) * (2.0 * half.im * z.re.exp()) + z.re.expm1()
 }
 
 // The size is that of s.

@@ -18,7 +18,9 @@ test "a run's transform is right on both sides of where its series gives way to 
   }
 
   var spectra = Spectra()
-  expect (spectra.at(input, :run(Run { first: 0, count: 3 }), s) - integral).abs() < 1e-7 * total
+  expect (
+    spectra.at(input, :stretch(Stretch { run: Run { first: 0, count: 3 } }), s) - integral
+  ).abs() < 1e-7 * total
 }
 
 test "a run whose areas cancel keeps the digits of what's left" {
@@ -26,6 +28,14 @@ test "a run whose areas cancel keeps the digits of what's left" {
   input =
     Input(drive_of([(0.0, 1.0), (0.1, 1.0), (0.1, -1.0), (0.3, -1.0), (0.3, 1.0), (0.4, 1.0)]))
   var spectra = Spectra()
-  area = spectra.at(input, :run(Run { first: 0, count: 3 }), Complex(1e-40)).re
+  area = spectra.at(input, :stretch(Stretch { run: Run { first: 0, count: 3 } }), Complex(1e-40)).re
   expect area.is_near(5.551115123125783e-17, 1e-31)
+}
+
+test "a geometric sum keeps its digits at 0 and at a harmonic" {
+  z = Complex(each(-3.0, -1e-9, 1e-12, 0.01), each(0.0, 1e-10, 2.0, tau, 3.0 * tau + 1e-9))
+  count = each(1, 2, 37)
+  var sum = Complex(0.0)
+  for k in 0..count { sum += (z * F64(k)).exp() }
+  expect (geometric_sum(z, count) - sum).abs() < 1e-11
 }
