@@ -8,6 +8,10 @@ import ./src/response { Response }
 pub type Corner = drive.Corner
 pub type Drive = drive.Drive
 
+// A term of a sum in which some are driven. With a drive, the term's transform is a system's
+// transfer function. Without one, it's an ordinary term.
+pub data DrivenTerm { term: Term, drive: Drive? = none }
+
 // A corner has its term's position and then its own, and a period has its term's. These aren't
 // cases of InvalidInput, since a program that names all of those would no longer compile.
 pub type InvalidDrive = corner(Int, Int) | period(Int)
@@ -42,6 +46,33 @@ pub fn invert_driven(
   response = Response(Input(input), singularities, options.max_evaluations)
   add_driven_term(edit findings, times, transfer, response, delays)
   List.filled_by(times.size, i => findings[i].judge(times[i], options.tolerance))
+}
+
+// Like `invert_sum`, where any of the terms may have a drive.
+pub fn invert_driven_sum(
+  terms: [DrivenTerm],
+  times: [F64],
+  options: Options = Options {},
+) -> List<Answer> fails InvalidInput | InvalidDrive {
+  check_request(times, options)
+  for at, each in terms {
+    check_term(at, each.term.singularities, each.term.delays)
+    if each.drive is some(input) { check_drive(at, input) }
+  }
+
+  var findings = List.filled(times.size, answer.nothing)
+  for each in terms { each.add_to(edit findings, times, options.max_evaluations) }
+  List.filled_by(times.size, i => findings[i].judge(times[i], options.tolerance))
+}
+
+fn DrivenTerm.add_to(self, edit findings: [Finding], times: [F64], max_evaluations: Int) {
+  Term { transform, singularities, delays } = @term
+  if @drive is some(input) {
+    response = Response(Input(input), singularities, max_evaluations)
+    add_driven_term(edit findings, times, transform, response, delays)
+  } else {
+    add_term(edit findings, times, transform, singularities, delays, max_evaluations)
+  }
 }
 
 // Adds a driven term's value at each time to the finding for that time.

@@ -1,7 +1,8 @@
 // Driven systems, as a user would write them.
 
 import laplace {
-  Answer, Complex, Corner, Delay, Drive, InvalidDrive, InvalidInput, Options, Verdict,
+  Answer, Complex, Corner, Delay, Drive, DrivenTerm, InvalidDrive, InvalidInput, Options, Term,
+  Verdict,
 }
 
 fn drive_of(corners: [(F64, F64)], period: F64? = none) -> Drive {
@@ -126,7 +127,7 @@ test "a period that has no meaning is refused, and so is all that's refused with
 }
 
 test "a program without a drive can still name every refusal" {
-  term = laplace.Term { transform: rc, delays: [Delay { time: -1.0 }] }
+  term = Term { transform: rc, delays: [Delay { time: -1.0 }] }
   _ = laplace.invert_sum([term], []) catch refusal {
     expect match refusal {
       :delay(_, _) => true
@@ -275,4 +276,49 @@ test "the work grows with the logarithm of the cycles" {
   )
 
   expect count < 32 * 1_000
+}
+
+fn step(s: Complex) -> Complex { 1 / s }
+
+test "a driven term and an ordinary one add up" {
+  circuit = Term { transform: rc, delays: [Delay { time: 4.0, weight: 3.0 }] }
+  terms = [
+    DrivenTerm { term: circuit, drive: triangle },
+    DrivenTerm { term: Term { transform: step } },
+  ]
+  answers = laplace.invert_driven_sum(terms, [2.0, 1_004.5])
+  expect_about(answers[0], 1.0)
+  expect_about(answers[1], 2.16045665)
+}
+
+test "a term gets the answers that it would by itself, with a drive or without" {
+  (times, delays) = ([0.5, 1.0, 2.0, 20.3, 700.0], [Delay { time: 1.0, weight: 3.0 }])
+  term = Term { transform: rc, singularities: [:point(Complex(-1.0, 1.0))], delays }
+  options = Options { max_evaluations: each(500, 20_000) }
+  expect laplace.invert_driven_sum([DrivenTerm { term }], times, options)
+    == laplace.invert_sum([term], times, options)
+  expect laplace.invert_driven_sum([DrivenTerm { term, drive: square }], times, options)
+    == laplace.invert_driven(rc, square, times, term.singularities, delays, options)
+}
+
+test "a driven term that hasn't left 0 leaves a sum as it is without it" {
+  other = DrivenTerm { term: Term { transform: rc } }
+  waiting = DrivenTerm {
+    term: Term { transform: step },
+    drive: drive_of([(0.0, 0.0), (2.0, 0.0), (3.0, 1.0)]),
+  }
+
+  times = [0.0, 1.0, 2.0]
+  expect laplace.invert_driven_sum(each([other, waiting], [waiting, other]), times)
+    == laplace.invert_driven_sum([other], times)
+}
+
+test "a refused drive is named by its term" {
+  plain = DrivenTerm { term: Term { transform: rc } }
+  late = DrivenTerm { ..plain, drive: drive_of([(0.0, 0.0), (3.0, 1.0)], 2.0) }
+  expect laplace.invert_driven_sum([plain, plain, late], []) fails InvalidDrive.corner(2, 1)
+  endless = DrivenTerm { ..plain, drive: drive_of([], F64.infinity()) }
+  expect laplace.invert_driven_sum([plain, endless], []) fails InvalidDrive.period(1)
+  early = DrivenTerm { term: Term { transform: rc, delays: [Delay { time: -1.0 }] }, drive: square }
+  expect laplace.invert_driven_sum([plain, early], []) fails InvalidInput.delay(1, 0)
 }
