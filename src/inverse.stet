@@ -13,6 +13,8 @@ pub type Inverse {
   pub readonly singularities: List<Singularity>,
   growth_rate: F64,
   pub readonly max_evaluations: Int,
+  // The most slack that the series takes where the contour is skipped.
+  lone_slack: F64,
   // The key is the band's exponent.
   bands: Map<Int, Methods>,
   start: Estimate? = none,
@@ -27,10 +29,20 @@ pub type Inverse {
 
 type Methods { contour: Contour?, series: Series? }
 
-pub fn Inverse.new(singularities: [Singularity], max_evaluations: Int) -> Inverse {
+pub fn Inverse.new(
+  singularities: [Singularity],
+  max_evaluations: Int,
+  lone_slack: F64 = 1.0,
+) -> Inverse {
   require 256 <= max_evaluations <= 10_000_000
 
-  Inverse { singularities, growth_rate: growth_rate(singularities), max_evaluations, bands: Map() }
+  Inverse {
+    singularities,
+    growth_rate: growth_rate(singularities),
+    max_evaluations,
+    lone_slack,
+    bands: Map(),
+  }
 }
 
 // The time is measured from the function's start, so it's never negative.
@@ -65,9 +77,10 @@ pub fn Inverse.at(edit self, transform: fn(Complex) -> Complex, time: F64) -> Fi
   }
 
   band = Band.containing(time, @growth_rate)
-  edit methods = @bands.get_or_insert_by(band.exponent, () => Methods {
-    contour: Contour.plan(band, @singularities, @max_evaluations),
-    series: Series.plan(band, @singularities, @max_evaluations),
+  edit methods = @bands.get_or_insert_by(band.exponent, () => {
+    contour = Contour.plan(band, @singularities, @max_evaluations)
+    slack = if contour is none { @lone_slack } else { 1.0 }
+    Methods { contour, series: Series.plan(band, @singularities, @max_evaluations, slack) }
   })
 
   methods.find(transform, time)

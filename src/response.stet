@@ -10,6 +10,10 @@ import ./parts { Part, Shape, parts_at }
 import ./singularities { Singularity }
 import ./spectrum { Spectra }
 
+// Without the contour, an answer's error is the series' own allowance for rounding, added up over a
+// hundred parts or so. This much slack makes that about a thousand times smaller.
+const lone_slack = 3.0
+
 // Every call on a Response has to be given the same transfer function.
 pub type Response {
   input: Input,
@@ -50,8 +54,10 @@ pub fn Response.add_copy(
 }
 
 fn Response.invert(edit self, transfer: fn(Complex) -> Complex, part: Part) -> Finding {
-  edit inverse =
-    @inverses.get_or_insert_by(part.shape, () => Inverse(@singularities, @max_evaluations))
+  edit inverse = @inverses.get_or_insert_by(
+    part.shape,
+    () => Inverse(@singularities, @max_evaluations, lone_slack),
+  )
   inverse.at(s => sample(edit @samples, transfer, s) * @spectra.at(@input, part.shape, s), part.age)
 }
 

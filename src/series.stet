@@ -40,6 +40,9 @@ type Width = Int where it > 0
 
 pub type Series {
   band: Band,
+  // The period is this many times as long, and the damping and the spacing that much less. That
+  // takes as many times the terms, and magnifies rounding far less. It's 1 if a row lasts.
+  slack: F64,
   // The local frequencies of the points that haven't faded, and 0.
   frequencies: List<F64>,
   has_lasting_row: Bool,
@@ -70,15 +73,19 @@ type FadedRow { start: Complex, step: F64, count: Int }
 type Round { coefficients: List<Complex>, size: F64 }
 
 // Returns none if the series can't get past the declared oscillations, since it would then settle
-// on an answer that leaves them out.
-pub fn Series.plan(band: Band, singularities: [Singularity], max_evaluations: Int) -> Series? {
+// on an answer that leaves them out. It only takes the slack that the limit has room for.
+pub fn Series.plan(
+  band: Band,
+  singularities: [Singularity],
+  max_evaluations: Int,
+  most_slack: F64 = 1.0,
+) -> Series? {
   lasting = singularities.filter(singularity => not has_faded(singularity, band))
   points = lasting.filter(singularity => singularity is :point(_))
   rows = lasting.filter(singularity => singularity is :row(_, _))
   frequencies = points.map(point => local_place(point, band).im) + [0.0]
   top = band.local_rate(top_frequency(points))
   gap = band.local_rate(top_frequency(rows))
-  lead = try (top / spacing + least_lead).ceil().to_int(0, max_evaluations)
   gap_terms = try (gap / spacing).round().to_int(0, max_evaluations)
 
   var left_out = List<Complex>(), faded_rows = List<FadedRow>()
@@ -93,17 +100,25 @@ pub fn Series.plan(band: Band, singularities: [Singularity], max_evaluations: In
   }
 
   measurements = frequencies.size + gap_terms + left_out.size + faded_rows.sum(row => row.count + 1)
+  has_lasting_row = not rows.is_empty()
+  least_terms = top / spacing + least_lead
+
+  // This leaves room to double the width twice.
+  room = F64(max_evaluations - measurements) / (least_terms + F64(4 * narrowest_width + 8))
+  slack = if has_lasting_row or not room > 1.0 { 1.0 } else { min(room, most_slack) }
+  lead = try (slack * least_terms).ceil().to_int(0, max_evaluations)
+  least_width = try (slack * F64(narrowest_width)).ceil().to_int(1, max_evaluations)
   max_width = max_evaluations - lead - measurements
-  if max_width / 2 < narrowest_width { return none }
+  if max_width / 2 < least_width { return none }
 
   // Two averages could agree only because none of a row's poles lies between them. So a row gets
   // every evaluation that's allowed, which has to be enough to put a few there.
-  has_lasting_row = not rows.is_empty()
   if has_lasting_row and max_width / 8 < max(lead, gap_terms) { return none }
-  first_width = if has_lasting_row { max_width / 2 } else { narrowest_width }
+  first_width = if has_lasting_row { max_width / 2 } else { least_width }
   noise = band.noise(max(top, gap))
   Series {
     band,
+    slack,
     frequencies,
     has_lasting_row,
     gap_terms,
@@ -144,7 +159,8 @@ fn fading(re: F64) -> F64 { (re * 0.5).exp() }
 // evaluations run out.
 pub fn Series.estimate(edit self, transform: fn(Complex) -> Complex, time: F64) -> Estimate {
   local_time = @band.local_time(time)
-  turn = Complex.at_angle(spacing * local_time)
+  turn = Complex.at_angle(spacing / @slack * local_time)
+  scale = undamping(local_time / @slack) / @slack
   var sum = 0.0, size = 0.0, change = 0.0, width = @first_width, index = 0
   loop {
     decreases @max_width - width
@@ -166,13 +182,13 @@ pub fn Series.estimate(edit self, transform: fn(Complex) -> Complex, time: F64) 
   }
 
   // Beside a jump, the change is only about a fifth of the jump, and the error can be half of it.
-  var error = (4.0 * change + @noise * size) * undamping(local_time)
+  var error = (4.0 * change + @noise * size) * scale
   if @has_lasting_row and change > F64.epsilon() * size {
     error = max(error, @unresolved_error(local_time, size))
   }
 
   error += @hidden_error
-  @band.restore(Estimate { value: sum * undamping(local_time), error }, time)
+  @band.restore(Estimate { value: sum * scale, error }, time)
 }
 
 // A row's jumps can be too close together to resolve, and the last change then says too little. So
@@ -214,7 +230,7 @@ fn undamping(local_time: F64) -> F64 { (damping * local_time).exp() * 2.0 / peri
 // Allows for what leaks in from the next period, which no change of width would reveal. A sample
 // with little damping shows how large the function's part at that frequency is by then.
 fn Series.measure_leak(self, transform: fn(Complex) -> Complex) -> F64 {
-  slight = damping / 8.0
+  slight = damping / @slack / 8.0
   size = @frequencies.sum(frequency => @band.sample(transform, Complex(slight, frequency)).abs())
 
   // A row's first pole may be anywhere in its gap.
@@ -223,7 +239,7 @@ fn Series.measure_leak(self, transform: fn(Complex) -> Complex) -> F64 {
     row_size = max(row_size, @band.sample(transform, Complex(slight, spacing * F64(k))).abs())
   }
 
-  2.0 * (size + row_size) * (slight * (period + 1.0) - damping * period).exp()
+  2.0 * (size + row_size) * (slight * (period * @slack + 1.0) - damping * period).exp()
 }
 
 // Allows for the faded parts, since a repeated pole's power of time can make up for its decay.
@@ -270,7 +286,7 @@ fn Series.measure_faded_row(self, transform: fn(Complex) -> Complex, row: FadedR
 
 fn Series.add_round(edit self, transform: fn(Complex) -> Complex, width: Int) {
   for k in @samples.size..@lead + width {
-    @samples.push(@band.sample(transform, Complex(damping, spacing * F64(k))))
+    @samples.push(@band.sample(transform, Complex(damping, spacing * F64(k)) / @slack))
   }
 
   if @rounds.is_empty() {

@@ -322,3 +322,17 @@ test "a refused drive is named by its term" {
   early = DrivenTerm { term: Term { transform: rc, delays: [Delay { time: -1.0 }] }, drive: square }
   expect laplace.invert_driven_sum([plain, early], []) fails InvalidInput.delay(1, 0)
 }
+
+test "a lightly damped circuit isn't doubtful after many cycles" {
+  (decay, half) = (each(0.1, 0.05, 0.02, 0.01), each(1.0, 5.0, 50.0))
+  pole = Complex(-decay, 1.0)
+  wave = drive_of([(0.0, 1.0), (half, 1.0), (half, -1.0)], 2.0 * half)
+  times = [1e5, 1e9].map(time => time + 0.25)
+  for answer in laplace.invert_driven(s => 1 / ((s - pole) * (s - pole.conj())), wave, times, [
+    :point(pole),
+  ]) {
+    // Each of the earlier jumps leaves a term of a geometric series.
+    steady = (2 * (pole * 0.25).exp() / (1 + (pole * half).exp()) - 1) / pole
+    expect_exact(answer, steady.im, :unconfirmed)
+  }
+}
