@@ -22,6 +22,30 @@ pub fn Stretch.segments(self) -> Int { @run.count * @repeats }
 
 pub fn Stretch.width(self, input: Input) -> F64 { input.width(@run) * F64(@repeats) }
 
+// Returns the largest size of its level.
+pub fn Stretch.peak(self, input: Input) -> F64 {
+  var peak = 0.0
+  for segment in input.segments[@run.first..@run.first + @run.count] {
+    peak = max(peak, max(segment.first.abs(), segment.last.abs()))
+  }
+
+  peak
+}
+
+// Returns how many segments it has in a unit of time, where they're closest. They're counted eight
+// at a time, so that a sharp edge doesn't pass for a fast wave.
+pub fn Stretch.pace(self, input: Input) -> F64 {
+  count = min(8, @segments())
+  var shortest = F64.infinity()
+  for first in @run.first..@run.first + min(@run.count, @segments() - count + 1) {
+    var span = 0.0
+    for number in first..first + count { span += input.segment(number).width() }
+    shortest = min(shortest, span)
+  }
+
+  F64(count) / shortest
+}
+
 // A stretch's age is the time since it ended.
 pub data Part { shape: Shape, age: F64, weight: F64 = 1.0 }
 

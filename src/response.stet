@@ -2,12 +2,13 @@
 // which is the system's times that of the part's shape.
 
 import ./answer { Finding }
-import ./band { unknown }
+import ./band { Band, Estimate, unknown }
 import ./complex { Complex }
 import ./drive { Input }
 import ./inverse { Inverse }
-import ./parts { Part, Shape, parts_at }
-import ./singularities { Singularity }
+import ./parts { Part, Shape, Stretch, parts_at }
+import ./series { Series }
+import ./singularities { Singularity, growth_rate, has_row }
 import ./spectrum { Spectra }
 
 // Without the contour, an answer's error is the series' own allowance for rounding, added up over a
@@ -50,6 +51,10 @@ pub fn Response.add_copy(
 
   for part in parts_at(@input, position) {
     finding = finding.plus(@invert(transfer, part), weight * part.weight)
+    if has_row(@singularities) and part.shape is :stretch(stretch) {
+      unseen = Estimate { value: 0.0, error: @unseen_error(transfer, stretch, part.age) }
+      finding = finding.plus(Finding.unconfirmed(unseen, :series), weight)
+    }
   }
 }
 
@@ -59,6 +64,26 @@ fn Response.invert(edit self, transfer: fn(Complex) -> Complex, part: Part) -> F
     () => Inverse(@singularities, @max_evaluations, lone_slack),
   )
   inverse.at(s => sample(edit @samples, transfer, s) * @spectra.at(@input, part.shape, s), part.age)
+}
+
+// A row's poles go on beyond the series' reach, where they may ring with a fast input. The series
+// would see neither, and settle on an answer without them.
+fn Response.unseen_error(
+  edit self,
+  transfer: fn(Complex) -> Complex,
+  stretch: Stretch,
+  age: F64,
+) -> F64 {
+  band = Band.containing(age, growth_rate(@singularities))
+  series = Series.plan(band, @singularities, @max_evaluations) else return F64.infinity()
+  width = stretch.width(@input)
+  if not series.has_lasting_row
+      or series.resolves(width, stretch.segments(), stretch.pace(@input)) {
+    return 0.0
+  }
+
+  gain = series.fast_gain(s => sample(edit @samples, transfer, s), age, width)
+  if gain.is_nan() { F64.infinity() } else { gain * stretch.peak(@input) }
 }
 
 fn sample(

@@ -45,7 +45,7 @@ pub type Series {
   slack: F64,
   // The local frequencies of the points that haven't faded, and 0.
   frequencies: List<F64>,
-  has_lasting_row: Bool,
+  pub readonly has_lasting_row: Bool,
   // How many terms span the widest gap of the rows that haven't faded.
   gap_terms: Int,
   // The local places of the faded points that the series stops short of.
@@ -225,6 +225,41 @@ fn envelope(coefficients: [Complex], local_time: F64, shift: F64) -> F64 {
   max(sizes[1], min(sizes[0], sizes[2]))
 }
 
+// Whether the changes can show every jump that a lasting row makes of a stretch of an input. Each
+// of its segments makes one for each of the row's own. They come as closely as `pace` in a unit of
+// time.
+pub fn Series.resolves(self, width: F64, segments: Int, pace: F64) -> Bool {
+  echoes = 1.0 + F64(@gap_terms) * @band.local_time(width) / period
+  F64(segments) * echoes <= 8.0 or @band.local_rate(pace) * echoes <= F64(@first_width) / 8.0
+}
+
+// Returns how much a system with a lasting row may pass of an input that's too fast for the series,
+// and whose level is within 1, from the stretch of this age and width. That's taken to be no more
+// than it passes of the fastest that the series reaches, where any gap holds a pole.
+pub fn Series.fast_gain(self, transfer: fn(Complex) -> Complex, age: F64, width: F64) -> F64 {
+  // A bell over this many terms picks out about half of the stretch's ages.
+  count = (24.0 / @band.local_time(width)).to_int_clamped(narrowest_width, @first_width)
+  weights = List.filled_by(count, k => bell(k, count))
+  first = @lead + 2 * @first_width - count - @gap_terms
+  samples = List.filled_by(count + @gap_terms, k => {
+    @band.sample(transfer, Complex(damping, spacing * F64(first + k)))
+  })
+
+  var largest = 0.0
+  for offset in 0..=@gap_terms by count / 6 {
+    coefficients = List.filled_by(count, k => samples[offset + k] * weights[k])
+    size = [0.0, 0.5, 1.0].sum(share => {
+      local_time = @band.local_time(age + share * width)
+      polynomial(coefficients, Complex.at_angle(spacing * local_time)).abs() * undamping(local_time)
+    })
+
+    largest = max(largest, size)
+  }
+
+  // An impulse of 1 makes a size of a tenth of the count. This leaves a margin of 4.
+  @band.local_rate(40.0 * largest / F64(count)) * (@band.growth_rate * (age + width)).exp()
+}
+
 fn undamping(local_time: F64) -> F64 { (damping * local_time).exp() * 2.0 / period }
 
 // Allows for what leaks in from the next period, which no change of width would reveal. A sample
@@ -320,11 +355,7 @@ fn Series.weighted(self, weights: [F64]) -> List<Complex> {
 fn term_weights(lead: Int, width: Int) -> List<F64> {
   var weights = List.filled(lead + width, 0.0), total = 0.0
   for k in reverse 0..lead + width {
-    if k >= lead {
-      x = F64(2 * (k - lead) + 1) / F64(width) - 1.0
-      total += (steepness * ((1.0 - x * x).sqrt() - 1.0)).exp()
-    }
-
+    if k >= lead { total += bell(k - lead, width) }
     weights[k] = total
   }
 
@@ -333,6 +364,11 @@ fn term_weights(lead: Int, width: Int) -> List<F64> {
   // Every other sample also stands for its mirror image.
   weights[0] /= 2.0
   weights
+}
+
+fn bell(k: Int, width: Int) -> F64 {
+  x = F64(2 * k + 1) / F64(width) - 1.0
+  (steepness * ((1.0 - x * x).sqrt() - 1.0)).exp()
 }
 
 fn polynomial(coefficients: [Complex], z: Complex) -> Complex {

@@ -1,8 +1,8 @@
 // Driven systems, as a user would write them.
 
 import laplace {
-  Answer, Complex, Corner, Delay, Drive, DrivenTerm, InvalidDrive, InvalidInput, Options, Term,
-  Verdict,
+  Answer, Complex, Corner, Delay, Drive, DrivenTerm, InvalidDrive, InvalidInput, Options,
+  Singularity, Term, Verdict,
 }
 
 fn drive_of(corners: [(F64, F64)], period: F64? = none) -> Drive {
@@ -335,4 +335,67 @@ test "a lightly damped circuit isn't doubtful after many cycles" {
     steady = (2 * (pole * 0.25).exp() / (1 + (pole * half).exp()) - 1) / pole
     expect_exact(answer, steady.im, :unconfirmed)
   }
+}
+
+// A line whose input comes back after each unit of time, multiplied by the reflection.
+fn echoes(s: Complex, reflection: F64) -> Complex { 1 / (1 - reflection * (-s).exp()) }
+
+fn echo_poles(reflection: F64) -> List<Singularity> {
+  [:row(rightmost: reflection.abs().ln(), gap: 6.3)]
+}
+
+// Returns the line's response to a square wave that starts at 1.
+fn echoed_square(time: F64, reflection: F64, period: F64) -> F64 {
+  var sum = 0.0
+  for k in 0..=time.floor().to_int_clamped(0, 1_000) {
+    level = if (time - F64(k)).floor_mod(period) < period / 2.0 { 1.0 } else { -1.0 }
+    sum += reflection.powi(k) * level
+  }
+
+  sum
+}
+
+fn square_of(period: F64) -> Drive {
+  drive_of([(0.0, 1.0), (period / 2.0, 1.0), (period / 2.0, -1.0)], period)
+}
+
+test "a system with a row is unconfirmed between its echoes" {
+  for answer in laplace.invert_driven(
+    s => echoes(s, -1.0),
+    square,
+    [0.5, 6.5, 21.5],
+    echo_poles(-1.0),
+  ) {
+    expect_exact(answer, echoed_square(answer.time, -1.0, 2.0), :unconfirmed)
+  }
+}
+
+test "a row that rings with an input too fast for the series has that in its error" {
+  // Every echo of this wave arrives in step, so they add up.
+  period = 2.0 / each(101.0, 1_001.0, 100_001.0)
+  times = [1.3, 4.6, 17.2].map(time => time + period / 7.0)
+  options = Options { max_evaluations: 2_000 }
+  for answer in laplace.invert_driven(
+    s => echoes(s, -1.0),
+    square_of(period),
+    times,
+    echo_poles(-1.0),
+    options: options,
+  ) {
+    expect answer.verdict is :doubtful
+
+    // Where the series begins to see the wave, it's like a narrow pulse, and has no value.
+    exact = echoed_square(answer.time, -1.0, period)
+    expect answer.error == F64.infinity() or answer.value.is_near(exact, answer.error)
+  }
+}
+
+test "a fast input costs a row nothing before its first echo" {
+  answer = laplace.invert_driven(
+    s => echoes(s, -1.0) / s,
+    square_of(1e-6),
+    [0.20000025],
+    echo_poles(-1.0),
+  )[0]
+  expect_about(answer, 2.5e-7, :unconfirmed)
 }
