@@ -40,8 +40,8 @@ type Width = Int where it > 0
 
 pub type Series {
   band: Band,
-  // The period is this many times as long, and the damping and the spacing that much less. That
-  // takes as many times the terms, and magnifies rounding far less. It's 1 if a row lasts.
+  // The series works in a unit of time that's this many times the band's. That takes as many times
+  // the terms, and magnifies rounding far less.
   slack: F64,
   // The local frequencies of the points that haven't faded, and 0.
   frequencies: List<F64>,
@@ -86,7 +86,6 @@ pub fn Series.plan(
   frequencies = points.map(point => local_place(point, band).im) + [0.0]
   top = band.local_rate(top_frequency(points))
   gap = band.local_rate(top_frequency(rows))
-  gap_terms = try (gap / spacing).round().to_int(0, max_evaluations)
 
   var left_out = List<Complex>(), faded_rows = List<FadedRow>()
   for singularity in singularities {
@@ -99,16 +98,22 @@ pub fn Series.plan(
     }
   }
 
-  measurements = frequencies.size + gap_terms + left_out.size + faded_rows.sum(row => row.count + 1)
+  measurements = frequencies.size + left_out.size + faded_rows.sum(row => row.count + 1)
   has_lasting_row = not rows.is_empty()
   least_terms = top / spacing + least_lead
 
-  // This leaves room to double the width twice.
-  room = F64(max_evaluations - measurements) / (least_terms + F64(4 * narrowest_width + 8))
-  slack = if has_lasting_row or not room > 1.0 { 1.0 } else { min(room, most_slack) }
+  // Slack blurs a row's jumps, which does less harm than rounding after a decay of exp(-15). It has
+  // to leave room to double the width twice, and for the width that a row needs.
+  has_jumps = rows.any(row => -local_place(row, band).re * 0.5 < 15.0)
+  row_width = if has_lasting_row { 8.0 * max(least_terms, gap / spacing) } else { 0.0 }
+  terms = least_terms + gap / spacing + max(F64(4 * narrowest_width), row_width) + 24.0
+  room = F64(max_evaluations - measurements) / terms
+  slack = if room > 1.0 and not has_jumps { min(room, most_slack) } else { 1.0 }
+
   lead = try (slack * least_terms).ceil().to_int(0, max_evaluations)
+  gap_terms = try (slack * gap / spacing).round().to_int(0, max_evaluations)
   least_width = try (slack * F64(narrowest_width)).ceil().to_int(1, max_evaluations)
-  max_width = max_evaluations - lead - measurements
+  max_width = max_evaluations - lead - measurements - gap_terms
   if max_width / 2 < least_width { return none }
 
   // Two averages could agree only because none of a row's poles lies between them. So a row gets
@@ -155,12 +160,17 @@ fn local_place(singularity: Singularity, band: Band) -> Complex {
 // Returns the size of exp(s t) when the band starts, given the real part of s.
 fn fading(re: F64) -> F64 { (re * 0.5).exp() }
 
+fn Series.local_time(self, time: F64) -> F64 { @band.local_time(time) / @slack }
+
+fn Series.sample(self, transform: fn(Complex) -> Complex, point: Complex) -> Complex {
+  @band.sample(transform, point / @slack) / @slack
+}
+
 // Widens the average until that changes it by no more than rounding does, or stops helping, or
 // evaluations run out.
 pub fn Series.estimate(edit self, transform: fn(Complex) -> Complex, time: F64) -> Estimate {
-  local_time = @band.local_time(time)
-  turn = Complex.at_angle(spacing / @slack * local_time)
-  scale = undamping(local_time / @slack) / @slack
+  local_time = @local_time(time)
+  turn = Complex.at_angle(spacing * local_time)
   var sum = 0.0, size = 0.0, change = 0.0, width = @first_width, index = 0
   loop {
     decreases @max_width - width
@@ -182,13 +192,13 @@ pub fn Series.estimate(edit self, transform: fn(Complex) -> Complex, time: F64) 
   }
 
   // Beside a jump, the change is only about a fifth of the jump, and the error can be half of it.
-  var error = (4.0 * change + @noise * size) * scale
+  var error = (4.0 * change + @noise * size) * undamping(local_time)
   if @has_lasting_row and change > F64.epsilon() * size {
     error = max(error, @unresolved_error(local_time, size))
   }
 
   error += @hidden_error
-  @band.restore(Estimate { value: sum * scale, error }, time)
+  @band.restore(Estimate { value: sum * undamping(local_time), error }, time)
 }
 
 // A row's jumps can be too close together to resolve, and the last change then says too little. So
@@ -229,8 +239,8 @@ fn envelope(coefficients: [Complex], local_time: F64, shift: F64) -> F64 {
 // of its segments makes one for each of the row's own. They come as closely as `pace` in a unit of
 // time.
 pub fn Series.resolves(self, width: F64, segments: Int, pace: F64) -> Bool {
-  echoes = 1.0 + F64(@gap_terms) * @band.local_time(width) / period
-  F64(segments) * echoes <= 8.0 or @band.local_rate(pace) * echoes <= F64(@first_width) / 8.0
+  echoes = 1.0 + F64(@gap_terms) * @local_time(width) / period
+  F64(segments) * echoes <= 8.0 or echoes <= @local_time(1.0 / pace) * F64(@first_width) / 8.0
 }
 
 // Returns how much a system with a lasting row may pass of an input that's too fast for the series,
@@ -238,18 +248,18 @@ pub fn Series.resolves(self, width: F64, segments: Int, pace: F64) -> Bool {
 // than it passes of the fastest that the series reaches, where any gap holds a pole.
 pub fn Series.fast_gain(self, transfer: fn(Complex) -> Complex, age: F64, width: F64) -> F64 {
   // A bell over this many terms picks out about half of the stretch's ages.
-  count = (24.0 / @band.local_time(width)).to_int_clamped(narrowest_width, @first_width)
+  count = (24.0 / @local_time(width)).to_int_clamped(narrowest_width, @first_width)
   weights = List.filled_by(count, k => bell(k, count))
   first = @lead + 2 * @first_width - count - @gap_terms
   samples = List.filled_by(count + @gap_terms, k => {
-    @band.sample(transfer, Complex(damping, spacing * F64(first + k)))
+    @sample(transfer, Complex(damping, spacing * F64(first + k)))
   })
 
   var largest = 0.0
   for offset in 0..=@gap_terms by count / 6 {
     coefficients = List.filled_by(count, k => samples[offset + k] * weights[k])
     size = [0.0, 0.5, 1.0].sum(share => {
-      local_time = @band.local_time(age + share * width)
+      local_time = @local_time(age + share * width)
       polynomial(coefficients, Complex.at_angle(spacing * local_time)).abs() * undamping(local_time)
     })
 
@@ -257,7 +267,7 @@ pub fn Series.fast_gain(self, transfer: fn(Complex) -> Complex, age: F64, width:
   }
 
   // An impulse of 1 makes a size of a tenth of the count. This leaves a margin of 4.
-  @band.local_rate(40.0 * largest / F64(count)) * (@band.growth_rate * (age + width)).exp()
+  @band.local_rate(40.0 * @slack * largest / F64(count)) * (@band.growth_rate * (age + width)).exp()
 }
 
 fn undamping(local_time: F64) -> F64 { (damping * local_time).exp() * 2.0 / period }
@@ -265,16 +275,17 @@ fn undamping(local_time: F64) -> F64 { (damping * local_time).exp() * 2.0 / peri
 // Allows for what leaks in from the next period, which no change of width would reveal. A sample
 // with little damping shows how large the function's part at that frequency is by then.
 fn Series.measure_leak(self, transform: fn(Complex) -> Complex) -> F64 {
-  slight = damping / @slack / 8.0
-  size = @frequencies.sum(frequency => @band.sample(transform, Complex(slight, frequency)).abs())
+  slight = damping / 8.0
+  size =
+    @frequencies.sum(frequency => @sample(transform, Complex(slight, frequency * @slack)).abs())
 
   // A row's first pole may be anywhere in its gap.
   var row_size = 0.0
   for k in 1..=@gap_terms {
-    row_size = max(row_size, @band.sample(transform, Complex(slight, spacing * F64(k))).abs())
+    row_size = max(row_size, @sample(transform, Complex(slight, spacing * F64(k))).abs())
   }
 
-  2.0 * (size + row_size) * (slight * (period * @slack + 1.0) - damping * period).exp()
+  2.0 * (size + row_size) * (slight * (period + 1.0) - damping * period).exp()
 }
 
 // Allows for the faded parts, since a repeated pole's power of time can make up for its decay.
@@ -321,7 +332,7 @@ fn Series.measure_faded_row(self, transform: fn(Complex) -> Complex, row: FadedR
 
 fn Series.add_round(edit self, transform: fn(Complex) -> Complex, width: Int) {
   for k in @samples.size..@lead + width {
-    @samples.push(@band.sample(transform, Complex(damping, spacing * F64(k)) / @slack))
+    @samples.push(@sample(transform, Complex(damping, spacing * F64(k))))
   }
 
   if @rounds.is_empty() {

@@ -399,3 +399,18 @@ test "a fast input costs a row nothing before its first echo" {
   )[0]
   expect_about(answer, 2.5e-7, :unconfirmed)
 }
+
+test "a row that dies away isn't doubtful after many cycles" {
+  (reflection, period) = (each(0.5, -0.3, 0.1), each(2.0, 20.0))
+  times = [100.5, 1_003.5, 1e9 + 7.5]
+  delays = [Delay { time: 0.0, weight: 5.0 }]
+  for answer in laplace.invert_driven(
+    s => echoes(s, reflection),
+    square_of(period),
+    times,
+    echo_poles(reflection),
+    delays,
+  ) {
+    expect_exact(answer, 5.0 * echoed_square(answer.time, reflection, period), :unconfirmed)
+  }
+}
