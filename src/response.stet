@@ -22,6 +22,10 @@ pub type Response {
   max_evaluations: Int,
   spectra: Spectra = Spectra(),
   inverses: Map<Shape, Inverse> = Map(),
+  // How many values the inverses hold, and how many they may, which is about 150 MB of them. A long
+  // log has shapes without end, and one that's made again gives the same answers.
+  held: Int = 0,
+  most_held: Int = 3_000_000,
   // The transfer function's values, by the bits of s. Every shape asks for the same ones in a band.
   samples: Map<(u64, u64), Complex> = Map(),
 }
@@ -59,11 +63,19 @@ pub fn Response.add_copy(
 }
 
 fn Response.invert(edit self, transfer: fn(Complex) -> Complex, part: Part) -> Finding {
+  if @held > @most_held {
+    @inverses.clear()
+    @held = 0
+  }
+
   edit inverse = @inverses.get_or_insert_by(
     part.shape,
     () => Inverse(@singularities, @max_evaluations, lone_slack),
   )
-  inverse.at(s => sample(edit @samples, transfer, s) * @spectra.at(@input, part.shape, s), part.age)
+  inverse.at(s => {
+    @held += 1
+    sample(edit @samples, transfer, s) * @spectra.at(@input, part.shape, s)
+  }, part.age)
 }
 
 // A row's poles go on beyond the series' reach, where they may ring with a fast input. The series
