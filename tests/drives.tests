@@ -414,3 +414,32 @@ test "a row that dies away isn't doubtful after many cycles" {
     expect_exact(answer, 5.0 * echoed_square(answer.time, reflection, period), :unconfirmed)
   }
 }
+
+test "a pole that wasn't declared makes the oldest cycles disagree, and the answer doubtful" {
+  answers = laplace.invert_driven(s => 1 / (s * s + 1), triangle, [1.5, 60.5])
+  expect answers[0].verdict is :trusted
+  expect answers[1].verdict is :doubtful and answers[1].disagreement > 0.01
+}
+
+test "an oscillation that neither method can reach at some age leaves a drive with no value" {
+  pole = Complex(-0.001, 1.0)
+  answer = laplace.invert_driven(
+    s => 1 / ((s - pole) * (s - pole.conj())),
+    square,
+    [1e6 + 0.5],
+    [:point(pole)],
+  )[0]
+  expect answer.value.is_nan() and answer.verdict is :doubtful
+}
+
+test "a system that grows is followed through its cycles" {
+  answer = laplace.invert_driven(s => 1 / (s - 1), square, [200.5], [:point(Complex(1.0))])[0]
+  expect_exact(answer, 0.5.tanh() * 200.5.exp())
+}
+
+test "a narrow pulse and its opposite keep the digits of what's left" {
+  // The value is from mpmath.
+  corners = [(1.0, 0.0), (2.0, 0.7), (3.0, -0.7), (4.0, 0.0), (5.0, 0.0)]
+  doublet = drive_of(corners.map(((time, level)) => (time.ldexp(-30), level)))
+  expect_exact(laplace.invert_driven(rc, doublet, [0.125])[0], -5.358108342841421e-19)
+}
