@@ -38,6 +38,20 @@ pub fn invert_driven(
   delays: [Delay] = [Delay { time: 0.0 }],
   options: Options = Options {},
 ) -> List<Answer> fails InvalidInput | InvalidDrive {
+  claim succeeds
+    == (is_valid_request(times, options)
+      and is_valid_term(singularities, delays)
+      and is_valid_drive(input))
+  claim if succeeds {
+    answers_each(result, times) and are_judged_by(result, options.tolerance)
+  }
+
+  claim if succeeds {
+    every i, time in times {
+      if is_before(time, delays) { is_exact_zero(result[i]) }
+    }
+  }
+
   check_request(times, options)
   check_term(0, singularities, delays)
   check_drive(0, input)
@@ -54,6 +68,18 @@ pub fn invert_driven_sum(
   times: [F64],
   options: Options = Options {},
 ) -> List<Answer> fails InvalidInput | InvalidDrive {
+  claim succeeds
+    == (is_valid_request(times, options) and every each in terms { is_valid_driven_term(each) })
+  claim if succeeds {
+    answers_each(result, times) and are_judged_by(result, options.tolerance)
+  }
+
+  claim if succeeds {
+    every i, time in times {
+      if (every each in terms { is_before(time, each.term.delays) }) { is_exact_zero(result[i]) }
+    }
+  }
+
   check_request(times, options)
   for at, each in terms {
     check_term(at, each.term.singularities, each.term.delays)
@@ -61,11 +87,26 @@ pub fn invert_driven_sum(
   }
 
   var findings = List.filled(times.size, answer.nothing)
-  for each in terms { each.add_to(edit findings, times, options.max_evaluations) }
+  for done, each in terms {
+    invariant every i, time in times {
+      if (every earlier in terms[..done] { is_before(time, earlier.term.delays) }) {
+        identical(findings[i], answer.nothing)
+      }
+    }
+
+    each.add_to(edit findings, times, options.max_evaluations)
+  }
+
   List.filled_by(times.size, i => findings[i].judge(times[i], options.tolerance))
 }
 
 fn DrivenTerm.add_to(self, edit findings: [Finding], times: [F64], max_evaluations: Int) {
+  require findings.size == times.size, fewest_evaluations <= max_evaluations <= most_evaluations
+
+  claim every i, time in times {
+    if is_before(time, @term.delays) { identical(findings[i], (old findings)[i]) }
+  }
+
   Term { transform, singularities, delays } = @term
   if @drive is some(input) {
     response = Response(Input(input), singularities, max_evaluations)
@@ -85,16 +126,39 @@ fn add_driven_term(
 ) {
   require findings.size == times.size
 
+  claim every i, time in times {
+    if is_before(time, delays) { identical(findings[i], (old findings)[i]) }
+  }
+
   for i, time in times {
-    for delay in delays {
-      if delay.is_active_at(time) {
-        response.add_copy(edit findings[i], transfer, time, delay.time, delay.weight)
-      }
+    add_driven_copies(edit findings[i], time, edit response, transfer, delays)
+  }
+}
+
+// Adds the copies of a driven term that have started by one time.
+fn add_driven_copies(
+  edit finding: Finding,
+  time: F64,
+  edit response: Response,
+  transfer: fn(Complex) -> Complex,
+  delays: [Delay],
+) {
+  claim if is_before(time, delays) { identical(finding, old finding) }
+
+  for delay in delays {
+    if delay.is_active_at(time) {
+      response.add_copy(edit finding, transfer, time, delay.time, delay.weight)
     }
   }
 }
 
 fn check_drive(term: Int, input: Drive) fails InvalidDrive {
+  claim succeeds == is_valid_drive(input)
+  claim if fails InvalidDrive.period(named) { named == term and not is_valid_period(input) }
+  claim if fails InvalidDrive.corner(named, at) {
+    named == term and 0 <= at < input.corners.size and not is_valid_corner(input, at)
+  }
+
   if input.period is some(period) and not (period.is_finite() and period > 0.0) {
     fail :period(term)
   }
@@ -106,4 +170,29 @@ fn check_drive(term: Int, input: Drive) fails InvalidDrive {
       fail :corner(term, at)
     }
   }
+}
+
+// The claims above are written in terms of these.
+
+spec fn is_valid_period(input: Drive) -> Bool {
+  if input.period is some(period) { 0.0 < period < F64.infinity() }
+}
+
+spec fn is_valid_corner(input: Drive, at: Int) -> Bool {
+  0 <= at < input.corners.size and {
+    corner = input.corners[at]
+    corner.level.is_finite()
+      and 0.0 <= corner.time < F64.infinity()
+      and (at == 0 or input.corners[at - 1].time <= corner.time)
+      and (if input.period is some(period) { corner.time <= period })
+  }
+}
+
+spec fn is_valid_drive(input: Drive) -> Bool {
+  is_valid_period(input) and every at in 0..input.corners.size { is_valid_corner(input, at) }
+}
+
+spec fn is_valid_driven_term(each: DrivenTerm) -> Bool {
+  is_valid_term(each.term.singularities, each.term.delays)
+    and (if each.drive is some(input) { is_valid_drive(input) })
 }

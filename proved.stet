@@ -1,7 +1,9 @@
 // This file is only here for its proofs. Claims about a function that takes a transform are proved
 // for the transforms that the package passes, so this passes one that can stand for any.
 
-import ./laplace { Answer, Complex, Delay, InvalidInput, Options, Singularity, Term }
+import ./laplace {
+  Answer, Complex, Delay, Drive, InvalidDrive, InvalidInput, Options, Singularity, Term,
+}
 
 pub data Sample { s: Complex, value: Complex }
 
@@ -18,6 +20,17 @@ pub fn invert_any(
   options: Options,
 ) -> List<Answer> fails InvalidInput {
   laplace.invert(s => look_up(s, samples), times, singularities, delays, options)
+}
+
+pub fn invert_any_driven(
+  samples: [Sample],
+  input: Drive,
+  times: [F64],
+  singularities: [Singularity],
+  delays: [Delay],
+  options: Options,
+) -> List<Answer> fails InvalidInput | InvalidDrive {
+  laplace.invert_driven(s => look_up(s, samples), input, times, singularities, delays, options)
 }
 
 pub fn any_term(samples: [Sample], singularities: [Singularity], delays: [Delay]) -> Term {

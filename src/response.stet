@@ -87,14 +87,13 @@ fn Response.unseen_error(
   age: F64,
 ) -> F64 {
   band = Band.containing(age, growth_rate(@singularities))
-  series = Series.plan(band, @singularities, @max_evaluations) else return F64.infinity()
-  width = stretch.width(@input)
-  if not series.has_lasting_row
-      or series.resolves(width, stretch.segments(), stretch.pace(@input)) {
-    return 0.0
-  }
+  series =
+    Series.plan(band, @singularities, @max_evaluations, lone_slack) else return F64.infinity()
+  if not series.has_lasting_row { return 0.0 }
+  (width, pace) = (stretch.width(@input), stretch.pace(@input))
+  if series.resolves(width, stretch.segments(), pace) { return 0.0 }
 
-  gain = series.fast_gain(s => sample(edit @samples, transfer, s), age, width)
+  gain = series.fast_gain(s => sample(edit @samples, transfer, s), age, width, pace)
   if gain.is_nan() { F64.infinity() } else { gain * stretch.peak(@input) }
 }
 

@@ -235,20 +235,29 @@ fn envelope(coefficients: [Complex], local_time: F64, shift: F64) -> F64 {
   max(sizes[1], min(sizes[0], sizes[2]))
 }
 
-// Whether the changes can show every jump that a lasting row makes of a stretch of an input. Each
-// of its segments makes one for each of the row's own. They come as closely as `pace` in a unit of
-// time.
+// Whether the changes can show every jump that a lasting row makes of a stretch of an input, whose
+// segments come at up to this pace. Each makes one jump for each of the row's own.
 pub fn Series.resolves(self, width: F64, segments: Int, pace: F64) -> Bool {
   echoes = 1.0 + F64(@gap_terms) * @local_time(width) / period
-  F64(segments) * echoes <= 8.0 or echoes <= @local_time(1.0 / pace) * F64(@first_width) / 8.0
+  F64(segments) * echoes <= 8.0 or @crowding(pace) * echoes <= 1.0
 }
 
-// Returns how much a system with a lasting row may pass of an input that's too fast for the series,
-// and whose level is within 1, from the stretch of this age and width. That's taken to be no more
-// than it passes of the fastest that the series reaches, where any gap holds a pole.
-pub fn Series.fast_gain(self, transfer: fn(Complex) -> Complex, age: F64, width: F64) -> F64 {
-  // A bell over this many terms picks out about half of the stretch's ages.
-  count = (24.0 / @local_time(width)).to_int_clamped(narrowest_width, @first_width)
+// This is 1 when a wave has only its first few harmonics in reach.
+fn Series.crowding(self, pace: F64) -> F64 { 8.0 / (@local_time(1.0 / pace) * F64(@first_width)) }
+
+// Returns how much a system with a lasting row may pass of the harmonics that are out of reach, in
+// a stretch whose level is within 1. That's taken to be no more than it passes at the top of the
+// series, where any gap holds a pole.
+pub fn Series.fast_gain(
+  self,
+  transfer: fn(Complex) -> Complex,
+  age: F64,
+  width: F64,
+  pace: F64,
+) -> F64 {
+  // A bell over this many terms picks out about an eighth of the stretch's ages.
+  count = (96.0 / @local_time(width)).to_int_clamped(narrowest_width, @first_width)
+  times = List.filled_by(9, i => @local_time(age + width * F64(i) / 8.0))
   weights = List.filled_by(count, k => bell(k, count))
   first = @lead + 2 * @first_width - count - @gap_terms
   samples = List.filled_by(count + @gap_terms, k => {
@@ -258,16 +267,16 @@ pub fn Series.fast_gain(self, transfer: fn(Complex) -> Complex, age: F64, width:
   var largest = 0.0
   for offset in 0..=@gap_terms by count / 6 {
     coefficients = List.filled_by(count, k => samples[offset + k] * weights[k])
-    size = [0.0, 0.5, 1.0].sum(share => {
-      local_time = @local_time(age + share * width)
-      polynomial(coefficients, Complex.at_angle(spacing * local_time)).abs() * undamping(local_time)
-    })
-
-    largest = max(largest, size)
+    largest = max(largest, times.sum(time => {
+      polynomial(coefficients, Complex.at_angle(spacing * time)).abs() * undamping(time)
+    }))
   }
 
   // An impulse of 1 makes a size of a tenth of the count. This leaves a margin of 4.
-  @band.local_rate(40.0 * @slack * largest / F64(count)) * (@band.growth_rate * (age + width)).exp()
+  gain = @band.local_rate(40.0 * @slack * largest / F64(count))
+
+  // Harmonics fall off in proportion, so a slower wave has less beyond the same reach.
+  gain * min(@crowding(pace), 1.0) * (@band.growth_rate * (age + width)).exp()
 }
 
 fn undamping(local_time: F64) -> F64 { (damping * local_time).exp() * 2.0 / period }

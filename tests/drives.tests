@@ -443,3 +443,19 @@ test "a narrow pulse and its opposite keep the digits of what's left" {
   doublet = drive_of(corners.map(((time, level)) => (time.ldexp(-30), level)))
   expect_exact(laplace.invert_driven(rc, doublet, [0.125])[0], -5.358108342841421e-19)
 }
+
+test "allowing for a fast input takes no evaluations beyond the limit" {
+  burst = drive_of(List.filled_by(65, k => (F64(k) / 1_000.0, F64(k % 2))))
+  var count = 0
+  _ = laplace.invert_driven(
+    s => {
+      count += 1
+      echoes(s, 0.5)
+    },
+    burst,
+    [each(5.5, 100.5)],
+    echo_poles(0.5),
+  )
+
+  expect count <= 20_000
+}
