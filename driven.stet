@@ -52,6 +52,14 @@ pub fn invert_driven(
     }
   }
 
+  claim if succeeds {
+    every i, time in times {
+      if result[i].verdict is :trusted {
+        agreed_on_each_response(time, singularities, delays, result[i].disagreement)
+      }
+    }
+  }
+
   check_request(times, options)
   check_term(0, singularities, delays)
   check_drive(0, input)
@@ -80,6 +88,14 @@ pub fn invert_driven_sum(
     }
   }
 
+  claim if succeeds {
+    every i, time in times {
+      if result[i].verdict is :trusted {
+        every each in terms { agreed_on_term(each, time, result[i].disagreement) }
+      }
+    }
+  }
+
   check_request(times, options)
   for at, each in terms {
     check_term(at, each.term.singularities, each.term.delays)
@@ -94,6 +110,12 @@ pub fn invert_driven_sum(
       }
     }
 
+    invariant every i, time in times {
+      if is_compared(findings[i]) {
+        every earlier in terms[..done] { agreed_on_term(earlier, time, findings[i].disagreement) }
+      }
+    }
+
     each.add_to(edit findings, times, options.max_evaluations)
   }
 
@@ -105,6 +127,13 @@ fn DrivenTerm.add_to(self, edit findings: [Finding], times: [F64], max_evaluatio
 
   claim every i, time in times {
     if is_before(time, @term.delays) { identical(findings[i], (old findings)[i]) }
+  }
+
+  claim every i, time in times {
+    if is_compared(findings[i]) {
+      keeps_doubts(findings[i], (old findings)[i])
+        and agreed_on_term(self, time, findings[i].disagreement)
+    }
   }
 
   Term { transform, singularities, delays } = @term
@@ -126,11 +155,22 @@ fn add_driven_term(
 ) {
   require findings.size == times.size
 
+  spec singularities = old response.singularities
+
   claim every i, time in times {
     if is_before(time, delays) { identical(findings[i], (old findings)[i]) }
   }
 
+  claim every i, time in times {
+    if is_compared(findings[i]) {
+      keeps_doubts(findings[i], (old findings)[i])
+        and agreed_on_each_response(time, singularities, delays, findings[i].disagreement)
+    }
+  }
+
   for i, time in times {
+    invariant identical(response.singularities, singularities)
+
     add_driven_copies(edit findings[i], time, edit response, transfer, delays)
   }
 }
@@ -143,11 +183,25 @@ fn add_driven_copies(
   transfer: fn(Complex) -> Complex,
   delays: [Delay],
 ) {
-  claim if is_before(time, delays) { identical(finding, old finding) }
+  spec singularities = old response.singularities
 
-  for delay in delays {
-    if delay.is_active_at(time) {
-      response.add_copy(edit finding, transfer, time, delay.time, delay.weight)
+  claim identical(response.singularities, singularities)
+  claim if is_before(time, delays) { identical(finding, old finding) }
+  claim if is_compared(finding) {
+    keeps_doubts(finding, old finding)
+      and agreed_on_each_response(time, singularities, delays, finding.disagreement)
+  }
+
+  for done, delay in delays {
+    invariant identical(response.singularities, singularities)
+    invariant if is_before(time, delays) { identical(finding, old finding) }
+    invariant if is_compared(finding) {
+      keeps_doubts(finding, old finding)
+        and agreed_on_each_response(time, singularities, delays[..done], finding.disagreement)
+    }
+
+    if delay.is_active_at(time) and response.at(transfer, time, delay.time) is some(found) {
+      finding = finding.plus(found, delay.weight)
     }
   }
 }
@@ -195,4 +249,34 @@ spec fn is_valid_drive(input: Drive) -> Bool {
 spec fn is_valid_driven_term(each: DrivenTerm) -> Bool {
   is_valid_term(each.term.singularities, each.term.delays)
     and (if each.drive is some(input) { is_valid_drive(input) })
+}
+
+// Each copy that has started was worked out. Unless its input was still at 0, the methods agreed on
+// it, and Response.at says what that means for its parts.
+spec fn agreed_on_each_response(
+  time: F64,
+  singularities: [Singularity],
+  delays: [Delay],
+  limit: F64,
+) -> Bool {
+  every delay in delays {
+    if has_started(delay, time) {
+      any Response.at(response, _, at, shift) returned outcome {
+        identical(response.singularities, singularities)
+          and identical(at, time)
+          and identical(shift, delay.time)
+          and if outcome is some(found) {
+            is_compared(found) and delay.weight.abs() * found.disagreement <= limit
+          }
+      }
+    }
+  }
+}
+
+spec fn agreed_on_term(each: DrivenTerm, time: F64, limit: F64) -> Bool {
+  if each.drive is none {
+    agreed_on_each_copy(time, each.term.singularities, each.term.delays, limit)
+  } else {
+    agreed_on_each_response(time, each.term.singularities, each.term.delays, limit)
+  }
 }

@@ -5,7 +5,7 @@ pub module
 
 part driven
 
-import ./src/answer { Finding }
+import ./src/answer { Finding, is_compared, keeps_doubts }
 import ./src/complex
 import ./src/contour { is_low_enough, is_too_high }
 import ./src/inverse { Inverse }
@@ -427,16 +427,6 @@ spec fn is_without_contour(found: Answer) -> Bool {
 
 spec fn lacks_contour(finding: Finding) -> Bool {
   not finding.is_confirmed and finding.method is not :contour | :before_start
-}
-
-// An infinite disagreement means that one of the methods gave no value.
-spec fn is_compared(finding: Finding) -> Bool {
-  finding.is_confirmed and finding.disagreement.is_finite()
-}
-
-// Whether the later finding could be the earlier one with more parts added.
-spec fn keeps_doubts(later: Finding, earlier: Finding) -> Bool {
-  is_compared(earlier) and earlier.disagreement <= later.disagreement
 }
 
 // Both methods were run on each copy that has started, and differed by no more than the limit.

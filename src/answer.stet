@@ -153,3 +153,13 @@ pub fn Finding.judge(self, time: F64, tolerance: Tolerance) -> Answer {
     verdict,
   }
 }
+
+// An infinite disagreement means that one of the methods gave no value.
+pub spec fn is_compared(finding: Finding) -> Bool {
+  finding.is_confirmed and finding.disagreement.is_finite()
+}
+
+// Whether the later finding could be the earlier one with more parts added.
+pub spec fn keeps_doubts(later: Finding, earlier: Finding) -> Bool {
+  is_compared(earlier) and earlier.disagreement <= later.disagreement
+}

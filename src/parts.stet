@@ -57,6 +57,8 @@ const silence = Segment { start: 0.0, end: 1.0, first: 0.0, last: 0.0 }
 
 // Returns no parts if the input hasn't left 0. It only reads segments that have begun.
 pub fn parts_at(input: Input, position: Position) -> List<Part> {
+  claim if position.jump != 0.0 { result.size > 0 and result[0].age == 0.0 }
+
   var parts = List<Part>()
   if position.jump != 0.0 {
     parts.push(Part { shape: :step, age: 0.0, weight: position.jump })

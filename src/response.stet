@@ -1,9 +1,10 @@
 // A system's response to an input. Each part of the input is inverted as a transform of its own,
 // which is the system's times that of the part's shape.
 
-import ./answer { Finding }
+import ./answer { Finding, is_compared, keeps_doubts }
 import ./band { Band, Estimate, unknown }
 import ./complex { Complex }
+import ./contour { is_too_high }
 import ./drive { Input }
 import ./inverse { Inverse }
 import ./parts { Part, Shape, Stretch, parts_at }
@@ -17,9 +18,9 @@ const lone_slack = 3.0
 
 // Every call on a Response has to be given the same transfer function.
 pub type Response {
-  input: Input,
-  singularities: List<Singularity>,
-  max_evaluations: Int,
+  pub readonly input: Input,
+  pub readonly singularities: List<Singularity>,
+  pub readonly max_evaluations: Int,
   spectra: Spectra = Spectra(),
   inverses: Map<Shape, Inverse> = Map(),
   // How many values the inverses hold, and how many they may, which is about 150 MB of them. A long
@@ -29,40 +30,90 @@ pub type Response {
   // The transfer function's values, by the bits of s. Every shape asks for the same ones in a band.
   samples: Map<(u64, u64), Complex> = Map(),
 }
+  claim 256 <= @max_evaluations <= 10_000_000
+  claim every _, inverse in @inverses {
+    identical(inverse.singularities, @singularities) and inverse.max_evaluations == @max_evaluations
+  }
 
 pub fn Response.new(
   take input: Input,
   singularities: [Singularity],
   max_evaluations: Int,
 ) -> Response {
+  require 256 <= max_evaluations <= 10_000_000
+
   Response { input, singularities, max_evaluations }
 }
 
-// Adds a copy of the response to a finding. The time can't be before the copy's delay.
-pub fn Response.add_copy(
-  edit self,
-  edit finding: Finding,
-  transfer: fn(Complex) -> Complex,
-  time: F64,
-  delay: F64,
-  weight: F64,
-) {
-  if @input.is_zero(@input.whole()) { return }
-  position = @input.position(time, delay) else {
-    finding = finding.plus(Finding.unconfirmed(unknown, :series), weight)
-    return
+// Returns none until the input has left 0. The time can't be before the delay.
+pub fn Response.at(edit self, transfer: fn(Complex) -> Complex, time: F64, delay: F64) -> Finding? {
+  claim @has_the_problem_of(old self)
+
+  // Nothing that has parts is left out.
+  claim if result is none {
+    @input.is_zero(@input.whole())
+      or (@input.position(time, delay) is some(position) and parts_at(@input, position).is_empty())
   }
 
-  for part in parts_at(@input, position) {
-    finding = finding.plus(@invert(transfer, part), weight * part.weight)
-    if has_row(@singularities) and part.shape is :stretch(stretch) {
-      unseen = Estimate { value: 0.0, error: @unseen_error(transfer, stretch, part.age) }
-      finding = finding.plus(Finding.unconfirmed(unseen, :series), weight)
+  // A time that's too late has no value, and one at a jump isn't confirmed.
+  claim if not @input.is_zero(@input.whole()) {
+    match @input.position(time, delay) {
+      none => result is some(found) and found.value.is_nan() and not found.is_confirmed
+      some(position) => if position.jump != 0.0 { result is some(found) and not found.is_confirmed }
     }
   }
+
+  claim if result is some(found) and is_compared(found) {
+    @input.position(time, delay) is some(position) and every part in parts_at(@input, position) {
+      agreed_on(part, @singularities, @max_evaluations, found.disagreement)
+    }
+  }
+
+  if @input.is_zero(@input.whole()) { return none }
+  position = @input.position(time, delay) else return Finding.unconfirmed(unknown, :series)
+  parts = parts_at(@input, position)
+  if parts.is_empty() { none } else { @add_up(transfer, parts) }
+}
+
+fn Response.add_up(edit self, transfer: fn(Complex) -> Complex, parts: [Part]) -> Finding {
+  claim @has_the_problem_of(old self)
+  claim if parts.size > 0 and parts[0].age == 0.0 { not result.is_confirmed }
+  claim if is_compared(result) {
+    every part in parts {
+      agreed_on(part, @singularities, @max_evaluations, result.disagreement)
+    }
+  }
+
+  var sum = answer.nothing
+  for done, part in parts {
+    invariant @has_the_problem_of(old self)
+    invariant if done > 0 and parts[0].age == 0.0 { not sum.is_confirmed }
+    invariant if is_compared(sum) {
+      every earlier in parts[..done] {
+        agreed_on(earlier, @singularities, @max_evaluations, sum.disagreement)
+      }
+    }
+
+    sum = sum.plus(@invert(transfer, part), part.weight)
+  }
+
+  sum
 }
 
 fn Response.invert(edit self, transfer: fn(Complex) -> Complex, part: Part) -> Finding {
+  claim @has_the_problem_of(old self)
+  claim if part.age == 0.0 or is_too_high(@singularities, part.age.frexp().1, @max_evaluations) {
+    not result.is_confirmed
+  }
+
+  claim if result.is_confirmed {
+    any Inverse.at(inverse, _, age) returned found {
+      identical(inverse.singularities, @singularities)
+        and identical(age, part.age)
+        and identical(found, result)
+    }
+  }
+
   if @held > @most_held {
     @inverses.clear()
     @held = 0
@@ -72,10 +123,18 @@ fn Response.invert(edit self, transfer: fn(Complex) -> Complex, part: Part) -> F
     part.shape,
     () => Inverse(@singularities, @max_evaluations, lone_slack),
   )
-  inverse.at(s => {
+
+  finding = inverse.at(s => {
     @held += 1
     sample(edit @samples, transfer, s) * @spectra.at(@input, part.shape, s)
   }, part.age)
+
+  if has_row(@singularities) and part.shape is :stretch(stretch) {
+    error = finding.error + @unseen_error(transfer, stretch, part.age)
+    return Finding.unconfirmed(Estimate { value: finding.value, error }, finding.method)
+  }
+
+  finding
 }
 
 // A row's poles go on beyond the series' reach, where they may ring with a fast input. The series
@@ -86,6 +145,8 @@ fn Response.unseen_error(
   stretch: Stretch,
   age: F64,
 ) -> F64 {
+  claim @has_the_problem_of(old self)
+
   band = Band.containing(age, growth_rate(@singularities))
   series =
     Series.plan(band, @singularities, @max_evaluations, lone_slack) else return F64.infinity()
@@ -103,4 +164,21 @@ fn sample(
   s: Complex,
 ) -> Complex {
   samples.get_or_insert_by((s.re.bits(), s.im.bits()), () => transfer(s))
+}
+
+pub spec fn Response.has_the_problem_of(self, other: Response) -> Bool {
+  identical(@input, other.input)
+    and identical(@singularities, other.singularities)
+    and @max_evaluations == other.max_evaluations
+}
+
+// The contour could enclose the declared points at the part's age, and both methods were run on it
+// there. At the part's weight, they differed by no more than the limit.
+spec fn agreed_on(part: Part, singularities: [Singularity], evaluations: Int, limit: F64) -> Bool {
+  not is_too_high(singularities, part.age.frexp().1, evaluations)
+    and any Response.invert(_, _, inverted) returned found {
+      identical(inverted, part)
+        and is_compared(found)
+        and part.weight.abs() * found.disagreement <= limit
+    }
 }

@@ -1,4 +1,3 @@
-import ./answer
 import ./drive { drive_of }
 
 test "forgetting the shapes bounds what's held, and costs no digit and no evaluation" {
@@ -6,12 +5,11 @@ test "forgetting the shapes bounds what's held, and costs no digit and no evalua
   var roomy = Response(log, [], 20_000), cramped = Response { ..roomy, most_held: 2_000 }
   var evaluations = 0
   for time in [90.5, 3.0, 40.0, 90.5, 99.0] {
-    var expected = answer.nothing, found = answer.nothing
-    roomy.add_copy(edit expected, s => 1 / (s + 1), time, 0.0, 1.0)
-    cramped.add_copy(edit found, s => {
+    expected = roomy.at(s => 1 / (s + 1), time, 0.0)
+    found = cramped.at(s => {
       evaluations += 1
       1 / (s + 1)
-    }, time, 0.0, 1.0)
+    }, time, 0.0)
 
     expect found == expected and cramped.held < 4_000
   }

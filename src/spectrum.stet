@@ -48,8 +48,8 @@ fn exp_less_one(z: Complex) -> Complex {
 }
 
 // The size is that of s.
+// allow(may-not-terminate): each call halves the run, so it goes no deeper than a count has bits.
 fn Spectra.of_run(edit self, input: Input, run: Run, s: Complex, size: F64) -> Complex {
-  // allow(may-not-terminate): each call halves the run, so it goes no deeper than a count has bits.
   if size * input.width(run) <= reach {
     return @expansions.get_or_insert_by(run, () => Expansion(input, run)).at(s)
   }
