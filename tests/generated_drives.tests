@@ -190,3 +190,29 @@ test "the tolerance changes nothing but a driven answer's verdict" (problem: Pro
     expect Answer { ..answer, verdict: usual[i].verdict } == usual[i]
   }
 }
+
+type Floats = List<F64> where it.size <= 6
+
+test "a drive of any finite floats gets an answer for each time" (
+  places: Floats,
+  levels: Floats,
+  times: Floats,
+  repeats: Bool,
+) {
+  finite = levels.filter(level => level.is_finite()) + [1.0]
+  sorted = places.filter(place => place.is_finite()).map(place => place.abs()).sorted()
+  corners =
+    List.filled_by(sorted.size, i => Corner { time: sorted[i], level: finite[i % finite.size] })
+  period: F64? = if repeats { max(sorted.last() else 0.0, 5e-324) } else { none }
+  asked = times.filter(time => time.is_finite()) + sorted
+  options = Options { max_evaluations: 256 }
+  answers =
+    laplace.invert_driven(s => 1 / (s + 1), Drive { corners, period }, asked, options: options)
+  expect answers.map(answer => answer.time) == asked
+
+  // This circuit never goes beyond its input.
+  peak = finite.map(level => level.abs()).max() else 0.0
+  for answer in answers {
+    expect answer.verdict is :doubtful or answer.value.abs() <= peak + answer.error
+  }
+}
