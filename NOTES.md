@@ -1,7 +1,7 @@
 # Notes
 
 ## Open questions about the spec
-There are none.
+- **May a system that rings for very long be doubtful after many cycles?** The ticket says that many cycles mustn't make an answer doubtful, but also that the other rules hold as today. A drive that goes on has parts of every age, and the series can't reach a ringing or a row that lasts beyond its limit. I kept rule 12, so such an answer is NaN or doubtful until the limit on evaluations is raised. So is a row's, under an input that's too fast to resolve. README.md gives the figures.
 
 ## Rules that must always hold
 1. Each time that I ask for gets exactly one answer, in the order that I gave.
@@ -31,6 +31,10 @@ There are none.
 - An impulse at a function's start isn't reported. Later times get the rest of the function.
 - The tolerance decides only the verdicts, and never the values. However wide it is, an infinite error is doubtful.
 - The value at a start takes up to 64 evaluations of its own for each term.
-- Sharp edges and many cycles don't make a driven answer doubtful where the response stays modest, and the work for one time doesn't grow in proportion to the cycles.
+- Sharp edges and many cycles don't make a driven answer doubtful where the response stays modest, within what the limit on evaluations can reach, and the work for one time doesn't grow in proportion to the cycles.
 - More than a billion periods after its delay, a driven copy that has left 0 is NaN and doubtful.
 - A drive is refused, even if no times are asked for, if a corner's time or level isn't finite, or its time is negative, earlier than the one before, or later than the period. So is a period that isn't finite, or isn't above 0.
+- The billion periods are counted to the corner that a time counts as at, so a time within the margin of the last cycle's end still has an answer.
+- The start of the first cycle isn't a corner, unless the drive has one at time 0.
+- If both a drive's period and one of its corners are at fault, the refusal names the period. Otherwise it names the first such corner.
+- A program without a drive compiles unchanged, even if it names every case of `InvalidInput`. So drives have their own functions and their own refusal.

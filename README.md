@@ -25,7 +25,7 @@ fn main() {
 }
 ```
 
-This prints `f(0.5) = 0.00000000`, `f(5) = 1.09453495` and `f(8) = 0.21247421`. To add up different transforms, each with its own singularities and delays, give `invert_sum` a list of `Term`s, as demo/main.stet does.
+This prints `f(0.5) = 0.00000000`, `f(5) = 1.09453495` and `f(8) = 0.21247421`. To add up different transforms, each with its own singularities and delays, give `invert_sum` a list of `Term`s, as demo/main.stet does. For a system under a waveform or a log, see [Driving a system](#driving-a-system).
 
 ## What you supply
 - **The transform,** as a function of a `Complex`, which has the arithmetic operators and `sqrt`, `exp`, `ln`, `pow`, `sinh`, `cosh` and `tanh`.
@@ -52,11 +52,63 @@ A band with a row takes about 50 bytes of memory for each of `max_evaluations`, 
 
 Expect doubtful answers beside a jump that isn't a declared delay, before and around a sharp pulse or front, for growth as steep as t^10, and where your formula overflows or loses many digits.
 
+## Driving a system
+`invert_driven` takes a system's transfer function and a `Drive`, and gives the response from rest.
+
+```stet
+import numerics/laplace { Corner, Drive }
+
+fn main() {
+  // An RC circuit is under a square wave, and has been for a million cycles.
+  square = Drive {
+    corners: [
+      Corner { time: 0.0, level: 1.0 },
+      Corner { time: 1.0, level: 1.0 },
+      Corner { time: 1.0, level: -1.0 },
+    ],
+    period: 2.0,
+  }
+
+  ripple = laplace.invert_driven(s => 1 / (s + 1), square, [2_000_000.5])[0]
+  Console.print("{ripple.value.to_fixed(8)} is {ripple.verdict.name}")
+
+  // A wall is under logged temperatures, and is asked about at the log's own times.
+  log = [(0.0, 0.0), (1.0, 0.1), (2.0, 0.4), (3.0, 0.9)]
+  surface = Drive { corners: log.map(((time, level)) => Corner { time, level }) }
+  for answer in laplace.invert_driven(s => (-s.sqrt()).exp(), surface, [1.0, 2.0, 3.0]) {
+    Console.print("{answer.value.to_fixed(8)} is {answer.verdict.name}")
+  }
+}
+```
+
+This prints 0.11318112 for the circuit, and 0.02798589, 0.13982748 and 0.37285797 for the wall, all trusted. Singularities, delays and options follow the times, as for `invert`. Declare only the system's own singularities. Each delay shifts and weights the whole response. For a sum, give `invert_driven_sum` a list of `DrivenTerm { term, drive }`, and leave out the drive of any term that has none.
+
+- **The input** is 0 before its first corner, runs straight from each to the next, and then holds the last level. It jumps at a first corner that isn't 0, and between corners that share a time, where only the net jump counts. Until it first leaves 0, the term adds exactly nothing.
+- **With a period,** what it does from time 0 to the period repeats for ever, and each cycle's end is a corner. More than a billion periods after the delay, the answer is NaN and doubtful, unless the input is always 0.
+- **At a jump** you get the value just after it, which is never trusted. At any other corner you get the value just before it, which can be. A time is at a corner if it's within 1e-15 times the corner's place, on either side, and isn't before the delay. The place is the corner's time, plus the delay, plus whole periods, unrounded. If several qualify, it's at the earliest.
+- **It's refused** with `InvalidDrive.corner(term, position)` if a corner's time or level isn't finite, or its time is negative, earlier than the one before, or after the period. `InvalidDrive.period(term)` is for a period that isn't finite, or isn't above 0. Other refusals are an `InvalidInput`, as without a drive.
+
+**What it costs.** The input so far is split into parts, about four each time that their age doubles, and both methods are run on each. The parts share the system's evaluations, so a smooth one still takes about 365 for each band, from the youngest part's to the oldest's. Where the contour is skipped, the series takes up to three times its usual number, within the limit, to keep its rounding small.
+
+| Drive | Work |
+|-|-|
+| The square wave above | 0.15 ms for each time after a million cycles, and 0.2 ms after a billion |
+| A log | 4 µs for each corner, once. Then 0.3 ms for each time if you ask at each corner in turn, rising to 10 ms for scattered times among 100,000 corners |
+| A system with a row | About 5 ms for each time under a periodic drive, and up to 100 ms under a log |
+
+A driven term keeps about 150 MB of work to reuse, up to 500 bytes for each corner, and 55 bytes for each evaluation. With a row at the largest limit, that's 550 MB and over 10 seconds for each band, and one time needs several.
+
+**What limits it.** While an input goes on it has parts of every age, and an answer is only as sure as the weakest. So whatever would befall the system alone at any age up to the time befalls the answer.
+- It's `unconfirmed` once a point is too high for the oldest part, and always if there's a row.
+- A ringing has to die away while the series can still follow it. By default that's a frequency of up to about 150 times its rate of decay, and answers near 0 can be doubtful from about 80. Beyond that, late answers are NaN until you raise `max_evaluations`. The same goes for a row.
+- A system with a sharp front, or a delay that's left in its formula, is doubtful while any part is just arriving or has yet to.
+- A system with a row makes an echo of each corner. An answer is doubtful beside one, and throughout an input that's too fast for the series to tell them apart.
+
 ## Declaring a row
 - **`rightmost`** is how far right it goes. No pole of it has a greater real part.
 - **`gap`** is its largest step in frequency (the imaginary part) from one pole to the next, with the first counted from the real axis. A pole that's far weaker than later ones counts as missing. Any larger figure is truthful too, but the answers end sooner.
 
-**A periodic input** of period T has its poles at multiples of 2π/T on the imaginary axis, so `rightmost` is 0. For the gap, find the widest step between the harmonics of its Fourier series, and multiply by 2π/T. If you add up several periodic inputs, declare a row for each.
+**A periodic input** is best given as a drive, which needs no row. If it's in your formula and its period is T, it has its poles at multiples of 2π/T on the imaginary axis, so `rightmost` is 0. For the gap, find the widest step between the harmonics of its Fourier series, and multiply by 2π/T. If you add up several periodic inputs, declare a row for each.
 
 | Input | Harmonics | Gap |
 |-|-|-|
@@ -91,6 +143,15 @@ These hold for any transform, in calls of `invert` and `invert_sum` that return.
 
 The proofs stop at the two methods, and take whatever numbers those give. They don't say that any answer is accurate, or that a call can't panic. It's only tested that each part is given its own term's transform, and that an answer's value is the weighted sum of its parts.
 
+**With a drive,** these hold in calls of `invert_driven` and `invert_driven_sum` that return.
+- A call is refused exactly when it would be without its drives, or a corner or a period is one that's listed above as refused. The check of a drive names a corner or a period that's at fault.
+- Otherwise there's one answer for each time, in the order given, and it's doubtful by the same rule as any other.
+- Before the earliest of its delays, a term leaves the sum exactly as it was.
+- If an answer is trusted, both methods were run on each part that each copy was split into, at that part's age, and no point was too high for the contour there. The gap between them, at the part's weight, is no more than the copy's disagreement. That, at the copy's weight, is no more than the answer's.
+- A copy that's found to be at a jump is never confirmed, and one that's found to be over a billion periods old is NaN, unless its input is always 0.
+
+Finding where a time falls among the corners is only tested, and so is that the parts add up to the input.
+
 ## What's only tested
 - The values and their error estimates, against mpmath, and against closed forms for generated sums of delayed terms, sharp pulses, repeated poles, starts, and rows at any time. An estimate isn't a guaranteed bound.
 - That a contour with that height and shift goes round each declared point, for generated points, times and limits.
@@ -99,3 +160,7 @@ The proofs stop at the two methods, and take whatever numbers those give. They d
 - That the errors and disagreements of a sum's parts add up, at their weights. One addition is proved not to lessen either, as long as no error is negative.
 - That an answer doesn't depend on the other times or their order, and that the tolerance changes only verdicts. Both are tested on those generated sums, which have points, rows and delays.
 - That evaluations are shared and stay within their limit.
+- Driven values, errors and verdicts, against a model that steps a circuit through generated drives, for up to half a billion cycles. Other systems, and those with rows, are tested on examples.
+- That a driven term adds nothing until its input leaves 0, and that the margin round a corner is right to the last digit.
+- That adding corners to a log changes no answer before its old end, and that a driven answer doesn't depend on the other times.
+- That the parts grow with the logarithm of the cycles or the corners.
