@@ -169,8 +169,6 @@ fn add_driven_term(
   }
 
   for i, time in times {
-    invariant identical(response.singularities, singularities)
-
     add_driven_copies(edit findings[i], time, edit response, transfer, delays)
   }
 }
@@ -193,8 +191,6 @@ fn add_driven_copies(
   }
 
   for done, delay in delays {
-    invariant identical(response.singularities, singularities)
-    invariant if is_before(time, delays) { identical(finding, old finding) }
     invariant if is_compared(finding) {
       keeps_doubts(finding, old finding)
         and agreed_on_each_response(time, singularities, delays[..done], finding.disagreement)

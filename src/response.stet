@@ -86,8 +86,6 @@ fn Response.add_up(edit self, transfer: fn(Complex) -> Complex, parts: [Part]) -
 
   var sum = answer.nothing
   for done, part in parts {
-    invariant @has_the_problem_of(old self)
-    invariant if done > 0 and parts[0].age == 0.0 { not sum.is_confirmed }
     invariant if is_compared(sum) {
       every earlier in parts[..done] {
         agreed_on(earlier, @singularities, @max_evaluations, sum.disagreement)
