@@ -1,7 +1,7 @@
 # Notes
 
 ## Open questions about the spec
-- **May a system that rings for very long be doubtful after many cycles?** The ticket says that many cycles mustn't make an answer doubtful, but also that the other rules hold as today. A drive that goes on has parts of every age, and the series can't reach a ringing or a row that lasts beyond its limit. I kept rule 12, so such an answer is NaN or doubtful until the limit on evaluations is raised. So is a row's, under an input that's too fast to resolve. README.md gives the figures.
+- **May a program that takes `Options` apart need a `..`?** The range is among the options, and a program that chooses none is to compile unchanged. Both hold for any that builds, copies or reads an `Options`. But a pattern that names every field, as `Options { tolerance, max_evaluations } = options` does, is broken by any new one. I made the range a field all the same. The alternative is a separate argument of each call.
 
 ## Rules that must always hold
 1. Each time that I ask for gets exactly one answer, in the order that I gave.
@@ -16,6 +16,8 @@
 10. Until its input first leaves 0, a driven term adds exactly nothing.
 11. If my input doesn't repeat, adding corners to its end never changes an answer, even in the last digit, for a time that counts as before its old end.
 12. A driven answer is within its error estimate, as any other is, and is trusted only if both methods agree on every part of it, however many cycles came before.
+13. Every finite value that I get is in the range that I chose.
+14. An answer whose value was already in that range, ends included, is exactly as it is with no range.
 
 ## Other rules
 - An answer that only one method gave is `unconfirmed` if its error is within tolerance, and is never trusted.
@@ -32,9 +34,13 @@
 - The tolerance decides only the verdicts, and never the values. However wide it is, an infinite error is doubtful.
 - The value at a start takes up to 64 evaluations of its own for each term.
 - Sharp edges and many cycles don't make a driven answer doubtful where the response stays modest, within what the limit on evaluations can reach, and the work for one time doesn't grow in proportion to the cycles.
+- A system that rings for longer than the limit on evaluations can follow may be doubtful after many cycles, and so may a row under an input that's too fast to resolve.
 - More than a billion periods after its delay, a driven copy that has left 0 is NaN and doubtful.
 - A drive is refused, even if no times are asked for, if a corner's time or level isn't finite, or its time is negative, earlier than the one before, or later than the period. So is a period that isn't finite, or isn't above 0.
 - The billion periods are counted to the corner that a time counts as at, so a time within the margin of the last cycle's end still has an answer.
 - The start of the first cycle isn't a corner, unless the drive has one at time 0.
 - If both a drive's period and one of its corners are at fault, the refusal names the period. Otherwise it names the first such corner.
 - A program without a drive compiles unchanged, even if it names every case of `InvalidInput`. So drives have their own functions and their own refusal.
+- A range is for the whole answer, whatever its verdict, and not for a term or a copy. A finite value that's outside it is given as exactly the nearer end, and one that isn't finite is left as it is.
+- A range takes no more evaluations, changes neither the method nor the disagreement, and brings no new refusal.
+- When a range moves a value, the error grows by the distance moved, so that rule 5 holds even if the true value is outside the range. The verdict goes by the new value and error, so a range can make an answer doubtful, and never makes one less so.
