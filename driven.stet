@@ -67,7 +67,7 @@ pub fn invert_driven(
   var findings = List.filled(times.size, answer.nothing)
   response = Response(Input(input), singularities, options.max_evaluations)
   add_driven_term(edit findings, times, transfer, response, delays)
-  List.filled_by(times.size, i => findings[i].judge(times[i], options.tolerance))
+  List.filled_by(times.size, i => answer_for(times[i], findings[i], options))
 }
 
 // Like `invert_sum`, where any of the terms may have a drive.
@@ -119,7 +119,7 @@ pub fn invert_driven_sum(
     each.add_to(edit findings, times, options.max_evaluations)
   }
 
-  List.filled_by(times.size, i => findings[i].judge(times[i], options.tolerance))
+  List.filled_by(times.size, i => answer_for(times[i], findings[i], options))
 }
 
 fn DrivenTerm.add_to(self, edit findings: [Finding], times: [F64], max_evaluations: Int) {

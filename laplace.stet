@@ -14,6 +14,7 @@ import ./src/singularities
 pub type Answer = answer.Answer
 pub type Complex = complex.Complex
 pub type Method = answer.Method
+pub type Range = answer.Range
 pub type Singularity = singularities.Singularity
 pub type Tolerance = answer.Tolerance
 pub type Verdict = answer.Verdict
@@ -36,6 +37,9 @@ pub data Options {
   // The most evaluations that each method may make for one band of times, which spans a factor of
   // two. More are needed to follow an oscillation for longer.
   max_evaluations: Int = 20_000,
+  // A finite value that's outside this is given as the nearer end, and the distance is added to its
+  // error. It's for the whole answer, so a term or a copy may be outside it.
+  range: Range = :any_value,
 }
 
 // The series needs at least 225 to give any answer.
@@ -121,7 +125,7 @@ pub fn invert(
 
   var findings = List.filled(times.size, answer.nothing)
   add_term(edit findings, times, transform, singularities, delays, options.max_evaluations)
-  List.filled_by(times.size, i => findings[i].judge(times[i], options.tolerance))
+  List.filled_by(times.size, i => answer_for(times[i], findings[i], options))
 }
 
 // Like `invert`, for a sum of different transforms. Each is inverted by itself, with its own
@@ -216,7 +220,12 @@ pub fn invert_sum(terms: [Term], times: [F64], options: Options = Options {}) ->
     )
   }
 
-  List.filled_by(times.size, i => findings[i].judge(times[i], options.tolerance))
+  List.filled_by(times.size, i => answer_for(times[i], findings[i], options))
+}
+
+// The range comes first, so that the verdict is on the value and the error that the caller gets.
+fn answer_for(time: F64, total: Finding, options: Options) -> Answer {
+  total.kept_in(options.range).judge(time, options.tolerance)
 }
 
 // Adds a term's value at each time to the finding for that time.

@@ -48,6 +48,9 @@ pub spec fn Answer.is_within(self, tolerance: Tolerance) -> Bool {
     and @error <= limit
 }
 
+// The values that an answer may have. A probability is from 0 to 1.
+pub type Range = any_value | never_negative | probability
+
 // An answer that hasn't been judged yet.
 pub type Finding {
   pub readonly value: F64,
@@ -125,6 +128,18 @@ pub fn Finding.plus(self, part: Finding, weight: F64) -> Finding {
     method: if @method is :before_start or @method == part.method { part.method } else { :mixed },
     is_confirmed: @is_confirmed and part.is_confirmed,
   }
+}
+
+// The true value may be outside the range too, so the error grows by as much as the value moves.
+pub fn Finding.kept_in(self, range: Range) -> Finding {
+  if range is :any_value or not @value.is_finite() { return self }
+  if @value < 0.0 { return @moved_to(0.0) }
+  if range is :probability and @value > 1.0 { return @moved_to(1.0) }
+  self
+}
+
+fn Finding.moved_to(self, value: F64) -> Finding {
+  Finding { ..self, value, error: @error + (@value - value).abs() }
 }
 
 pub fn Finding.judge(self, time: F64, tolerance: Tolerance) -> Answer {
