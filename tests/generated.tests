@@ -1,7 +1,8 @@
 // Generated sums of delayed terms, at any scale of time, whose inverses are known in closed form.
 
-import laplace { Answer, Complex, Delay, Options, Term, Tolerance }
+import laplace { Answer, Complex, Delay, Options, Range, Term, Tolerance }
 import math { pi }
+import ./range_rules { expect_kept_in }
 
 type Order = Int where 1 <= it <= 6
 type Octave = Int where -4 <= it <= 8
@@ -109,8 +110,13 @@ fn Problem.value_at(self, time: F64) -> F64 {
   }))
 }
 
-fn Problem.answers(self, times: [F64], tolerance: Tolerance = Tolerance {}) -> List<Answer> {
-  laplace.invert_sum(@terms(), times, Options { max_evaluations: @limit, tolerance })
+fn Problem.answers(
+  self,
+  times: [F64],
+  tolerance: Tolerance = Tolerance {},
+  range: Range = :any_value,
+) -> List<Answer> {
+  laplace.invert_sum(@terms(), times, Options { max_evaluations: @limit, tolerance, range })
 }
 
 // Whether every oscillation is one that README.md says the series can follow this far.
@@ -158,6 +164,19 @@ test "the tolerance changes nothing but the verdicts" (problem: Problem, absolut
     relative: 0.0,
   }) {
     expect "{Answer { ..answer, verdict: usual[i].verdict }}" == "{usual[i]}"
+  }
+}
+
+test "an answer in a range is within its error estimate, even if the function is outside it" (
+  problem: Problem,
+) {
+  times = problem.times()
+  usual = problem.answers(times)
+  for range in [Range.never_negative, Range.probability] {
+    for i, answer in problem.answers(times, range: range) {
+      expect_kept_in(range, answer, usual[i])
+      expect answer.value.is_nan() or answer.value.is_near(problem.value_at(times[i]), answer.error)
+    }
   }
 }
 

@@ -1,6 +1,7 @@
 // Generated drives, at any scale of time, against a model that steps a system's state through them.
 
-import laplace { Answer, Complex, Corner, Delay, Drive, Options, Tolerance }
+import laplace { Answer, Complex, Corner, Delay, Drive, Options, Range, Tolerance }
+import ./range_rules { expect_kept_in }
 
 // Ticks are eighths of a unit, and units are powers of two, so the model's times are exact.
 type Gap = Int where 0 <= it <= 9
@@ -133,7 +134,12 @@ fn Problem.rounding(self, ask: Ask) -> F64 {
   4.0 * F64.epsilon() * Problem { ..self, system, moves }.expected(ask).0
 }
 
-fn Problem.answers(self, asks: [Ask], tolerance: Tolerance = Tolerance {}) -> List<Answer> {
+fn Problem.answers(
+  self,
+  asks: [Ask],
+  tolerance: Tolerance = Tolerance {},
+  range: Range = :any_value,
+) -> List<Answer> {
   unit = 1.0.ldexp(@scale)
   laplace.invert_driven(
     s => @system.transfer(s * unit),
@@ -144,7 +150,7 @@ fn Problem.answers(self, asks: [Ask], tolerance: Tolerance = Tolerance {}) -> Li
     asks.map(ask => @time_of(ask) * unit),
     [:point(@system.pole() / unit)],
     [Delay { time: F64(@delay) / 8.0 * unit }],
-    Options { tolerance },
+    Options { tolerance, range },
   )
 }
 
@@ -188,6 +194,19 @@ test "the tolerance changes nothing but a driven answer's verdict" (problem: Pro
   usual = problem.answers(problem.asks)
   for i, answer in problem.answers(problem.asks, Tolerance { absolute: 1e-14, relative: 0.0 }) {
     expect Answer { ..answer, verdict: usual[i].verdict } == usual[i]
+  }
+}
+
+test "a driven answer in a range is within its error estimate, even if the response is outside it" (
+  problem: Problem,
+) {
+  usual = problem.answers(problem.asks)
+  for range in [Range.never_negative, Range.probability] {
+    for i, answer in problem.answers(problem.asks, range: range) {
+      expect_kept_in(range, answer, usual[i])
+      exact = problem.expected(problem.asks[i]).0
+      expect answer.value.is_near(exact, answer.error + problem.rounding(problem.asks[i]))
+    }
   }
 }
 
