@@ -46,6 +46,7 @@ pub fn invert_driven(
     answers_each(result, times) and are_judged_by(result, options.tolerance)
   }
 
+  claim if succeeds { are_kept_in(result, options.range) }
   claim if succeeds {
     every i, time in times {
       if is_before(time, delays) { is_exact_zero(result[i]) }
@@ -82,6 +83,7 @@ pub fn invert_driven_sum(
     answers_each(result, times) and are_judged_by(result, options.tolerance)
   }
 
+  claim if succeeds { are_kept_in(result, options.range) }
   claim if succeeds {
     every i, time in times {
       if (every each in terms { is_before(time, each.term.delays) }) { is_exact_zero(result[i]) }

@@ -90,6 +90,7 @@ pub fn invert(
     answers_each(result, times) and are_judged_by(result, options.tolerance)
   }
 
+  claim if succeeds { are_kept_in(result, options.range) }
   claim if succeeds {
     every i, time in times {
       if is_before(time, delays) { is_exact_zero(result[i]) }
@@ -139,6 +140,7 @@ pub fn invert_sum(terms: [Term], times: [F64], options: Options = Options {}) ->
     answers_each(result, times) and are_judged_by(result, options.tolerance)
   }
 
+  claim if succeeds { are_kept_in(result, options.range) }
   claim if succeeds {
     every i, time in times {
       if (every term in terms { is_before(time, term.delays) }) { is_exact_zero(result[i]) }
@@ -225,7 +227,39 @@ pub fn invert_sum(terms: [Term], times: [F64], options: Options = Options {}) ->
 
 // The range comes first, so that the verdict is on the value and the error that the caller gets.
 fn answer_for(time: F64, total: Finding, options: Options) -> Answer {
-  total.kept_in(options.range).judge(time, options.tolerance)
+  proved require is_amount(options.tolerance.absolute), is_amount(options.tolerance.relative)
+
+  spec usual = total.judge(time, options.tolerance)
+
+  claim if is_in(usual.value, options.range) or not usual.value.is_finite() {
+    identical(result, usual)
+  } else {
+    identical(result.value, if usual.value < 0.0 { 0.0 } else { 1.0 })
+  }
+
+  claim result.method == usual.method and identical(result.disagreement, usual.disagreement)
+
+  // A range never makes an answer look surer than it is, or hides how far it was moved.
+  claim result.verdict is :doubtful or result.verdict == usual.verdict
+  claim if usual.value.is_finite() and usual.error >= 0.0 {
+    result.error >= usual.error and result.error >= (usual.value - result.value).abs()
+  }
+
+  kept = total.kept_in(options.range)
+  proof moving_allows_no_more(options.tolerance, total.value)
+  kept.judge(time, options.tolerance)
+}
+
+// A value is only moved towards 0, where the tolerance is no wider.
+proof fn moving_allows_no_more(tolerance: Tolerance, value: F64) {
+  require is_amount(tolerance.absolute), is_amount(tolerance.relative)
+
+  spec limit = tolerance.absolute + tolerance.relative * value.abs()
+
+  claim if value.is_finite() { tolerance.absolute + tolerance.relative * 0.0 <= limit }
+  claim if value.is_finite() and value > 1.0 {
+    tolerance.absolute + tolerance.relative * 1.0 <= limit
+  }
 }
 
 // Adds a term's value at each time to the finding for that time.
@@ -384,6 +418,20 @@ spec fn answers_each(answers: [Answer], times: [F64]) -> Bool {
 
 spec fn are_judged_by(answers: [Answer], tolerance: Tolerance) -> Bool {
   every each in answers { (each.verdict is :doubtful) == not each.is_within(tolerance) }
+}
+
+spec fn is_in(value: F64, range: Range) -> Bool {
+  match range {
+    :any_value => true
+    :never_negative => 0.0 <= value
+    :probability => 0.0 <= value <= 1.0
+  }
+}
+
+spec fn are_kept_in(answers: [Answer], range: Range) -> Bool {
+  every each in answers {
+    if each.value.is_finite() { is_in(each.value, range) }
+  }
 }
 
 spec fn is_before(time: F64, delays: [Delay]) -> Bool {
