@@ -33,7 +33,7 @@ This prints `f(0.5) = 0.00000000`, `f(5) = 1.09453495` and `f(8) = 0.21247421`. 
   - `:point(s)` is a pole or a branch point. A branch cut has to run left, or straight to another point, so write `(s - i).sqrt() * (s + i).sqrt()` and not `(s * s + 1).sqrt()`.
   - `:row(rightmost: x, gap: g)` is an endless row of poles, as a periodic function has. See [Declaring a row](#declaring-a-row).
 - **Its delays,** in place of factors of `exp(-s * delay)`. The function is the sum of one weighted copy for each. A time that's after a delay by no more than 1e-15 times that delay counts as exactly at it, as `0.1 * 3.0` does for 0.3. There's no margin before a delay, or for a delay of 0.
-- **`Options`,** if you like: a `tolerance` (1e-8 absolute plus 1e-8 relative) and `max_evaluations` (20,000, and from 256 to 10,000,000). Lower the absolute tolerance if your values are tiny.
+- **`Options`,** if you like: a `tolerance` (1e-8 absolute plus 1e-8 relative), `max_evaluations` (20,000, and from 256 to 10,000,000) and a [`range`](#keeping-values-in-a-range) (any value). Lower the absolute tolerance if your values are tiny.
 
 ## What you get
 Each `Answer` has its `time`, `value`, an `error` estimate, the methods' `disagreement`, the `method` that gave the value, and a `verdict`.
@@ -51,6 +51,32 @@ Times are grouped in bands, from one power of two to the next, and a band shares
 A band with a row takes about 50 bytes of memory for each of `max_evaluations`, which is 1 MB by default and 500 MB at the largest limit. One in which both methods run to the limit can take twice that. A term keeps all of its bands until it's done, so ask for far-apart times in separate calls if the limit is large.
 
 Expect doubtful answers beside a jump that isn't a declared delay, before and around a sharp pulse or front, for growth as steep as t^10, and where your formula overflows or loses many digits.
+
+## Keeping values in a range
+Rounding can leave a probability or a concentration just outside what's possible. Any call can take a `range` among its options, with or without a sum or a drive.
+
+```stet
+import numerics/laplace { Options }
+
+fn main() {
+  options = Options { range: :probability }
+  p = laplace.invert(s => 1 / (s * (s + 1)), [41.0], options: options)[0].value
+  Console.print("{p}, with a spread of {(p * (1.0 - p)).sqrt()}")
+}
+```
+
+This prints `1, with a spread of 0`. With no range, `p` is 1.0000000000000013 and the spread is NaN.
+
+| `Range` | A value below 0 | A value above 1 |
+|-|-|-|
+| `:any_value`, the default | is left | is left |
+| `:never_negative` | is given as exactly 0 | is left |
+| `:probability` | is given as exactly 0 | is given as exactly 1 |
+
+- **It's for the whole answer,** whatever the verdict, once the delays, weights and terms have been added up. A single term or copy may be outside it.
+- **An answer is exactly as with no range** if its value was already inside, ends included, or isn't finite. So you can still get NaN or an infinity.
+- **A value that's moved has the distance added to its error,** and the verdict goes by the new value and error. So a function that's really outside its range, by more than the tolerance, is doubtful there. An answer whose error was nearly at the tolerance can become doubtful too.
+- It takes no more evaluations, changes neither the method nor the disagreement, and brings no new refusal.
 
 ## Driving a system
 `invert_driven` takes a system's transfer function and a `Drive`, and gives the response from rest.
@@ -152,6 +178,13 @@ The proofs stop at the two methods, and take whatever numbers those give. They d
 
 Finding where a time falls among the corners is only tested, and so is that the parts add up to the input.
 
+**With a range,** all of the above still holds.
+- In each of the four calls, every finite value is in the range that you chose.
+- The step that turns a total into an answer gives exactly what it would with no range, if the value is inside or isn't finite. Otherwise it gives the nearer end, with an error that's no less than before and no less than the distance moved, as long as the error wasn't negative or NaN.
+- That step keeps the method and the disagreement, and either keeps the verdict or makes it doubtful.
+
+It's only tested that the totals, and the evaluations that they take, are the same whatever the range.
+
 ## What's only tested
 - The values and their error estimates, against mpmath, and against closed forms for generated sums of delayed terms, sharp pulses, repeated poles, starts, and rows at any time. An estimate isn't a guaranteed bound.
 - That a contour with that height and shift goes round each declared point, for generated points, times and limits.
@@ -159,6 +192,7 @@ Finding where a time falls among the corners is only tested, and so is that the 
 - That a time within the margin after a delay gets the same value as the delay itself.
 - That the errors and disagreements of a sum's parts add up, at their weights. One addition is proved not to lessen either, as long as no error is negative.
 - That an answer doesn't depend on the other times or their order, and that the tolerance changes only verdicts. Both are tested on those generated sums, which have points, rows and delays.
+- That an answer in a range is within its error estimate, on generated sums and drives, even where the true value is outside the range.
 - That evaluations are shared and stay within their limit.
 - Driven values, errors and verdicts, against a model that steps a circuit through generated drives, for up to half a billion cycles. Other systems, and those with rows, are tested on examples.
 - That a driven term adds nothing until its input leaves 0, and that the margin round a corner is right to the last digit.
