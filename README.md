@@ -157,37 +157,36 @@ An answer that isn't trusted can also miss a smaller loss of digits, and these:
 - Exactly at a start, a part that's over within about 1e-45, or sooner than your formula can show before it overflows. A slow creep's last 1e-13 of the value can be missed too.
 
 ## What's proved
-These hold for any transform, in calls of `invert` and `invert_sum` that return. A *part* is a copy of a term that has started and has a weight, and its *age* is the time since its delay. It's *at its start* while that's at most 1e-15 times the delay.
-- A call is refused exactly when a number isn't finite, a delay or a tolerance is negative, a row's gap isn't above 0, or `max_evaluations` is under 256 or over 10,000,000.
+These rules hold for any transform. They're about what's done with the two methods' numbers, so **they don't say that any answer is accurate,** or that a call can't panic. In all four calls, it's only tested that each term is worked out from its own transform and drive, and that an answer's value is the weighted sum of what was worked out.
+
+Below, a *copy* is one of a term's delayed copies that has started, and whose weight isn't 0. Its *age* is the time since its delay, and it's *at its start* while that's at most 1e-15 times the delay.
+
+**In all four calls:**
+- A call is refused exactly when a number isn't finite, a delay or a tolerance is negative, a row's gap isn't above 0, `max_evaluations` is under 256 or over 10,000,000, or a drive is one that's [listed as refused](#driving-a-system).
 - Otherwise there's one answer for each time, carrying that time, in the order given.
-- Before the earliest of its delays, a term leaves the sum exactly as it was. If no term has started, the value and the error are exactly 0.
-- An answer is doubtful exactly when its value, error or disagreement isn't finite, or either of those two is beyond tolerance.
-- If an answer is trusted, both methods were run on each of its parts, at that part's age. The gap between them, times the size of the part's weight, is no more than the answer's disagreement.
-- An answer isn't trusted, and its method isn't `contour`, if any part is at its start, has an endless row, or has a point that's too high. That's when its frequency, times the next power of two above the part's age, is over `max_evaluations` / 9.9.
-- An answer is never `unconfirmed` if no part is at its start or has a row, and that product is at most `max_evaluations` / 10.1 for each point.
-- A contour is only run in the band that it was planned for, with a height that reaches every declared point, and a shift to the right that does too.
+- A term adds exactly nothing before the earliest of its delays. If the time is before all of the delays, the value and the error are exactly 0.
+- An answer is doubtful exactly when its value, error or disagreement isn't finite, or its error or disagreement is beyond tolerance.
+- The contour is only run if it's high enough, and far enough to the right, for every declared point.
+- Every finite value is in the range that you chose.
 
-The proofs stop at the two methods, and take whatever numbers those give. They don't say that any answer is accurate, or that a call can't panic. It's only tested that each part is given its own term's transform, and that an answer's value is the weighted sum of its parts.
+**Without a drive,** in `invert` and `invert_sum`:
+- If an answer is trusted, both methods were run on each copy, at its age. The gap between them, times the size of the copy's weight, is no more than the answer's disagreement.
+- An answer isn't trusted, and its method isn't `contour`, if any copy is at its start, has a row, or has a point that's too high. A point's *height* is its frequency times the next power of two above the copy's age, and it's too high if that's over `max_evaluations` / 9.9.
+- An answer is never `unconfirmed` if no copy is at its start or has a row, and no point's height is over `max_evaluations` / 10.1.
 
-**With a drive,** these hold in calls of `invert_driven` and `invert_driven_sum` that return.
-- A call is refused exactly when it would be without its drives, or a corner or a period is one that's listed above as refused. The check of a drive names a corner or a period that's at fault.
-- Otherwise there's one answer for each time, in the order given, and it's doubtful by the same rule as any other.
-- Before the earliest of its delays, a term leaves the sum exactly as it was.
-- If an answer is trusted, both methods were run on each part that each copy was split into, at that part's age, and no point was too high for the contour there. The gap between them, at the part's weight, is no more than the copy's disagreement. That, at the copy's weight, is no more than the answer's.
-- A copy that's found to be at a jump is never confirmed, and one that's found to be over a billion periods old is NaN, unless its input is always 0.
+**With a drive,** each copy's input is split into parts. Splitting it is only tested, and so is finding where a time falls among the corners and the cycles.
+- If an answer is trusted, both methods were run on each part, at that part's age, with no row and no point too high. The gap between them, at the part's and the copy's weights, is no more than the answer's disagreement.
+- An answer is never trusted if a copy is found to be at a jump. A copy that's found to be over a billion periods old is NaN, unless its input is always 0.
+- The check of a drive names a corner or a period that's at fault.
 
-Finding where a time falls among the corners is only tested, and so is that the parts add up to the input.
-
-**With a range,** all of the above still holds.
-- In each of the four calls, every finite value is in the range that you chose.
-- The step that turns a total into an answer gives exactly what it would with no range, if the value is inside or isn't finite. Otherwise it gives the nearer end, with an error that's no less than before and no less than the distance moved, as long as the error wasn't negative or NaN.
-- That step keeps the method and the disagreement, and either keeps the verdict or makes it doubtful.
-
-It's only tested that the totals, and the evaluations that they take, are the same whatever the range.
+**With a range,** these are proved of the last step, which applies the range to the whole answer. It's only tested that the range changes nothing before that step, either in the answer or in the number of evaluations.
+- An answer is left exactly as it is if its value is in the range, or isn't finite.
+- Any other value is moved to the nearer end. Its new error is at least the old one, and at least the distance moved, provided that the old one wasn't negative or NaN.
+- The method and the disagreement stay the same. The verdict stays the same, or becomes doubtful.
 
 ## What's only tested
 - The values and their error estimates, against mpmath, and against closed forms for generated sums of delayed terms, sharp pulses, repeated poles, starts, and rows at any time. An estimate isn't a guaranteed bound.
-- That a contour with that height and shift goes round each declared point, for generated points, times and limits.
+- That a contour that's high enough and far enough to the right does go round each declared point, for generated points, times and limits.
 - That a later copy of a term adds nothing while an earlier one is running.
 - That a time within the margin after a delay gets the same value as the delay itself.
 - That the errors and disagreements of a sum's parts add up, at their weights. One addition is proved not to lessen either, as long as no error is negative.
