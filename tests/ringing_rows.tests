@@ -86,3 +86,154 @@ test "a slow ringing is followed under a square wave" {
   answers = laplace.invert(s => wave(s) / (s * s + 1.2 * s + 1), [40.5], singularities)
   expect_unconfirmed(answers[0], -0.11760234)
 }
+
+// Generated terms. A step comes back after each unit of time, and every echo goes through a load.
+// So the function is a sum of the load's step responses, which are known in closed form.
+
+table Reflection  | gain: F64 {
+  whole           | 1.0
+  inverted        | -1.0
+  strong          | 0.99
+  strong_inverted | -0.9
+  half            | 0.5
+  weak_inverted   | -0.2
+}
+
+type Octave = Int where 0 <= it <= 9
+type Pass = low | band | all | high
+
+type Load =
+  // Its decay is from 0.3 to 100, and its frequency from half to 1,000 times that.
+  | circuit(Pass, Octave, Octave)
+  // Its echoes are from 1/4 to 1/1,300 apart, and have died down by the next step.
+  | short_cable(Octave)
+
+fn pole_of(decay: Octave, quality: Octave) -> Complex {
+  Complex(-1.0, 0.5 * 2.33.powi(quality)) * 0.3 * 1.9.powi(decay)
+}
+
+fn Pass.numerator(self, s: Complex, pole: Complex) -> Complex {
+  match self {
+    :low => pole * pole.conj()
+    :band => -2.0 * pole.re * s
+    :all => (s + pole) * (s + pole.conj())
+    :high => s * s
+  }
+}
+
+// Its step response is 1 at first, and gains the powers of `gain`, one after each delay.
+data Cable { delay: F64, gain: F64 }
+
+fn Cable.transfer(self, s: Complex) -> Complex { 1 / (1 - @gain * (-@delay * s).exp()) }
+
+fn Cable.row(self) -> Singularity { :row(@gain.abs().ln() / @delay, 6.3 / @delay) }
+
+fn Cable.step_response(self, age: F64) -> F64 {
+  count = (age / @delay).floor() + 1.0
+  if @gain == 1.0 { count } else { (1.0 - @gain.pow(count)) / (1.0 - @gain) }
+}
+
+fn short_cable(octave: Octave) -> Cable {
+  delay = 0.25 / 1.9.powi(octave)
+  Cable { delay, gain: -(-6.0 * delay).exp() }
+}
+
+fn Load.transfer(self, s: Complex) -> Complex {
+  match self {
+    :circuit(pass, decay, quality) => {
+      pole = pole_of(decay, quality)
+      pass.numerator(s, pole) / ((s - pole) * (s - pole.conj()))
+    }
+    :short_cable(octave) => short_cable(octave).transfer(s)
+  }
+}
+
+fn Load.singularity(self) -> Singularity {
+  match self {
+    :circuit(_, decay, quality) => :point(pole_of(decay, quality))
+    :short_cable(octave) => short_cable(octave).row()
+  }
+}
+
+fn Load.step_response(self, age: F64) -> F64 {
+  match self {
+    :circuit(pass, decay, quality) => {
+      pole = pole_of(decay, quality)
+      residue = pass.numerator(pole, pole) / (pole * (pole - pole.conj()))
+      (if pass is :low | :all { 1.0 } else { 0.0 }) + 2.0 * (residue * (pole * age).exp()).re
+    }
+    :short_cable(octave) => short_cable(octave).step_response(age)
+  }
+}
+
+type Limit = Int where 400 <= it <= 3_000
+
+// If it's driven, the step is a drive, which ends after a quarter of a unit.
+data Setup { reflection: Reflection, load: Load, is_driven: Bool, limit: Limit }
+
+fn Setup.source(self) -> Cable { Cable { delay: 1.0, gain: @reflection.gain } }
+
+fn Setup.transfer(self, s: Complex) -> Complex { @source().transfer(s) * @load.transfer(s) }
+
+fn Setup.singularities(self) -> List<Singularity> { [@source().row(), @load.singularity()] }
+
+fn Setup.answers(self, times: [F64]) -> List<Answer> {
+  options = Options { max_evaluations: @limit }
+  if not @is_driven {
+    return laplace.invert(s => @transfer(s) / s, times, @singularities(), options: options)
+  }
+
+  corners = [(0.0, 1.0), (0.25, 1.0), (0.25, 0.0)].map(((time, level)) => Corner { time, level })
+  laplace.invert_driven(
+    s => @transfer(s),
+    Drive { corners },
+    times,
+    @singularities(),
+    options: options,
+  )
+}
+
+// Returns what each echo that has come by this time adds to the step response.
+fn Setup.echoes(self, time: F64) -> List<F64> {
+  count = time.ceil().to_int() else panic("the time is finite")
+  List.filled_by(count, k => @reflection.gain.powi(k) * @load.step_response(time - F64(k)))
+}
+
+fn Setup.expect_within_error(self, answer: Answer) {
+  ending = if @is_driven { @echoes(answer.time - 0.25) } else { List<F64>() }
+  echoes = @echoes(answer.time) + ending.map(echo => -echo)
+
+  // This is the model's own rounding, as the echoes cancel.
+  rounding = 4.0 * F64.epsilon() * echoes.sum(echo => echo.abs())
+  expect answer.value.is_nan() or answer.value.is_near(echoes.sum(), answer.error + rounding)
+}
+
+// The tenths keep every time clear of a jump.
+type Tenths = Int where 0 <= it <= 9
+
+test "whatever a row sets off, an answer is within its error estimate" (
+  setup: Setup,
+  offset: Tenths,
+) {
+  times = List.filled_by(20, i => 1.5.powi(i).floor() - 1.0 + 0.1 * F64(offset) + 0.0317)
+  for answer in setup.answers(times) { setup.expect_within_error(answer) }
+}
+
+test "there's an answer while the limit can follow all of a term, and once it has all died away" (
+  setup: Setup,
+) {
+  places = setup.singularities().map(singularity => singularity.place())
+  top = max(places[0].im, places[1].im)
+  slowest = min(-places[0].re, -places[1].re)
+  for answer in setup.answers(List.filled_by(24, i => 1.5.powi(i).floor() - 0.3683)) {
+    (time, limit) = (answer.time, F64(setup.limit))
+    if top * time < (limit - 300.0) / 13.0 { expect not answer.value.is_nan() }
+    if top * (time - 0.25) > limit / 5.0 and -places[0].re * time < 100.0 {
+      expect answer.value.is_nan() and answer.verdict is :doubtful
+    }
+
+    if slowest * time > 201.0 and places.sum(place => place.im / -place.re) < limit / 4.0 {
+      expect answer.verdict is :unconfirmed
+    }
+  }
+}
