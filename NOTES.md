@@ -11,7 +11,7 @@
 5. If I've declared the singular points and delays truthfully, and my formula keeps its digits, an answer is within its error estimate of the true value. That leaves out what no sample can show, which README.md lists as limits: a term that cancels to 0; where the contour is skipped, a very narrow pulse, or a fast oscillation with no pole or branch point; and at a start, a part that's over too soon, or the last of a slow creep.
 6. Sharing evaluations never changes an answer: a time gets the same one whichever other times I ask for.
 7. A time that's after a delay by no more than 1e-15 times that delay counts as exactly at it. So it's never trusted, unless that copy has no weight. For a driven term, rule 9 replaces this.
-8. If I declare a row truthfully, and my formula keeps its digits, rule 5 holds however late the time. Where the limit on evaluations is too low for its gap, and it hasn't died away, the answer is doubtful. This has rule 5's limits, and each periodic part is a row of its own, with its own gap.
+8. If I declare a row truthfully, and my formula keeps its digits, rule 5 holds however late the time, even where the row keeps setting off a ringing or another row. While a row lasts, nothing in its term has died away, and the answer is doubtful if the limit on evaluations is too low for any of that term's gaps or points. This has rule 5's limits, and each periodic part is a row of its own, with its own gap.
 9. A corner of a drive is at its time, plus the delay, plus whole periods, unrounded. A time within 1e-15 times that place, on either side, counts as at the earliest such corner, unless it's before the delay. At a jump I get the value just after it, which is never trusted. At any other corner I get the value just before it.
 10. Until its input first leaves 0, a driven term adds exactly nothing.
 11. If my input doesn't repeat, adding corners to its end never changes an answer, even in the last digit, for a time that counts as before its old end.
@@ -28,7 +28,7 @@
 - A sum's error and disagreement are those of its parts added up, so parts that are wrong in opposite ways are still doubtful. Its method is `mixed` if its parts used different ones.
 - The value comes from the method with the smaller error estimate. If the methods differ by more than their estimates, it comes from the series.
 - If the series can't reach a declared oscillation either, the value is NaN and the error is infinite. The same goes for a start at which the function is unbounded, or is seen to be still changing within about 1e-45 of it, or as near to it as the formula can show before it overflows.
-- The series leaves out an oscillation that has decayed by exp(-100), and counts what's left of it in the error. That takes one of the band's evaluations for each such point, and a pole that's repeated dozens of times can be doubtful for long after. A row whose poles are repeated over about 600 times can stay doubtful for good.
+- In a term with no lasting row, the series leaves out an oscillation that has decayed by exp(-100), and counts what's left of it in the error. That takes one of the band's evaluations for each such point, and a pole that's repeated dozens of times can be doubtful for long after. A row whose poles are repeated over about 600 times can stay doubtful for good.
 - A row that has died away is NaN and doubtful, however late it is, if its gap is too wide to search within the limit on evaluations. By default that's a gap of about 20,000 times the decay.
 - An impulse at a function's start isn't reported. Later times get the rest of the function.
 - The tolerance decides only the verdicts, and never the values. However wide it is, an infinite error is doubtful.

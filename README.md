@@ -44,7 +44,7 @@ Each `Answer` has its `time`, `value`, an `error` estimate, the methods' `disagr
 | `unconfirmed` | The error is within tolerance, but only one method applied. Either the contour was skipped, or the time is at a start, which gets the value just after it. |
 | `doubtful` | The disagreement or the error is beyond tolerance. The value may be NaN. |
 
-The contour is skipped for an endless row, and for a point that's too high to enclose within `max_evaluations`. By default that's once the point's frequency times the time passes 1,000 to 2,000. The series alone goes about 15 times as far, and has no such limit once an oscillation has died away.
+The contour is skipped for an endless row, and for a point that's too high to enclose within `max_evaluations`. By default that's once the point's frequency times the time passes 1,000 to 2,000. The series alone goes about 15 times as far, and has no such limit once an oscillation has died away, which it never does [while a row in its term lasts](#declaring-a-row).
 
 Times are grouped in bands, from one power of two to the next, and a band shares its evaluations among all of its times and delays. A smooth function takes about 365 evaluations for each band and 3 µs for each time, and is usually right to 12 digits or more of its largest values. A row takes all of `max_evaluations` for each band, and 100 to 200 µs for each time.
 
@@ -145,9 +145,11 @@ A driven term keeps about 150 MB of work to reuse, up to 500 bytes for each corn
 
 **The M/D/1 queue,** at a load ρ and a service time of 1, has its poles where s − ρ + ρ exp(−s) = 0. To find the kth, start from s = 2πik and repeat s ← 2πik − ln(1 − s/ρ). At a load of 0.7 that gives −2.45 + 7.45i, −3.02 + 13.88i and so on. The first is the furthest right and its step is the widest, so declare `:row(rightmost: -2.0, gap: 8.0)`. A gap of 8 is enough at any load. Divide both numbers by any other service time. The usual formula cancels near the origin, so a late answer can be out by more than its error, as it is by 1e-13 at time 300.
 
-**How late an answer can be had.** While a row lasts, there's an answer until its gap times the time since the delay passes somewhere from 1/12 to 1/6 of `max_evaluations`, or less if that's under 1,000. After that it's NaN and doubtful. By default that's time 512 for a square wave of period 2, and time 16 for a sine of period 1 in 32 steps. The largest limit goes 500 times as far. Jumps blur well before then, so that square wave is only within 1e-8 at the middle of its steps until time 64. A pulse or a spike that has become too narrow to measure is NaN sooner, at the times around it.
+**How late an answer can be had.** A row keeps setting off the points and the other rows of its term, so **while any row lasts, the series has to follow them all,** however fast they decay. Take the largest of the term's gaps and of its points' frequencies. There's an answer until that, times the time since the delay, passes somewhere from (`max_evaluations` − 300) / 13 to `max_evaluations` / 5. After that it's NaN and doubtful.
 
-A row that's left of 0 has died away once −`rightmost` times the time passes 100 to 200, and then there's an answer however late it is. Checking what's left of it takes `gap` / −`rightmost` evaluations, so `max_evaluations` has to be about 230 more than that.
+By default that's time 512 for a square wave of period 2, and time 16 for a sine of period 1 in 32 steps. It's time 2 for the same square wave through a circuit that rings at a frequency of 1,000, which a limit of 1,000,000 follows until time 128. Other terms make no difference, so give parts that only add up a term each. The largest limit goes 500 times as far. Jumps blur well before then, so that square wave is only within 1e-8 at the middle of its steps until time 64. A pulse or a spike that has become too narrow to measure is NaN sooner, at the times around it.
+
+A row that's left of 0 has died away once −`rightmost` times the time passes 100 to 200, and then sets nothing off. Once everything in a term has died away, there's an answer however late it is. Checking what's left of a row takes `gap` / −`rightmost` evaluations, so `max_evaluations` has to be about 230 more than that.
 
 ## What an error estimate can miss
 **A term of your formula that cancels to exactly 0 is lost without warning, even from a trusted answer.** That happens at a start, and **can still happen beyond the margin after a delay.** `(s + 2).ln() - (s + 1).ln()` with a delay of 0.001 gives a trusted 0 at time `0.001 + 2e-18`, and should give 1. So write formulas that keep their digits when `s` is large.
@@ -185,7 +187,7 @@ Below, a *copy* is one of a term's delayed copies that has started, and whose we
 - The method and the disagreement stay the same. The verdict stays the same, or becomes doubtful.
 
 ## What's only tested
-- The values and their error estimates, against mpmath, and against closed forms for generated sums of delayed terms, sharp pulses, repeated poles, starts, and rows at any time. An estimate isn't a guaranteed bound.
+- The values and their error estimates, against mpmath, and against closed forms for generated sums of delayed terms, sharp pulses, repeated poles, starts, rows at any time, and rows that set off a ringing or another row. An estimate isn't a guaranteed bound.
 - That a contour that's high enough and far enough to the right does go round each declared point, for generated points, times and limits.
 - That a later copy of a term adds nothing while an earlier one is running.
 - That a time within the margin after a delay gets the same value as the delay itself.

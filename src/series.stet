@@ -9,7 +9,7 @@
 import math { pi, tau }
 import ./band { Band, Estimate, has_stalled }
 import ./complex { Complex }
-import ./singularities { Singularity, top_frequency }
+import ./singularities { Singularity, has_row, top_frequency }
 
 // In a band's units. The next period leaks in by exp(-damping * period), which is 2e-15, and
 // rounding is magnified by up to exp(damping), which is 5,000. The damping isn't a round number, so
@@ -43,10 +43,10 @@ pub type Series {
   // The series works in a unit of time that's this many times the band's. That takes as many times
   // the terms, and magnifies rounding far less.
   slack: F64,
-  // The local frequencies of the points that haven't faded, and 0.
+  // The local frequencies of the points that last, and 0.
   frequencies: List<F64>,
   pub readonly has_lasting_row: Bool,
-  // How many terms span the widest gap of the rows that haven't faded.
+  // How many terms span the widest gap of the rows that last.
   gap_terms: Int,
   // The local places of the faded points that the series stops short of.
   left_out: List<Complex>,
@@ -80,7 +80,10 @@ pub fn Series.plan(
   max_evaluations: Int,
   most_slack: F64 = 1.0,
 ) -> Series? {
-  lasting = singularities.filter(singularity => not has_faded(singularity, band))
+  // A row keeps setting off the term's points and other rows, so none is left out while it lasts.
+  unfaded = singularities.filter(singularity => not has_faded(singularity, band))
+  has_lasting_row = has_row(unfaded)
+  lasting = singularities.filter(singularity => has_lasting_row or not has_faded(singularity, band))
   points = lasting.filter(singularity => singularity is :point(_))
   rows = lasting.filter(singularity => singularity is :row(_, _))
   frequencies = points.map(point => local_place(point, band).im) + [0.0]
@@ -89,7 +92,7 @@ pub fn Series.plan(
 
   var left_out = List<Complex>(), faded_rows = List<FadedRow>()
   for singularity in singularities {
-    if not has_faded(singularity, band) { continue }
+    if has_lasting_row or not has_faded(singularity, band) { continue }
     place = local_place(singularity, band)
     if singularity is :row(_, _) {
       faded_rows.push(try FadedRow.plan(singularity, band, top, max_evaluations))
@@ -99,7 +102,6 @@ pub fn Series.plan(
   }
 
   measurements = frequencies.size + left_out.size + faded_rows.sum(row => row.count + 1)
-  has_lasting_row = not rows.is_empty()
   least_terms = top / spacing + least_lead
 
   // Slack blurs a row's jumps, which does less harm than rounding after a decay of exp(-15). It has
@@ -120,7 +122,9 @@ pub fn Series.plan(
   // every evaluation that's allowed, which has to be enough to put a few there.
   if has_lasting_row and max_width / 8 < max(lead, gap_terms) { return none }
   first_width = if has_lasting_row { max_width / 2 } else { least_width }
-  noise = band.noise(max(top, gap))
+
+  // A part that only a row keeps up spans a hundred terms or more, whose roundings mostly cancel.
+  noise = band.noise(max(band.local_rate(top_frequency(unfaded)), max(top, gap) / 10.0))
   Series {
     band,
     slack,

@@ -40,17 +40,29 @@ test "the series declines an oscillation that it can't reach, unless that has di
   expect plan_for(1e3, [:point(Complex(0.0, 100.0)), :point(Complex(0.5))]) is not none
 }
 
-test "the samples that measure faded parts count toward the limit" {
-  faded = List.filled_by(50, i => Singularity.point(Complex(-200.0, 1e6 + F64(i))))
-  var series =
-    plan_for(1.0, faded + [:row(-200.0, 9e3), :row(0.0, 30.0)], 1_000) else panic("it's in reach")
+// The wave never settles, so the series goes as far as the limit lets it.
+fn evaluations_for(singularities: [Singularity], limit: Int) -> Int {
+  var series = plan_for(1.0, singularities, limit) else panic("it's in reach")
   var evaluations = 0
   _ = series.estimate(s => {
     evaluations += 1
-    1 / s
+    square_wave(s)
   }, 1.0)
 
-  expect 999 <= evaluations <= 1_000
+  evaluations
+}
+
+test "the samples that measure faded parts count toward the limit" {
+  faded = List.filled_by(each(2, 50), i => Singularity.point(Complex(-200.0, 1e6 + F64(i))))
+  spare = List.filled_by(400, i => 600 + i - evaluations_for(faded + [:row(-200.0, 9e3)], 600 + i))
+
+  // A faded row keeps one for when a sample overflows.
+  expect spare.min() == 1
+}
+
+test "the samples that measure a lasting row, and what it sets off, count toward the limit" {
+  points = List.filled_by(50, i => Singularity.point(Complex(-200.0, F64(i) / 2.0)))
+  expect 999 <= evaluations_for(points + [:row(-200.0, 40.0), :row(0.0, 30.0)], 1_000) <= 1_000
 }
 
 test "a series that never settles stops at its limit" {

@@ -85,11 +85,11 @@ test "a row whose gap isn't above 0 is refused, by its term and position" {
     == "singularity 2 of term 1 isn't finite, or is a row whose gap isn't above 0"
 }
 
-test "of several rows, the widest gap that hasn't died away decides how late an answer can be" {
+test "of several rows, the widest gap decides how late an answer can be, while any of them lasts" {
   rows: List<Singularity> = [:row(0.0, 2.0 * pi), :row(-1.0, 1e3)]
   answers = laplace.invert(s => (s / 2).tanh() / s, [0.5, 10.5, 140.5], each(rows, rows.reversed()))
   expect is_unconfirmed_near(answers[0], 1.0) and answers[1].value.is_nan()
-  expect answers[2].value.is_near(1.0, answers[2].error)
+  expect answers[2].value.is_nan()
 }
 
 test "a gap or a time at the end of the floats' range gives a doubtful answer" {
