@@ -57,6 +57,35 @@ test "a short cable echoes each edge of a square wave" {
   expect_honest(answers[0], 0.83894120)
 }
 
+test "a cable whose echoes almost fit a square wave isn't taken to be smooth" {
+  // Each edge arrives with the echoes of all the earlier ones, in a burst. The values are their
+  // sum.
+  (gain, delay, time, limit, exact) = each(
+    (-0.9, 1.015, 60.5, 20_000, 9.46171332),
+    (0.99, 1.003, 100.1495, 20_000, 0.07840211),
+    (0.999, 1.001, 500.2495, 500_000, 0.02449835),
+  )
+
+  cable = Cable { delay, gain }
+  options = Options { max_evaluations: limit }
+  answers = laplace.invert(
+    s => cable.transfer(s) * wave(s),
+    [time],
+    [cable.row(), wave_row],
+    options: options,
+  )
+  expect_honest(answers[0], exact)
+}
+
+test "two rows are unconfirmed between their jumps, if those are too few for a burst" {
+  cable = Cable { delay: 1.0, gain: 0.5 }
+  echoed = laplace.invert(s => cable.transfer(s) * wave(s), [20.5, 60.5], [cable.row(), wave_row])
+  for i, exact in [0.66666698, 0.66666667] { expect_unconfirmed(echoed[i], exact) }
+
+  added = laplace.invert(s => wave(s) + 1.5 * wave(1.5 * s), [30.5], [wave_row, :row(0.0, 4.2)])
+  expect_unconfirmed(added[0], 2.0)
+}
+
 test "a driven circuit rings at each echo, until the echoes have died away" {
   answers = laplace.invert_driven(
     s => circuit(s) / (1 + 0.9 * (-s).exp()),
