@@ -136,6 +136,11 @@ type Load =
   | circuit(Pass, Octave, Octave)
   // Its echoes are from 1/4 to 1/1,300 apart, and have died down by the next step.
   | short_cable(Octave)
+  | long_cable(LongCable)
+
+// Its delay is some sixths of a unit, made longer or shorter by a part in 10 to a part in 1,000.
+type Sixths = Int where 1 <= it <= 18
+data LongCable { reflection: Reflection, sixths: Sixths, closeness: Octave, is_longer: Bool }
 
 fn pole_of(decay: Octave, quality: Octave) -> Complex {
   Complex(-1.0, 0.5 * 2.33.powi(quality)) * 0.3 * 1.9.powi(decay)
@@ -167,6 +172,11 @@ fn short_cable(octave: Octave) -> Cable {
   Cable { delay, gain: -(-6.0 * delay).exp() }
 }
 
+fn LongCable.cable(self) -> Cable {
+  misfit = (if @is_longer { 0.1 } else { -0.1 }) / 1.67.powi(@closeness)
+  Cable { delay: F64(@sixths) / 6.0 * (1.0 + misfit), gain: @reflection.gain }
+}
+
 fn Load.transfer(self, s: Complex) -> Complex {
   match self {
     :circuit(pass, decay, quality) => {
@@ -174,6 +184,7 @@ fn Load.transfer(self, s: Complex) -> Complex {
       pass.numerator(s, pole) / ((s - pole) * (s - pole.conj()))
     }
     :short_cable(octave) => short_cable(octave).transfer(s)
+    :long_cable(long) => long.cable().transfer(s)
   }
 }
 
@@ -181,6 +192,7 @@ fn Load.singularity(self) -> Singularity {
   match self {
     :circuit(_, decay, quality) => :point(pole_of(decay, quality))
     :short_cable(octave) => short_cable(octave).row()
+    :long_cable(long) => long.cable().row()
   }
 }
 
@@ -192,6 +204,7 @@ fn Load.step_response(self, age: F64) -> F64 {
       (if pass is :low | :all { 1.0 } else { 0.0 }) + 2.0 * (residue * (pole * age).exp()).re
     }
     :short_cable(octave) => short_cable(octave).step_response(age)
+    :long_cable(long) => long.cable().step_response(age)
   }
 }
 
@@ -248,6 +261,20 @@ test "whatever a row sets off, an answer is within its error estimate" (
   for answer in setup.answers(times) { setup.expect_within_error(answer) }
 }
 
+test "two rows are within the error estimate all through a cycle, however their echoes bunch up" (
+  reflection: Reflection,
+  long: LongCable,
+  is_driven: Bool,
+  limit: Limit,
+) {
+  // These cycles are in the last bands that have answers, and the times crowd round their starts.
+  setup = Setup { reflection, load: :long_cable(long), is_driven, limit }
+  last = (F64(limit - 300) / 82.0 * min(long.cable().delay, 1.0)).ceil()
+  offsets = List.filled_by(25, i => 0.5 * ((F64(i) - 12.3) / 12.0).powi(3))
+  times = [last, (last / 2.0).ceil()].flat_map(cycle => offsets.map(offset => cycle + offset))
+  for answer in setup.answers(times) { setup.expect_within_error(answer) }
+}
+
 test "there's an answer while the limit can follow all of a term, and once it has all died away" (
   setup: Setup,
 ) {
@@ -256,7 +283,12 @@ test "there's an answer while the limit can follow all of a term, and once it ha
   slowest = min(-places[0].re, -places[1].re)
   for answer in setup.answers(List.filled_by(24, i => 1.5.powi(i).floor() - 0.3683)) {
     (time, limit) = (answer.time, F64(setup.limit))
-    if top * time < (limit - 300.0) / 13.0 { expect not answer.value.is_nan() }
+
+    // A long cable's bursts can be like a narrow pulse, which has no value sooner.
+    if top * time < (limit - 300.0) / 13.0 and setup.load is not :long_cable(_) {
+      expect not answer.value.is_nan()
+    }
+
     if top * (time - 0.25) > limit / 5.0 and -places[0].re * time < 100.0 {
       expect answer.value.is_nan() and answer.verdict is :doubtful
     }
