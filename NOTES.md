@@ -30,6 +30,7 @@
 - If the series can't reach a declared oscillation either, the value is NaN and the error is infinite. The same goes for a start at which the function is unbounded, or is seen to be still changing within about 1e-45 of it, or as near to it as the formula can show before it overflows.
 - In a term with no lasting row, the series leaves out an oscillation that has decayed by exp(-100), and counts what's left of it in the error. That takes one of the band's evaluations for each such point, and a pole that's repeated dozens of times can be doubtful for long after. A row whose poles are repeated over about 600 times can stay doubtful for good.
 - A row that has died away is NaN and doubtful, however late it is, if its gap is too wide to search within the limit on evaluations. By default that's a gap of about 20,000 times the decay.
+- With several rows in a term, an answer is doubtful further from a jump than with one, even if the rows only add up or their periods fit exactly.
 - An impulse at a function's start isn't reported. Later times get the rest of the function.
 - The tolerance decides only the verdicts, and never the values. However wide it is, an infinite error is doubtful.
 - The value at a start takes up to 64 evaluations of its own for each term.

@@ -149,6 +149,8 @@ A driven term keeps about 150 MB of work to reuse, up to 500 bytes for each corn
 
 By default that's time 512 for a square wave of period 2, and time 16 for a sine of period 1 in 32 steps. It's time 2 for the same square wave through a circuit that rings at a frequency of 1,000, which a limit of 1,000,000 follows until time 128. Other terms make no difference, so give parts that only add up a term each. The largest limit goes 500 times as far. Jumps blur well before then, so that square wave is only within 1e-8 at the middle of its steps until time 64. A pulse or a spike that has become too narrow to measure is NaN sooner, at the times around it.
 
+**Several rows in one term** can make bursts of echoes that are too fast to see, where their periods almost fit. No sample shows whether they do, so an answer is doubtful near any jump that could be a burst's edge, and its error is large. That reaches further with each cycle. By default, with two rows like that square wave's, the middle of a step is doubtful from between time 32 and 64.
+
 A row that's left of 0 has died away once −`rightmost` times the time passes 100 to 200, and then sets nothing off. Once everything in a term has died away, there's an answer however late it is. Checking what's left of a row takes `gap` / −`rightmost` evaluations, so `max_evaluations` has to be about 230 more than that.
 
 ## What an error estimate can miss

@@ -6,6 +6,8 @@
 // a Kaiser-like bell in place of Euler's binomial one, which needs a quarter of the terms. They
 // don't depend on the time, so for a whole band the series is one polynomial.
 
+part beats
+
 import math { pi, tau }
 import ./band { Band, Estimate, has_stalled }
 import ./complex { Complex }
@@ -48,6 +50,7 @@ pub type Series {
   pub readonly has_lasting_row: Bool,
   // How many terms span the widest gap of the rows that last.
   gap_terms: Int,
+  beat: Beat?,
   // The local places of the faded points that the series stops short of.
   left_out: List<Complex>,
   faded_rows: List<FadedRow>,
@@ -63,6 +66,8 @@ pub type Series {
   rounds: List<Round> = [],
   // For a row, the coefficients that would turn an average of half the first width into the first.
   earlier_change: List<Complex> = [],
+  // For a beat, the places where the last change peaks.
+  jumps: List<Jump> = [],
 }
 
 // The first gap of a row that the series stops short of, from the local place `start` upward. No
@@ -131,6 +136,7 @@ pub fn Series.plan(
     frequencies,
     has_lasting_row,
     gap_terms,
+    beat: Beat.between(rows.map(row => local_place(row, band) * slack)),
     left_out,
     faded_rows,
     lead,
@@ -201,6 +207,10 @@ pub fn Series.estimate(edit self, transform: fn(Complex) -> Complex, time: F64) 
     error = max(error, @unresolved_error(local_time, size))
   }
 
+  if @beat is some(beat) {
+    error = max(error, @burst_error(beat, local_time, change, size))
+  }
+
   error += @hidden_error
   @band.restore(Estimate { value: sum * undamping(local_time), error }, time)
 }
@@ -219,7 +229,9 @@ fn Series.unresolved_error(edit self, local_time: F64, size: F64) -> F64 {
   // end. Digits that are lost, in the formula or to underflow, make them grow too, but not far.
   if latest > 1.5 * earlier and latest > 1e-6 * max(size, 1e-300) { return F64.infinity() }
 
-  // Changes that have shrunk a hundredfold come from jumps that are well clear of the time.
+  // Changes that have shrunk a hundredfold come from jumps that are well clear of the time. But
+  // with several rows, they can hide a far smaller jump that isn't.
+  if @beat is not none { return 32.0 * latest }
   8.0 * latest * min(100.0 * latest / earlier, 1.0)
 }
 
@@ -360,6 +372,7 @@ fn Series.add_round(edit self, transform: fn(Complex) -> Complex, width: Int) {
     @widening(width)
   }
 
+  if @beat is not none and not @rounds.is_empty() { @jumps = find_jumps(coefficients) }
   @rounds.push(Round { size: coefficients.sum(c => c.abs()), coefficients })
 }
 

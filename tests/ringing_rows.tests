@@ -82,6 +82,10 @@ test "two rows are unconfirmed between their jumps, if those are too few for a b
   echoed = laplace.invert(s => cable.transfer(s) * wave(s), [20.5, 60.5], [cable.row(), wave_row])
   for i, exact in [0.66666698, 0.66666667] { expect_unconfirmed(echoed[i], exact) }
 
+  lasting = Cable { delay: 1.0, gain: -0.9 }
+  built_up = laplace.invert(s => lasting.transfer(s) * wave(s), [40.5], [lasting.row(), wave_row])
+  expect_unconfirmed(built_up[0], 10.0 * (1.0 - 0.9.powi(41)))
+
   added = laplace.invert(s => wave(s) + 1.5 * wave(1.5 * s), [30.5], [wave_row, :row(0.0, 4.2)])
   expect_unconfirmed(added[0], 2.0)
 }
@@ -268,9 +272,10 @@ test "two rows are within the error estimate all through a cycle, however their 
   limit: Limit,
 ) {
   // These cycles are in the last bands that have answers, and the times crowd round their starts.
+  // They keep clear of a pulse that's hidden beside the jump there, which is a limit in README.md.
   setup = Setup { reflection, load: :long_cable(long), is_driven, limit }
   last = (F64(limit - 300) / 82.0 * min(long.cable().delay, 1.0)).ceil()
-  offsets = List.filled_by(25, i => 0.5 * ((F64(i) - 12.3) / 12.0).powi(3))
+  offsets = List.filled_by(24, i => 0.0043 * (-1.23).powi(i))
   times = [last, (last / 2.0).ceil()].flat_map(cycle => offsets.map(offset => cycle + offset))
   for answer in setup.answers(times) { setup.expect_within_error(answer) }
 }
