@@ -459,3 +459,14 @@ test "allowing for a fast input takes no evaluations beyond the limit" {
 
   expect count <= 20_000
 }
+
+// A line whose input first arrives after the delay, and then again after each further one.
+fn late_echoes(s: Complex, delay: F64) -> Complex { (-delay * s).exp() / (1 - (-delay * s).exp()) }
+
+test "a row is within its error of 0 before its first echo" {
+  (delay, gap, low, period, time) =
+    each((150.0, 0.042, 0.0, 1.0, 22.125), (590.0, 6.3 / 590.0, -1.0, 1.59, 284.178))
+  input = drive_of([(0.0, 1.0), (period / 2.0, 1.0), (period / 2.0, low)], period)
+  answers = laplace.invert_driven(s => late_echoes(s, delay), input, [time], [:row(0.0, gap)])
+  expect_exact(answers[0], 0.0, :unconfirmed)
+}
