@@ -1,0 +1,88 @@
+// Generated systems with a row, which pass nothing until their first echo, at time 1.
+
+import laplace { Answer, Complex, Corner, Drive, Options, Singularity }
+
+type Octave = Int where 0 <= it <= 9
+type Level = Int where -2 <= it <= 2
+type Levels = List<Level> where 1 <= it.size <= 4
+type Limit = Int where 400 <= it <= 2_000
+
+// What each echo goes through. The rates are from 1 to 300.
+type Filter = plain | smoothing(Octave) | sharpening(Octave) | ringing(Octave)
+
+fn rate(octave: Octave) -> F64 { 1.9.powi(octave) }
+
+fn pole(octave: Octave) -> Complex { Complex(-0.05, 1.0) * rate(octave) }
+
+fn Filter.transfer(self, s: Complex) -> Complex {
+  match self {
+    :plain => Complex(1.0)
+    :smoothing(octave) => rate(octave) / (s + rate(octave))
+    :sharpening(octave) => (s / (s + rate(octave))).pow(3.0)
+    :ringing(octave) => s * rate(octave) / ((s - pole(octave)) * (s - pole(octave).conj()))
+  }
+}
+
+data Line { filter: Filter, is_inverting: Bool, limit: Limit }
+
+fn Line.transfer(self, s: Complex) -> Complex {
+  gain = if @is_inverting { -0.9 } else { 1.0 }
+  @filter.transfer(s) * (-s).exp() / (1 - gain * (-s).exp())
+}
+
+fn Line.singularities(self) -> List<Singularity> {
+  if @filter is :ringing(octave) {
+    [:row(0.0, 6.3), :point(pole(octave))]
+  } else {
+    [:row(0.0, 6.3)]
+  }
+}
+
+// It holds each level for a step, and the steps are from 1 down to 1/300 long.
+fn staircase(levels: Levels, brevity: Octave, repeats: Bool) -> Drive {
+  step = 1.0 / rate(brevity)
+  corners = List.filled_by(2 * levels.size, k => Corner {
+    time: step * F64((k + 1) / 2),
+    level: F64(levels[k / 2]),
+  })
+
+  Drive { corners, period: if repeats { step * F64(levels.size) } else { none } }
+}
+
+// These go back to where the first echo is beyond the series' next period.
+const times = List.filled_by(24, i => 0.97 * 0.9.powi(i))
+
+fn Line.expect_zero(self, answers: [Answer]) {
+  for answer in answers {
+    expect answer.value.is_nan() or answer.value.is_near(0.0, answer.error)
+
+    // Long before the echo, an error that's honest needn't be large. A ringing may be out of reach.
+    if answer.time < 0.125 and @filter is not :ringing(_) { expect answer.error < 1e-12 }
+  }
+}
+
+test "a row is within its error of 0 before its first echo, under any drive" (
+  line: Line,
+  levels: Levels,
+  brevity: Octave,
+  repeats: Bool,
+) {
+  input = staircase(levels, brevity, repeats)
+  options = Options { max_evaluations: line.limit }
+  line.expect_zero(
+    laplace.invert_driven(
+      s => line.transfer(s),
+      input,
+      times,
+      line.singularities(),
+      options: options,
+    )
+  )
+}
+
+test "a row is within its error of 0 before its first echo, without a drive" (line: Line) {
+  options = Options { max_evaluations: line.limit }
+  line.expect_zero(
+    laplace.invert(s => line.transfer(s) / s, times, line.singularities(), options: options)
+  )
+}
