@@ -15,7 +15,7 @@
 9. A corner of a drive is at its time, plus the delay, plus whole periods, unrounded. A time within 1e-15 times that place, on either side, counts as at the earliest such corner, unless it's before the delay. At a jump I get the value just after it, which is never trusted. At any other corner I get the value just before it.
 10. Until its input first leaves 0, a driven term adds exactly nothing.
 11. If my input doesn't repeat, adding corners to its end never changes an answer, even in the last digit, for a time that counts as before its old end.
-12. A driven answer is within its error estimate, as any other is, and is trusted only if both methods agree on every part of it, however many cycles came before.
+12. A driven answer is within its error estimate, as any other is, before a row's first echo as after it. It's trusted only if both methods agree on every part of it, however many cycles came before.
 13. Every finite value that I get is in the range that I chose.
 14. An answer whose value was already in that range, ends included, is exactly as it is with no range.
 

@@ -197,7 +197,7 @@ Below, a *copy* is one of a term's delayed copies that has started, and whose we
 - That an answer doesn't depend on the other times or their order, and that the tolerance changes only verdicts. Both are tested on those generated sums, which have points, rows and delays.
 - That an answer in a range is within its error estimate, on generated sums and drives, even where the true value is outside the range.
 - That evaluations are shared and stay within their limit.
-- Driven values, errors and verdicts, against a model that steps a circuit through generated drives, for up to half a billion cycles. Other systems, and those with rows, are tested on examples.
+- Driven values, errors and verdicts, against a model that steps a circuit through generated drives, for up to half a billion cycles. Systems with rows are tested on generated pulses, and on generated drives before their first echo. Others are tested on examples.
 - That a driven term adds nothing until its input leaves 0, and that the margin round a corner is right to the last digit.
 - That adding corners to a log changes no answer before its old end, and that a driven answer doesn't depend on the other times.
 - That the parts grow with the logarithm of the cycles or the corners.

@@ -27,6 +27,10 @@ const narrowest_width = 96
 // Without this many whole terms first, a decaying function would need a wider average to settle.
 const least_lead = 32.0
 
+// A row's leak is also measured at these terms. They're clear of any zero at the origin, and are
+// spaced so that no wave has a zero at all of them.
+const clear_terms = [7, 13, 19, 29]
+
 // A faded part is measured this share of the way to its singularity. It isn't a round number, so
 // that the sample doesn't fall on another one.
 const approach = pi / 6.0
@@ -62,6 +66,8 @@ pub type Series {
   noise: F64,
   // The error that no change of width would reveal.
   hidden_error: F64 = 0.0,
+  // For a row, what may leak in from the next period, as a share of the terms' size.
+  leak_share: F64 = 0.0,
   samples: List<Complex> = [],
   rounds: List<Round> = [],
   // For a row, the coefficients that would turn an average of half the first width into the first.
@@ -106,7 +112,10 @@ pub fn Series.plan(
     }
   }
 
-  measurements = frequencies.size + left_out.size + faded_rows.sum(row => row.count + 1)
+  measurements = frequencies.size
+    + left_out.size
+    + faded_rows.sum(row => row.count + 1)
+    + if has_lasting_row { clear_terms.size } else { 0 }
   least_terms = top / spacing + least_lead
 
   // Slack blurs a row's jumps, which does less harm than rounding after a decay of exp(-15). It has
@@ -211,7 +220,8 @@ pub fn Series.estimate(edit self, transform: fn(Complex) -> Complex, time: F64) 
     error = max(error, @burst_error(beat, local_time, change, size))
   }
 
-  error += @hidden_error
+  // Before a row's first echo the whole sum is a leak, which can't be more than its terms.
+  error += @hidden_error + size * min(@leak_share, undamping(local_time))
   @band.restore(Estimate { value: sum * undamping(local_time), error }, time)
 }
 
@@ -299,18 +309,32 @@ fn undamping(local_time: F64) -> F64 { (damping * local_time).exp() * 2.0 / peri
 
 // Allows for what leaks in from the next period, which no change of width would reveal. A sample
 // with little damping shows how large the function's part at that frequency is by then.
-fn Series.measure_leak(self, transform: fn(Complex) -> Complex) -> F64 {
+fn Series.measure_leak(edit self, transform: fn(Complex) -> Complex) -> F64 {
   slight = damping / 8.0
   size =
     @frequencies.sum(frequency => @sample(transform, Complex(slight, frequency * @slack)).abs())
 
+  factor = (slight * (period + 1.0) - damping * period).exp()
+  if not @has_lasting_row { return 2.0 * size * factor }
+
   // A row's first pole may be anywhere in its gap.
-  var row_size = 0.0
-  for k in 1..=@gap_terms {
-    row_size = max(row_size, @sample(transform, Complex(slight, spacing * F64(k))).abs())
+  (row_size, gap_gain) = @undamp(transform, slight, List.filled_by(@gap_terms, k => k + 1))
+
+  // Its echoes can bring any frequency, however little they have of those. So all of the terms are
+  // taken to gain as much from less damping as some do, which is more the later the echoes come.
+  @leak_share = max(gap_gain, @undamp(transform, slight, clear_terms).1) * factor
+  2.0 * (size + row_size) * factor
+}
+
+// Returns the largest of some terms when they're damped less, and how many times larger that is.
+fn Series.undamp(self, transform: fn(Complex) -> Complex, re: F64, terms: [Int]) -> (F64, F64) {
+  var size = 0.0, usual = 5e-324
+  for k in terms {
+    size = max(size, @sample(transform, Complex(re, spacing * F64(k))).abs())
+    usual = max(usual, @samples[k].abs())
   }
 
-  2.0 * (size + row_size) * (slight * (period + 1.0) - damping * period).exp()
+  (size, size / usual)
 }
 
 // Allows for the faded parts, since a repeated pole's power of time can make up for its decay.
