@@ -103,6 +103,20 @@ test "a driven circuit rings at each echo, until the echoes have died away" {
   expect_unconfirmed(answers[2], 0.52631579)
 }
 
+test "a row whose poles are repeated isn't gone while it's still there, or still sets off a ringing" {
+  // A step goes through a chain of echo chambers. The values are from mpmath.
+  (chambers, row) = (Cable { delay: 1.0, gain: -0.5 }, Singularity.row(0.5.ln(), 6.3))
+  plain = laplace.invert(s => (chambers.transfer(s) / 2).pow(130.0) / s, [256.5], [row])[0]
+  ringing = laplace.invert(
+    s => (chambers.transfer(s) / 2).pow(113.0) * circuit(s) * s / 1e6,
+    [256.125],
+    [row, circuit_pole],
+  )[0]
+
+  (answer, exact) = each((plain, 4.96226028339e-12), (ringing, 2.54674449835e-15))
+  expect answer.value.is_near(exact, answer.error)
+}
+
 fn circuit_under_step(s: Complex) -> Complex { circuit(s) / s }
 
 test "a row sets off nothing in another term" {
