@@ -173,6 +173,16 @@ fn Pass.numerator(self, s: Complex, pole: Complex) -> Complex {
   }
 }
 
+// A circuit's step response is its final level, plus a ringing.
+fn Pass.level(self) -> F64 {
+  if self is :low | :all { 1.0 } else { 0.0 }
+}
+
+fn Pass.ringing(self, pole: Complex, age: F64) -> F64 {
+  residue = @numerator(pole, pole) / (pole * (pole - pole.conj()))
+  2.0 * (residue * (pole * age).exp()).re
+}
+
 // Its step response is 1 at first, and gains the powers of `gain`, one after each delay.
 data Cable { delay: F64, gain: F64 }
 
@@ -216,11 +226,7 @@ fn Load.singularity(self) -> Singularity {
 
 fn Load.step_response(self, age: F64) -> F64 {
   match self {
-    :circuit(pass, decay, quality) => {
-      pole = pole_of(decay, quality)
-      residue = pass.numerator(pole, pole) / (pole * (pole - pole.conj()))
-      (if pass is :low | :all { 1.0 } else { 0.0 }) + 2.0 * (residue * (pole * age).exp()).re
-    }
+    :circuit(pass, decay, quality) => pass.level() + pass.ringing(pole_of(decay, quality), age)
     :short_cable(octave) => short_cable(octave).step_response(age)
     :long_cable(long) => long.cable().step_response(age)
   }
@@ -315,5 +321,48 @@ test "there's an answer while the limit can follow all of a term, and once it ha
     if slowest * time > 201.0 and places.sum(place => place.im / -place.re) < limit / 4.0 {
       expect answer.verdict is :unconfirmed
     }
+  }
+}
+
+// A step goes through this many echo chambers, and then through a circuit if there is one.
+type Order = Int where 1 <= it <= 150
+type Gain = Int where 1 <= it <= 6
+
+test "a row of repeated poles is within its error estimate, just after it has died away" (
+  order: Order,
+  tenths: Gain,
+  circuit: (Pass, Octave, Octave)?,
+  limit: Limit,
+) {
+  chamber = Cable { delay: 1.0, gain: -0.1 * F64(tenths) }
+  load = circuit.map(((pass, decay, quality)) => Load.circuit(pass, decay, quality))
+  start = 1.0.ldexp((100.0 / -chamber.gain.abs().ln()).frexp().1)
+  answers = laplace.invert(
+    s => ((1.0 + chamber.gain) * chamber.transfer(s)).pow(F64(order))
+      * (load?.transfer(s) else Complex(1.0)) / s,
+    List.filled_by(10, i => start + 1.07 * F64(i) + 0.01),
+    if load is some(it) { [chamber.row(), it.singularity()] } else { [chamber.row()] },
+    options: Options { max_evaluations: limit },
+  )
+
+  // The echoes so far cancel, so this takes those that are still to come from their total.
+  level = circuit.map(((pass, _, _)) => pass.level()) else 1.0
+  total = level * ((1.0 + chamber.gain) / (1.0 - chamber.gain)).powi(order)
+  for answer in answers {
+    var exact = total, weight = (1.0 + chamber.gain).powi(order), peak = 0.0
+    for k in 0..2_000 {
+      age = answer.time - F64(k)
+      if age < 0.0 {
+        exact -= weight * level
+      } else if circuit is some((pass, decay, quality)) {
+        exact += weight * pass.ringing(pole_of(decay, quality), age)
+      }
+
+      peak = max(peak, weight.abs())
+      weight *= chamber.gain * F64(order + k) / F64(k + 1)
+    }
+
+    // The series hides the early echoes to within their last digit, and they dwarf what's left.
+    expect answer.value.is_nan() or answer.value.is_near(exact, answer.error + F64.epsilon() * peak)
   }
 }
