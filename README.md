@@ -151,7 +151,7 @@ By default that's time 512 for a square wave of period 2, and time 16 for a sine
 
 **Several rows in one term** can make bursts of echoes that are too fast to see, where their periods almost fit. No sample shows whether they do, so an answer is doubtful near any jump that could be a burst's edge, and its error is large. That reaches further with each cycle. By default, with two rows like that square wave's, the middle of a step is doubtful from between time 32 and 64.
 
-A row that's left of 0 has died away once −`rightmost` times the time passes 100 to 200, and then sets nothing off. Once everything in a term has died away, there's an answer however late it is. Checking what's left of a row takes `gap` / −`rightmost` evaluations, so `max_evaluations` has to be about 230 more than that.
+A row that's left of 0 has died away once −`rightmost` times the time passes 100 to 200, and then sets nothing off. Once everything in a term has died away, there's an answer however late it is. Checking what's left of a row takes `gap` / −`rightmost` evaluations, or 16 if that's more, so `max_evaluations` has to be about 230 more than that. If the limit has room, it takes as many again at each point that has died away.
 
 ## What an error estimate can miss
 **A term of your formula that cancels to exactly 0 is lost without warning, even from a trusted answer.** That happens at a start, and **can still happen beyond the margin after a delay.** `(s + 2).ln() - (s + 1).ln()` with a delay of 0.001 gives a trusted 0 at time `0.001 + 2e-18`, and should give 1. So write formulas that keep their digits when `s` is large.

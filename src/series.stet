@@ -42,6 +42,9 @@ const late_approach = -64.0 * pi
 // since a pole may be well above or below the nearest sample.
 const row_approach = pi / 4.5
 
+// A gap takes at least this many steps. In longer ones, a repeated pole could hide between two.
+const least_steps = 16.0
+
 type Width = Int where it > 0
 
 pub type Series {
@@ -58,6 +61,8 @@ pub type Series {
   // The local places of the faded points that the series stops short of.
   left_out: List<Complex>,
   faded_rows: List<FadedRow>,
+  // Whether the limit has room to measure each faded row at each point that's left out.
+  can_measure_ringing: Bool,
   // How many terms are taken in full, to get past the declared oscillations.
   lead: Int,
   // How many partial sums the first average covers. Each later one covers twice as many.
@@ -76,8 +81,8 @@ pub type Series {
   jumps: List<Jump> = [],
 }
 
-// The first gap of a row that the series stops short of, from the local place `start` upward. No
-// step is longer than the row's distance from the imaginary axis.
+// A gap of a row that the series stops short of, from the local place `start` upward. No step is
+// longer than the row's distance from the imaginary axis.
 type FadedRow { start: Complex, step: F64, count: Int }
 
 // The coefficients that turn the previous average into the next, and the sum of their sizes.
@@ -112,11 +117,13 @@ pub fn Series.plan(
     }
   }
 
-  measurements = frequencies.size
-    + left_out.size
-    + faded_rows.sum(row => row.count + 1)
-    + if has_lasting_row { clear_terms.size } else { 0 }
   least_terms = top / spacing + least_lead
+  row_samples = faded_rows.sum(row => row.count + 1)
+  var measurements = frequencies.size + left_out.size + row_samples
+  if has_lasting_row { measurements += clear_terms.size }
+  spare = F64(max_evaluations - measurements - 2 * narrowest_width) - least_terms
+  can_measure_ringing = F64(left_out.size * row_samples) <= spare / 2.0
+  if can_measure_ringing { measurements += left_out.size * row_samples }
 
   // Slack blurs a row's jumps, which does less harm than rounding after a decay of exp(-15). It has
   // to leave room to double the width twice, and for the width that a row needs.
@@ -148,6 +155,7 @@ pub fn Series.plan(
     beat: Beat.between(rows.map(row => local_place(row, band) * slack)),
     left_out,
     faded_rows,
+    can_measure_ringing,
     lead,
     first_width,
     max_width,
@@ -159,7 +167,7 @@ pub fn Series.plan(
 // since the band's may overflow.
 fn FadedRow.plan(row: Singularity, band: Band, top: F64, max_evaluations: Int) -> FadedRow? {
   steps = row.place().im / (band.growth_rate - row.place().re)
-  count = try (steps + 1.0).floor().to_int(1, max_evaluations)
+  count = try max(steps + 1.0, least_steps).floor().to_int(1, max_evaluations)
   place = local_place(row, band)
   FadedRow { start: Complex(place.re, top), step: place.im / F64(count), count }
 }
@@ -379,6 +387,21 @@ fn Series.measure_faded_row(self, transform: fn(Complex) -> Complex, row: FadedR
   total
 }
 
+// What's left of a row can be far stronger where it sets off a point than it is in its first gap.
+fn Series.measure_ringing(self, transform: fn(Complex) -> Complex, row: FadedRow) -> F64 {
+  if not @can_measure_ringing { return 0.0 }
+  gap = row.step * F64(row.count)
+  @left_out.sum(place => {
+    around = FadedRow { ..row, start: Complex(row.start.re, place.im - gap / 2.0) }
+
+    // The faster a point decays, the more of the row's poles it strengthens.
+    size = @measure_faded_row(transform, around) * (1.0 - 4.0 * place.re / gap)
+
+    // Poles that overflow here did in the first gap too. Otherwise the formula can't go so high.
+    if size.is_finite() { size } else { 0.0 }
+  })
+}
+
 fn Series.add_round(edit self, transform: fn(Complex) -> Complex, width: Int) {
   for k in @samples.size..@lead + width {
     @samples.push(@sample(transform, Complex(damping, spacing * F64(k))))
@@ -387,7 +410,9 @@ fn Series.add_round(edit self, transform: fn(Complex) -> Complex, width: Int) {
   if @rounds.is_empty() {
     @hidden_error = @measure_leak(transform)
       + @measure_left_out(transform)
-      + @faded_rows.sum(row => @measure_faded_row(transform, row))
+      + @faded_rows.sum(
+        row => @measure_faded_row(transform, row) + @measure_ringing(transform, row)
+      )
   }
 
   coefficients = if @rounds.is_empty() {

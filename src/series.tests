@@ -53,11 +53,12 @@ fn evaluations_for(singularities: [Singularity], limit: Int) -> Int {
 }
 
 test "the samples that measure faded parts count toward the limit" {
-  faded = List.filled_by(each(2, 50), i => Singularity.point(Complex(-200.0, 1e6 + F64(i))))
+  // One is kept back each time that the row is measured, for when a sample overflows. There's room
+  // to do that again at each of 2 points, but not of 50.
+  (points, kept_back) = each((2, 3), (50, 1))
+  faded = List.filled_by(points, i => Singularity.point(Complex(-200.0, 1e6 + F64(i))))
   spare = List.filled_by(400, i => 600 + i - evaluations_for(faded + [:row(-200.0, 9e3)], 600 + i))
-
-  // A faded row keeps one for when a sample overflows.
-  expect spare.min() == 1
+  expect spare.min() == kept_back
 }
 
 test "the samples that measure a lasting row, and what it sets off, count toward the limit" {
