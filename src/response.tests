@@ -16,3 +16,35 @@ test "forgetting the shapes bounds what's held, and costs no digit and no evalua
 
   expect roomy.held > 10_000 and evaluations == roomy.samples.size
 }
+
+// Returns how many of its parts' values a system works out for one time, and what it finds.
+fn work_for(
+  transfer: fn(Complex) -> Complex,
+  singularities: [Singularity],
+  log: Input,
+  time: F64,
+  limit: Int,
+) -> (Int, Finding?) {
+  var response = Response(log, singularities, limit)
+  found = response.at(transfer, time, 0.0)
+  (response.held, found)
+}
+
+type Tenths = Int where 3 <= it <= 20
+type Limit = Int where 2_000 <= it <= 50_000
+
+test "once it can't be trusted, a damped ringing under a log costs only a few times a plain decay" (
+  decay: Tenths,
+  frequency: Tenths,
+  limit: Limit,
+) {
+  // The log is long enough for the point to be too high for its oldest part.
+  pole = Complex(-0.1 * F64(decay), 1.0) * F64(frequency)
+  end = F64(limit) / 4.0 / pole.im
+  log = Input(drive_of(List.filled_by(128, k => (end * F64(k) / 127.0, F64(k % 7)))))
+  (plain, _) = work_for(s => 1 / (s - pole.re), [], log, end, limit)
+  (work, found) =
+    work_for(s => 1 / ((s - pole) * (s - pole.conj())), [:point(pole)], log, end, limit)
+  expect found is some(finding) and not finding.is_confirmed and finding.error < 1e-8
+  expect work < 5 * plain
+}
