@@ -36,6 +36,7 @@
 - The value at a start takes up to 64 evaluations of its own for each term.
 - Sharp edges and many cycles don't make a driven answer doubtful where the response stays modest, within what the limit on evaluations can reach, and the work for one time doesn't grow in proportion to the cycles.
 - A system that rings for longer than the limit on evaluations can follow may be doubtful after many cycles, and so may a row under an input that's too fast to resolve.
+- Once a point is too high for a driven copy's oldest part, a stretch of a log, or of less than a cycle, only gets a contour that fits in 1,000 evaluations. So the methods are compared on fewer parts of an answer that couldn't be trusted anyway. A band that has both kinds of answer runs the series for each, and the limit on evaluations is for each run.
 - More than a billion periods after its delay, a driven copy that has left 0 is NaN and doubtful.
 - A drive is refused, even if no times are asked for, if a corner's time or level isn't finite, or its time is negative, earlier than the one before, or later than the period. So is a period that isn't finite, or isn't above 0.
 - The billion periods are counted to the corner that a time counts as at, so a time within the margin of the last cycle's end still has an answer.

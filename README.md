@@ -125,7 +125,7 @@ This prints 0.11318112 for the circuit, and 0.02798589, 0.13982748 and 0.3728579
 A driven term keeps about 150 MB of work to reuse, up to 500 bytes for each corner, and 55 bytes for each evaluation. With a row at the largest limit, that's 550 MB and over 10 seconds for each band, and one time needs several.
 
 **What limits it.** While an input goes on it has parts of every age, and an answer is only as sure as the weakest. So whatever would befall the system alone at any age up to the time befalls the answer.
-- It's `unconfirmed` once a point is too high for the oldest part, and always if there's a row.
+- It's `unconfirmed` once a point is too high for the oldest part, and always if there's a row. To save work, all but the latest stretches of a log then skip the contour too.
 - A ringing has to die away while the series can still follow it. By default that's a frequency of up to about 150 times its rate of decay, and answers near 0 can be doubtful from about 80. Beyond that, late answers are NaN until you raise `max_evaluations`. The same goes for a row.
 - A system with a sharp front, or a delay that's left in its formula, is doubtful while any part is just arriving or has yet to.
 - A system with a row makes an echo of each corner. An answer is doubtful beside one, and throughout an input that's too fast for the series to tell them apart.

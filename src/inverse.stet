@@ -13,10 +13,9 @@ pub type Inverse {
   pub readonly singularities: List<Singularity>,
   growth_rate: F64,
   pub readonly max_evaluations: Int,
-  // The most slack that the series takes where the contour is skipped.
-  lone_slack: F64,
   // The key is the band's exponent.
   bands: Map<Int, Methods>,
+  lone_bands: Map<Int, Series?> = Map(),
   start: Estimate? = none,
 }
   // A band may keep this many evaluations in memory.
@@ -29,20 +28,10 @@ pub type Inverse {
 
 type Methods { contour: Contour?, series: Series? }
 
-pub fn Inverse.new(
-  singularities: [Singularity],
-  max_evaluations: Int,
-  lone_slack: F64 = 1.0,
-) -> Inverse {
+pub fn Inverse.new(singularities: [Singularity], max_evaluations: Int) -> Inverse {
   require 256 <= max_evaluations <= 10_000_000
 
-  Inverse {
-    singularities,
-    growth_rate: growth_rate(singularities),
-    max_evaluations,
-    lone_slack,
-    bands: Map(),
-  }
+  Inverse { singularities, growth_rate: growth_rate(singularities), max_evaluations, bands: Map() }
 }
 
 // The time is measured from the function's start, so it's never negative.
@@ -77,13 +66,32 @@ pub fn Inverse.at(edit self, transform: fn(Complex) -> Complex, time: F64) -> Fi
   }
 
   band = Band.containing(time, @growth_rate)
-  edit methods = @bands.get_or_insert_by(band.exponent, () => {
-    contour = Contour.plan(band, @singularities, @max_evaluations)
-    slack = if contour is none { @lone_slack } else { 1.0 }
-    Methods { contour, series: Series.plan(band, @singularities, @max_evaluations, slack) }
+  edit methods = @bands.get_or_insert_by(band.exponent, () => Methods {
+    contour: Contour.plan(band, @singularities, @max_evaluations),
+    series: Series.plan(band, @singularities, @max_evaluations),
   })
 
   methods.find(transform, time)
+}
+
+// Runs the series alone, for a time after the start. Every call has to be given the same slack.
+pub fn Inverse.by_series(
+  edit self,
+  transform: fn(Complex) -> Complex,
+  time: F64,
+  most_slack: F64,
+) -> Finding {
+  claim identical(@singularities, old @singularities) and @max_evaluations == old @max_evaluations
+  claim not result.is_confirmed
+
+  band = Band.containing(time, @growth_rate)
+  edit planned = @lone_bands.get_or_insert_by(
+    band.exponent,
+    () => Series.plan(band, @singularities, @max_evaluations, most_slack),
+  )
+
+  estimate = if edit planned is some(series) { series.estimate(transform, time) } else { unknown }
+  Finding.unconfirmed(estimate, :series)
 }
 
 fn Methods.find(edit self, transform: fn(Complex) -> Complex, time: F64) -> Finding {

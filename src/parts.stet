@@ -49,6 +49,11 @@ pub fn Stretch.pace(self, input: Input) -> F64 {
 // A stretch's age is the time since it ended.
 pub data Part { shape: Shape, age: F64, weight: F64 = 1.0 }
 
+// Whether it's a stretch of a log, or of less than a cycle. Few times share such a shape.
+pub fn Part.is_within_a_cycle(self, input: Input) -> Bool {
+  @shape is :stretch(stretch) and stretch.run != input.whole()
+}
+
 // The most that a stretch may last, as a share of its age. Its start is that far beyond its band,
 // where the methods magnify rounding more.
 const widest = 0.25

@@ -4,7 +4,7 @@
 import ./answer { Finding, is_compared, keeps_doubts }
 import ./band { Band, Estimate, unknown }
 import ./complex { Complex }
-import ./contour { is_too_high }
+import ./contour { Contour, is_too_high }
 import ./drive { Input }
 import ./inverse { Inverse }
 import ./parts { Part, Shape, Stretch, parts_at }
@@ -15,6 +15,10 @@ import ./spectrum { Spectra }
 // Without the contour, an answer's error is the series' own allowance for rounding, added up over a
 // hundred parts or so. This much slack makes that about a thousand times smaller.
 const lone_slack = 3.0
+
+// A contour's work on a stretch of a log grows with the square of its height. So an answer that
+// can't be confirmed anyway only uses those that fit in this many evaluations.
+const modest_evaluations = 1_000
 
 // Every call on a Response has to be given the same transfer function.
 pub type Response {
@@ -84,6 +88,8 @@ fn Response.add_up(edit self, transfer: fn(Complex) -> Complex, parts: [Part]) -
     }
   }
 
+  // The last part is the oldest, so it needs the highest contour.
+  is_confirmable = parts.last_items(1).all(part => @has_contour(part, @max_evaluations))
   var sum = answer.nothing
   for done, part in parts {
     invariant if is_compared(sum) {
@@ -92,13 +98,34 @@ fn Response.add_up(edit self, transfer: fn(Complex) -> Complex, parts: [Part]) -
       }
     }
 
-    sum = sum.plus(@invert(transfer, part), part.weight)
+    is_alone = not is_confirmable and not @has_contour(part, @unconfirmed_limit(part))
+    sum = sum.plus(@invert(transfer, part, is_alone), part.weight)
   }
 
   sum
 }
 
-fn Response.invert(edit self, transfer: fn(Complex) -> Complex, part: Part) -> Finding {
+// Returns the most evaluations that a part's contour is worth, in an answer that isn't confirmed.
+fn Response.unconfirmed_limit(self, part: Part) -> Int {
+  if part.is_within_a_cycle(@input) {
+    min(modest_evaluations, @max_evaluations)
+  } else {
+    @max_evaluations
+  }
+}
+
+// Whether a contour at the part's age fits in this many evaluations.
+fn Response.has_contour(self, part: Part, evaluations: Int) -> Bool {
+  band = Band.containing(part.age, growth_rate(@singularities))
+  Contour.plan(band, @singularities, evaluations) is not none
+}
+
+fn Response.invert(
+  edit self,
+  transfer: fn(Complex) -> Complex,
+  part: Part,
+  is_alone: Bool,
+) -> Finding {
   claim @has_the_problem_of(old self)
   claim if part.age == 0.0 or is_too_high(@singularities, part.age.frexp().1, @max_evaluations) {
     not result.is_confirmed
@@ -117,15 +144,20 @@ fn Response.invert(edit self, transfer: fn(Complex) -> Complex, part: Part) -> F
     @held = 0
   }
 
-  edit inverse = @inverses.get_or_insert_by(
-    part.shape,
-    () => Inverse(@singularities, @max_evaluations, lone_slack),
-  )
+  edit inverse =
+    @inverses.get_or_insert_by(part.shape, () => Inverse(@singularities, @max_evaluations))
 
-  finding = inverse.at(s => {
-    @held += 1
-    sample(edit @samples, transfer, s) * @spectra.at(@input, part.shape, s)
-  }, part.age)
+  finding = if is_alone and part.age > 0.0 {
+    inverse.by_series(s => {
+      @held += 1
+      sample(edit @samples, transfer, s) * @spectra.at(@input, part.shape, s)
+    }, part.age, lone_slack)
+  } else {
+    inverse.at(s => {
+      @held += 1
+      sample(edit @samples, transfer, s) * @spectra.at(@input, part.shape, s)
+    }, part.age)
+  }
 
   if has_row(@singularities) and part.shape is :stretch(stretch) {
     error = finding.error + @unseen_error(transfer, stretch, part.age)
@@ -174,7 +206,7 @@ pub spec fn Response.has_the_problem_of(self, other: Response) -> Bool {
 // there. At the part's weight, they differed by no more than the limit.
 spec fn agreed_on(part: Part, singularities: [Singularity], evaluations: Int, limit: F64) -> Bool {
   not is_too_high(singularities, part.age.frexp().1, evaluations)
-    and any Response.invert(_, _, inverted) returned found {
+    and any Response.invert(_, _, inverted, _) returned found {
       identical(inverted, part)
         and is_compared(found)
         and part.weight.abs() * found.disagreement <= limit
