@@ -119,8 +119,19 @@ This prints 0.11318112 for the circuit, and 0.02798589, 0.13982748 and 0.3728579
 | Drive | Work |
 |-|-|
 | The square wave above | 0.15 ms for each time after a million cycles, and 0.2 ms after a billion |
-| A log | 4 µs for each corner, once. Then 0.3 ms for each time if you ask at each corner in turn, rising to 10 ms for scattered times among 100,000 corners |
-| A system with a row | About 5 ms for each time under a periodic drive, and up to 100 ms under a log |
+| A periodic drive, for a system with a row | About 5 ms for each time |
+| A log | 4 µs for each corner, once, and then as below |
+
+These were measured with the default limit, under a log that has a corner at each unit of time.
+
+| System | Each corner in turn | 100 times scattered among 100,000 corners |
+|-|-|-|
+| 1/(s + 1) | 0.25 ms each | 1.4 s |
+| 1/(s² + 1.2s + 1), with its point | 1 ms each | 4.5 s |
+| 1/(1 − 0.5 exp(−10s)), with its row | 80 ms each | 200 s, or 87 s among 10,000 corners |
+
+- **With a point,** the work for a scattered time grows with about the square of how long the ringing lasts, counted in its own cycles. If the frequency is 1, and 10 times the decay, those 100 times take 10 s. At 30 times they take a minute, and at 100 times each takes up to 8 s. A time that can be trusted costs up to the square of `max_evaluations`, so with four times the limit the circuit above takes 50 s.
+- **With a row,** it grows with `max_evaluations` times the number of corners that came while the row lasts, which is the last 100 to 200 / −`rightmost` of time. Nearby times share much of it.
 
 A driven term keeps about 150 MB of work to reuse, up to 500 bytes for each corner, and 55 bytes for each evaluation. With a row at the largest limit, that's 550 MB and over 10 seconds for each band, and one time needs several.
 
