@@ -154,7 +154,11 @@ A driven term keeps about 150 MB of work to reuse, up to 500 bytes for each corn
 | A sine that's held in 32 steps | 1, 31, 33, 63, … | 30 × 2π/T |
 | Any levels that are held in N equal steps | They repeat after N, more weakly | N × 2π/T is enough |
 
-**The M/D/1 queue,** at a load ρ and a service time of 1, has its poles where s − ρ + ρ exp(−s) = 0. To find the kth, start from s = 2πik and repeat s ← 2πik − ln(1 − s/ρ). At a load of 0.7 that gives −2.45 + 7.45i, −3.02 + 13.88i and so on. The first is the furthest right and its step is the widest, so declare `:row(rightmost: -2.0, gap: 8.0)`. A gap of 8 is enough at any load. Divide both numbers by any other service time. The usual formula cancels near the origin, so a late answer can be out by more than its error, as it is by 1e-13 at time 300.
+**The M/D/1 queue,** at a load ρ and a service time of 1, has its poles where s − ρ + ρ exp(−s) = 0. To find the kth, start from s = 2πik and repeat s ← 2πik − ln(1 − s/ρ). At a load of 0.7 that gives −2.45 + 7.45i, −3.02 + 13.88i and so on. The first is the furthest right and its step is the widest, so declare `:row(rightmost: -2.0, gap: 8.0)`. A gap of 8 is enough at any load. Divide both numbers by any other service time.
+
+The usual formula for the chance of a longer wait, (1 − (1 − ρ)s / (s − ρ + ρ exp(−s))) / s, cancels near the origin. So a late answer can be out by more than its error, and **the miss grows with the time.** At a load of 0.7 it gives 1e-13 at time 300, 2.2e-10 ± 1e-12 at 30,000 and 1.6e-7 ± 7e-10 at 30,000,000. All are unconfirmed, and should be 0. At a light load that starts sooner, as it does by time 100 at a load of 0.01. This form loses far fewer digits, and is within 1e-12 of 0 at all three times:
+
+> 1/s − (1 − ρ) / (s − 2ρh / (1 + h)), where h is tanh(s/2)
 
 **How late an answer can be had.** A row keeps setting off the points and the other rows of its term, so **while any row lasts, the series has to follow them all,** however fast they decay. Take the largest of the term's gaps and of its points' frequencies. There's an answer until that, times the time since the delay, passes somewhere from (`max_evaluations` − 300) / 13 to `max_evaluations` / 5. After that it's NaN and doubtful.
 

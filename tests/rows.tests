@@ -42,6 +42,19 @@ test "the wait in an M/D/1 queue has an answer both before and after its row has
   for i, exact in [0.14770393, 0.00066425, 0.0] { expect is_unconfirmed_near(answers[i], exact) }
 }
 
+fn longer_wait(s: Complex, load: F64) -> Complex {
+  h = (s / 2).tanh()
+  1 / s - (1.0 - load) / (s - 2.0 * load * h / (1 + h))
+}
+
+test "the M/D/1 queue's formula with tanh keeps its digits, long after the usual one" {
+  answers = laplace.invert(s => longer_wait(s, 0.7), [5.5, 300.0, 3e4, 3e7], [:row(-2.0, 8.0)])
+  expect is_unconfirmed_near(answers[0], 0.01945804)
+  for answer in answers[1..] {
+    expect answer.verdict is :unconfirmed and answer.value.abs() < 1e-12
+  }
+}
+
 test "a train of pulses or spikes isn't taken to be low, once they're too narrow to resolve" {
   // The first is on for 1% of each period. The second is a square wave through a capacitor.
   pulse = laplace.invert(s => rise(0.01 * s) / (s * rise(s)), [200.005], [:row(0.0, 4.0 * pi)])[0]
