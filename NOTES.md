@@ -1,14 +1,14 @@
 # Notes
 
 ## Open questions about the spec
-- **May a program that takes `Options` apart need a `..`?** The range is among the options, and a program that chooses none is to compile unchanged. Both hold for any that builds, copies or reads an `Options`. But a pattern that names every field, as `Options { tolerance, max_evaluations } = options` does, is broken by any new one. I made the range a field all the same. The alternative is a separate argument of each call.
+None.
 
 ## Rules that must always hold
 1. Each time that I ask for gets exactly one answer, in the order that I gave.
 2. A delayed term adds exactly nothing before its delay, however slightly before.
 3. The contour is never used unless it encloses every singular point that I declared.
 4. An answer is trusted only if both methods agree on it within my tolerance. If they disagree by more, it's doubtful.
-5. If I've declared the singular points and delays truthfully, and my formula keeps its digits, an answer is within its error estimate of the true value. That leaves out what no sample can show, which README.md lists as limits: a term that cancels to 0; where the contour is skipped, a very narrow pulse, or a fast oscillation with no pole or branch point; and at a start, a part that's over too soon, or the last of a slow creep.
+5. If I've declared the singular points and delays truthfully, and my formula keeps its digits, an answer is within its error estimate of the true value. That leaves out what no sample can show, which README.md lists as limits: a term that cancels to 0; where the contour is skipped, a very narrow pulse, or a fast oscillation with no pole or branch point; the height just after a row's spike; and at a start, a part that's over too soon, or the last of a slow creep.
 6. Sharing evaluations never changes an answer: a time gets the same one whichever other times I ask for.
 7. A time that's after a delay by no more than 1e-15 times that delay counts as exactly at it. So it's never trusted, unless that copy has no weight. For a driven term, rule 9 replaces this.
 8. If I declare a row truthfully, and my formula keeps its digits, rule 5 holds however late the time, even where the row keeps setting off a ringing or another row. While a row lasts, nothing in its term has died away, and the answer is doubtful if the limit on evaluations is too low for any of that term's gaps or points. This has rule 5's limits, and each periodic part is a row of its own, with its own gap.

@@ -33,7 +33,7 @@ This prints `f(0.5) = 0.00000000`, `f(5) = 1.09453495` and `f(8) = 0.21247421`. 
   - `:point(s)` is a pole or a branch point. A branch cut has to run left, or straight to another point, so write `(s - i).sqrt() * (s + i).sqrt()` and not `(s * s + 1).sqrt()`.
   - `:row(rightmost: x, gap: g)` is an endless row of poles, as a periodic function has. See [Declaring a row](#declaring-a-row).
 - **Its delays,** in place of factors of `exp(-s * delay)`. The function is the sum of one weighted copy for each. A time that's after a delay by no more than 1e-15 times that delay counts as exactly at it, as `0.1 * 3.0` does for 0.3. There's no margin before a delay, or for a delay of 0.
-- **`Options`,** if you like: a `tolerance` (1e-8 absolute plus 1e-8 relative), `max_evaluations` (20,000, and from 256 to 10,000,000) and a [`range`](#keeping-values-in-a-range) (any value). Lower the absolute tolerance if your values are tiny.
+- **`Options`,** if you like: a `tolerance` (1e-8 absolute plus 1e-8 relative), `max_evaluations` (20,000, and from 256 to 10,000,000) and a [`range`](#keeping-values-in-a-range) (any value). Lower the absolute tolerance if your values are tiny. If you take an `Options` apart, end the pattern with `..`, since one that names every field is broken by a new option, as it was by `range`.
 
 ## What you get
 Each `Answer` has its `time`, `value`, an `error` estimate, the methods' `disagreement`, the `method` that gave the value, and a `verdict`.
@@ -169,10 +169,13 @@ By default that's time 512 for a square wave of period 2, and time 16 for a sine
 A row that's left of 0 has died away once −`rightmost` times the time passes 100 to 200, and then sets nothing off. Once everything in a term has died away, there's an answer however late it is. Checking what's left of a row takes `gap` / −`rightmost` evaluations, or 16 if that's more, so `max_evaluations` has to be about 230 more than that. If the limit has room, it takes as many again at each point that has died away.
 
 ## What an error estimate can miss
-**A term of your formula that cancels to exactly 0 is lost without warning, even from a trusted answer.** That happens at a start, and **can still happen beyond the margin after a delay.** `(s + 2).ln() - (s + 1).ln()` with a delay of 0.001 gives a trusted 0 at time `0.001 + 2e-18`, and should give 1. So write formulas that keep their digits when `s` is large.
+**A pole that you don't declare can give a trusted wrong answer,** and a trial at early times won't show it. `1 / (s * s + 1)` with no point is right at time 10 and doubtful at 100. At 1,000 it's a trusted 0, and should be 0.827.
+
+**A term of your formula that cancels to exactly 0 is lost without warning, even from a trusted answer.** That happens at a start, and **can still happen beyond the margin after a delay.** `(s + 2).ln() - (s + 1).ln()` with a delay of 0.001 gives a trusted 0 at time `0.001 + 2e-18`, and should give 1. So write formulas that keep their digits when `s` is large. One that cancels near the origin goes wrong at late times, as [the M/D/1 queue's](#declaring-a-row) does.
 
 An answer that isn't trusted can also miss a smaller loss of digits, and these:
 - Where the contour is skipped, the height of a pulse that's narrower than about 1/200 of its age, or a fast oscillation that has no pole or branch point, as `exp(-1e4 / s) / s` has. A row's pulses are only missed if they're hidden beside a jump, or are very faint.
+- Just after a row's spike, part of its height. `1 / s.sqrt() / (1 + (-0.831 * s).exp())`, with a gap of 22.7, is a doubtful −9.6 ± 32 at time 30.747121326, and should be −50.8. An answer beside a spike that isn't doubtful can miss by about 1e-8.
 - Exactly at a start, a part that's over within about 1e-45, or sooner than your formula can show before it overflows. A slow creep's last 1e-13 of the value can be missed too.
 
 ## What's proved
