@@ -117,6 +117,33 @@ test "a row whose poles are repeated isn't gone while it's still there, or still
   expect answer.value.is_near(exact, answer.error)
 }
 
+test "two rows that ring together with a fast input have that in their error" {
+  // The input is a wave for an eighth of a unit, and both delays are whole numbers of its periods.
+  (period, cycles) = (1.0 / 1_024.0, 128)
+  corners = List.filled_by(4 * cycles + 1, k => Corner {
+    time: period / 2.0 * F64((k + 1) / 2),
+    level: if k == 4 * cycles { 0.0 } else if k % 4 < 2 { 1.0 } else { -1.0 },
+  })
+
+  first = Cable { delay: 1.0, gain: 1.0 }
+  second = Cable { delay: 1.0 + period * each(1.0, 13.0), gain: each(1.0, 0.9) }
+  times = [7.0, 15.0, 30.0, 120.0, 250.0].map(time => time + 0.0625 + period / 4.0)
+  for answer in laplace.invert_driven(
+    s => first.transfer(s) * second.transfer(s),
+    Drive { corners },
+    times,
+    [first.row(), second.row()],
+  ) {
+    ages = List.filled_by(251, k => answer.time - F64(k) * second.delay)
+    var exact = 0.0
+    for k, age in ages {
+      if age > 0.0 and age.floor_mod(1.0) < 0.125 { exact += second.gain.powi(k) }
+    }
+
+    expect_honest(answer, exact)
+  }
+}
+
 fn circuit_under_step(s: Complex) -> Complex { circuit(s) / s }
 
 test "a row sets off nothing in another term" {
