@@ -28,6 +28,9 @@ fn Beat.between(rows: [Complex]) -> Beat? {
   Beat { pace: gaps.sum() / tau, decay: next - slowest, least_period: tau / widest }
 }
 
+// Returns how many jumps a burst can have by a time, with two to spare.
+fn Beat.most_jumps(self, time: F64) -> F64 { @pace * time + 2.0 }
+
 // Returns the peaks of a change, from a grid that's about as fine as a jump spreads in it.
 fn find_jumps(change: [Complex]) -> List<Jump> {
   sizes = values_round_circle(change, change.size / 3).map(value => value.abs())
@@ -49,7 +52,7 @@ fn Series.burst_error(self, beat: Beat, time: F64, change: F64, size: F64) -> F6
   // A burst is longest if it's only just too fast, which is near the top of the widest average. It
   // can be nearer the middle if the change shows a trace of it.
   frequency = middle * if change > rounding { 1.2 } else { 1.7 }
-  count = beat.pace * time + 2.0
+  count = beat.most_jumps(time)
   var longest = count * tau / frequency
 
   // Bursts that reach each other can join up with no edge, for a period of the sparser rows.

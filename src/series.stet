@@ -307,7 +307,10 @@ pub fn Series.fast_gain(
   }
 
   // An impulse of 1 makes a size of a tenth of the count. This leaves a margin of 4.
-  gain = @band.local_rate(40.0 * @slack * largest / F64(count))
+  var gain = @band.local_rate(40.0 * @slack * largest / F64(count))
+
+  // Further up, all of a burst's jumps may be in step with the input.
+  if @beat is some(beat) { gain *= beat.most_jumps(@local_time(age + width)) }
 
   // Harmonics fall off in proportion, so a slower wave has less beyond the same reach.
   gain * min(@crowding(pace), 1.0) * (@band.growth_rate * (age + width)).exp()
