@@ -124,11 +124,11 @@ This prints 0.11318112 for the circuit, and 0.02798589, 0.13982748 and 0.3728579
 
 These were measured with the default limit, under a log that has a corner at each unit of time.
 
-| System | Each corner in turn | 100 times scattered among 100,000 corners |
+| System | Each of 10,000 corners in turn | 100 times scattered among 100,000 corners |
 |-|-|-|
 | 1/(s + 1) | 0.25 ms each | 1.4 s |
 | 1/(s² + 1.2s + 1), with its point | 1 ms each | 4.5 s |
-| 1/(1 − 0.5 exp(−10s)), with its row | 80 ms each | 200 s, or 87 s among 10,000 corners |
+| 1/(1 − 0.5 exp(−10s)), with its row | 80 ms each, for the last 1,000 | 200 s, or 87 s among 10,000 corners |
 
 - **With a point,** the work for a scattered time grows with about the square of how long the ringing lasts, counted in its own cycles. If the frequency is 1, and 10 times the decay, those 100 times take 10 s. At 30 times they take a minute, and at 100 times each takes up to 8 s. A time that can be trusted costs up to the square of `max_evaluations`, so with four times the limit the circuit above takes 50 s.
 - **With a row,** it grows with `max_evaluations` times the number of corners that came while the row lasts, which is the last 100 to 200 / −`rightmost` of time. Nearby times share much of it.
@@ -144,6 +144,7 @@ A driven term keeps about 150 MB of work to reuse, up to 500 bytes for each corn
 ## Declaring a row
 - **`rightmost`** is how far right it goes. No pole of it has a greater real part.
 - **`gap`** is its largest step in frequency (the imaginary part) from one pole to the next, with the first counted from the real axis. A pole that's far weaker than later ones counts as missing. Any larger figure is truthful too, but the answers end sooner.
+- **For a product,** such as a circuit under a wave, declare each factor's own points and rows.
 
 **A periodic input** is best given as a drive, which needs no row. If it's in your formula and its period is T, it has its poles at multiples of 2π/T on the imaginary axis, so `rightmost` is 0. For the gap, find the widest step between the harmonics of its Fourier series, and multiply by 2π/T. If you add up several periodic inputs, declare a row for each.
 
@@ -160,9 +161,9 @@ The usual formula for the chance of a longer wait, (1 − (1 − ρ)s / (s − �
 
 > 1/s − (1 − ρ) / (s − 2ρh / (1 + h)), where h is tanh(s/2)
 
-**How late an answer can be had.** A row keeps setting off the points and the other rows of its term, so **while any row lasts, the series has to follow them all,** however fast they decay. Take the largest of the term's gaps and of its points' frequencies. There's an answer until that, times the time since the delay, passes somewhere from (`max_evaluations` − 300) / 13 to `max_evaluations` / 5. After that it's NaN and doubtful.
+**How late an answer can be had.** A row keeps setting off the points and the other rows of its term, so **while any row lasts, the series has to follow them all,** however fast they decay. Take the largest of the term's gaps and of its points' frequencies. There's an answer until that, times the time since the delay, passes somewhere from (`max_evaluations` − 300) / 13 to `max_evaluations` / 5. After that it's NaN and doubtful. Other terms make no difference, so if two parts only add up, give each its own term.
 
-By default that's time 512 for a square wave of period 2, and time 16 for a sine of period 1 in 32 steps. It's time 2 for the same square wave through a circuit that rings at a frequency of 1,000, which a limit of 1,000,000 follows until time 128. Other terms make no difference, so give parts that only add up a term each. The largest limit goes 500 times as far. Jumps blur well before then, so that square wave is only within 1e-8 at the middle of its steps until time 64. A pulse or a spike that has become too narrow to measure is NaN sooner, at the times around it.
+By default that's time 512 for a square wave of period 2, and time 16 for a sine of period 1 in 32 steps. It's time 2 for the same square wave through a circuit that rings at a frequency of 1,000, or time 128 with a limit of 1,000,000. The largest limit goes 500 times as far as the default. Jumps blur well before then, so the plain square wave is only within 1e-8 at the middle of its steps until time 64. A pulse or a spike that has become too narrow to measure is NaN sooner, at the times around it.
 
 **Several rows in one term** can make bursts of echoes that are too fast to see, where their periods almost fit. No sample shows whether they do, so an answer is doubtful near any jump that could be a burst's edge, and its error is large. That reaches further with each cycle. By default, with two rows like that square wave's, the middle of a step is doubtful from between time 32 and 64.
 
