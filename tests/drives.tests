@@ -176,6 +176,27 @@ test "a wall is trusted at each time of its log, and a longer log changes no ear
   expect laplace.invert_driven(wall, log_to(500), times[..499]) == answers[..499].list()
 }
 
+fn ringing_under(log: Drive, times: [F64]) -> List<Answer> {
+  options = Options { max_evaluations: 5_000 }
+  laplace.invert_driven(
+    s => 1 / (s * s + 1.2 * s + 1),
+    log,
+    times,
+    [:point(Complex(-0.6, 0.8))],
+    options: options,
+  )
+}
+
+test "a ringing under a log depends on no other time or later corner, with its contours or without" {
+  // The trusted times and the others have stretches in common, at the same ages.
+  times = [640.0, 512.0, 700.5, 448.0, 799.0]
+  answers = ringing_under(log_to(800), times)
+  expect answers.map(answer => answer.verdict)
+    == [:unconfirmed, :trusted, :unconfirmed, :trusted, :unconfirmed]
+  expect times.flat_map(time => ringing_under(log_to(800), [time])) == answers
+  expect ringing_under(log_to(2_000), times.reversed()) == answers.reversed()
+}
+
 test "a long log takes no more evaluations than one part in each band" {
   var count = 0
   _ = laplace.invert_driven(
