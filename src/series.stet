@@ -122,7 +122,7 @@ pub fn Series.plan(
   var measurements = frequencies.size + left_out.size + row_samples
   if has_lasting_row { measurements += clear_terms.size }
   spare = F64(max_evaluations - measurements - 2 * narrowest_width) - least_terms
-  can_measure_ringing = F64(left_out.size * row_samples) <= spare / 2.0
+  can_measure_ringing = F64(left_out.size) * F64(row_samples) <= spare / 2.0
   if can_measure_ringing { measurements += left_out.size * row_samples }
 
   // Slack blurs a row's jumps, which does less harm than rounding after a decay of exp(-15). It has
