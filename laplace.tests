@@ -1,18 +1,15 @@
 import ./src/pairs { Pair, square_wave, square_wave_poles }
+import ./tests/helpers/checks { expect_about, expect_nothing, expect_within_error }
 
 const unit_pole: List<Singularity> = [:point(Complex(0.0, 1.0))]
 
 fn sine(s: Complex) -> Complex { 1 / (s * s + 1) }
 
-fn is_trusted_near(answer: Answer, exact: F64) -> Bool {
-  answer.verdict is :trusted and answer.value.is_near(exact, answer.error)
-}
-
 test "each known pair is trusted, and is within its error estimate" {
   pair = each(Pair.all)
   times = List.filled_by(60, i => 0.001 * 1.2.powi(i))
   for answer in invert(s => pair.transform(s), times, pair.singularities()) {
-    expect is_trusted_near(answer, pair.inverse(answer.time))
+    expect_within_error(answer, pair.inverse(answer.time))
   }
 }
 
@@ -20,7 +17,7 @@ test "unsorted, repeated and negative times each get their own answer" {
   times = [3.0, -1.0, 0.01, 3.0, 700.0, 0.5]
   answers = invert(s => 1 / (s * s), times)
   expect answers.map(answer => answer.time) == times.list()
-  expect answers.all(answer => is_trusted_near(answer, max(answer.time, 0.0)))
+  for answer in answers { expect_within_error(answer, max(answer.time, 0.0)) }
   expect invert(sine, []).is_empty()
 }
 
@@ -153,17 +150,17 @@ test "a long-faded oscillation does no harm, though the formula overflows at its
     [:point(Complex(-1e7, 1e8))],
   )[0]
 
-  expect driven.verdict is :unconfirmed and driven.value.is_near(slab.value, 1e-8)
+  expect_about(driven, slab.value, :unconfirmed)
 }
 
 test "the contour is skipped once a point is too high for it, unless it's allowed more nodes" {
   [early, late] = invert(sine, [1_000.0, 1_100.0], unit_pole) else panic("two times")
-  expect is_trusted_near(early, 1_000.0.sin())
+  expect_within_error(early, 1_000.0.sin())
   expect late.method is :series and late.verdict is :unconfirmed
   expect late.value.is_near(1_100.0.sin(), late.error)
 
   options = Options { max_evaluations: 50_000 }
-  expect is_trusted_near(invert(sine, [1_100.0], unit_pole, options: options)[0], 1_100.0.sin())
+  expect_within_error(invert(sine, [1_100.0], unit_pole, options: options)[0], 1_100.0.sin())
 }
 
 test "an oscillation that neither method can reach has no value" {
@@ -212,7 +209,7 @@ test "a formula that loses digits far out isn't chased there" {
     [time],
   )
 
-  expect is_trusted_near(answers[0], exact)
+  expect_within_error(answers[0], exact)
   expect count < 2_000
 }
 
@@ -220,7 +217,7 @@ test "the error estimate allows for a formula that loses digits near the origin"
   // This is the chance of a longer wait in the same queue, by the Pollaczek-Khinchine formula.
   times = List.filled_by(120, i => 80.0 * 1.04.powi(i))
   for answer in invert(s => (1 - 0.2 * s / (s - 0.8 + 0.8 / (1 + s))) / s, times) {
-    expect is_trusted_near(answer, 0.8 * (-0.2 * answer.time).exp())
+    expect_within_error(answer, 0.8 * (-0.2 * answer.time).exp())
   }
 }
 
@@ -245,9 +242,9 @@ test "no tolerance is so wide that it trusts an answer on which one method faile
 }
 
 test "times at the ends of the floats' range are right or doubtful" {
-  for answer in invert(s => 1 / s, [1e-300, 1e300]) { expect is_trusted_near(answer, 1.0) }
+  for answer in invert(s => 1 / s, [1e-300, 1e300]) { expect_within_error(answer, 1.0) }
   for answer in invert(s => 1 / s, [5e-324, 1e-308, F64.max_value()]) {
-    expect answer.verdict is :doubtful or is_trusted_near(answer, 1.0)
+    if answer.verdict is not :doubtful { expect_within_error(answer, 1.0) }
   }
 
   expect invert(s => 1 / (s - 1), [710.0], [:point(Complex(1.0))])[0].verdict is :doubtful
@@ -258,17 +255,14 @@ fn charging(s: Complex) -> Complex { 1 / (s * (s + 1)) }
 test "before its delay a function is exactly zero, and its transform isn't evaluated" {
   times = [-1.0, 0.0, 1.0, 2.0.nextafter(0.0)]
   answers = invert(_ => panic("it hasn't started"), times, delays: [Delay { time: 2.0 }])
-  for answer in answers {
-    expect answer.value == 0.0 and answer.error == 0.0
-    expect answer.method is :before_start and answer.verdict is :trusted
-  }
+  for answer in answers { expect_nothing(answer) }
 }
 
 test "a pulse is right on both sides of each edge" {
   pulse = [Delay { time: 1.0, weight: 5.0 }, Delay { time: 3.0, weight: -5.0 }]
   times = [3.0 + 1e-12, 0.5, 1.0 + 1e-12, 2.0, 3.0 - 1e-12, 9.0]
   for answer in invert(s => 1 / s, times, delays: pulse) {
-    expect is_trusted_near(answer, if 1.0 < answer.time < 3.0 { 5.0 } else { 0.0 })
+    expect_within_error(answer, if 1.0 < answer.time < 3.0 { 5.0 } else { 0.0 })
   }
 }
 
@@ -294,7 +288,7 @@ test "a time that rounds to just after a delay gets the answer at the delay" {
 
   expect at.value.is_near(1.0, 1e-6) and at.method is :initial_value and at.verdict is :unconfirmed
   expect rounded == Answer { ..at, time: 0.30000000000000004 }
-  expect later.verdict is :trusted and later.value.is_near(0.95162582, 1e-8)
+  expect_about(later, 0.95162582)
 }
 
 test "a formula that cancels to 0 just after its delay isn't trusted to be 0" {
@@ -314,10 +308,10 @@ test "there's no margin before a delay, far after it, or for a delay of 0" {
   [before, after] = invert(s => 1 / (s + 1), [0.3 * 3.0, 0.9 + 1e-12], [], [Delay { time: 0.9 }])
     else panic("two times")
   expect before.value == 0.0 and before.error == 0.0 and before.verdict is :trusted
-  expect after.value.is_near(1.0, 1e-8) and after.verdict is :trusted
+  expect_about(after, 1.0)
 
   fast = invert(s => 1 / (s + 1e20), [1e-20])[0]
-  expect fast.value.is_near(0.36787944, 1e-8) and fast.verdict is :trusted
+  expect_about(fast, 0.36787944)
 }
 
 // A delay is this many of its last digit, so that counting digits in Ints says where the margin is.
@@ -379,7 +373,7 @@ test "a copy's error and disagreement are scaled by the size of its weight" {
   weight = each(1e6, -1e6, 1e-6, -1e-6)
   plain = invert(sine, [30.0], unit_pole)[0]
   scaled = invert(sine, [30.0], unit_pole, [Delay { time: 0.0, weight }])[0]
-  expect is_trusted_near(scaled, weight * 30.0.sin())
+  expect_within_error(scaled, weight * 30.0.sin())
   expect (scaled.error / plain.error).is_near(weight.abs(), 0.01 * weight.abs())
   expect plain.disagreement > 0.0 and scaled.disagreement == weight.abs() * plain.disagreement
 }
@@ -457,7 +451,8 @@ test "one term's endless row costs the contour only once that term has started" 
 
   [before, after] =
     invert_sum([Term { transform: charging }, wave], [4.0, 5.5]) else panic("two times")
-  expect before.method is :contour and is_trusted_near(before, 1.0 - (-4.0).exp())
+  expect before.method is :contour
+  expect_within_error(before, 1.0 - (-4.0).exp())
   expect after.method is :mixed and after.verdict is :unconfirmed
   expect after.value.is_near(2.0 - (-5.5).exp(), after.error)
 }
@@ -495,7 +490,7 @@ test "input that has no meaning is refused" {
 
 test "a limit of ten million is accepted, and one more is refused" {
   answer = invert(s => 1 / (s + 1), [1.0], options: Options { max_evaluations: 10_000_000 })[0]
-  expect answer.verdict is :trusted and answer.value.is_near(0.36787944, 1e-8)
+  expect_about(answer, 0.36787944)
 
   options = Options { max_evaluations: each(10_000_001, Int.max_value()) }
   expect invert(sine, [], options: options) fails :max_evaluations

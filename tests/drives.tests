@@ -2,8 +2,9 @@
 
 import laplace {
   Answer, Complex, Corner, Delay, Drive, DrivenTerm, InvalidDrive, InvalidInput, Options,
-  Singularity, Term, Verdict,
+  Singularity, Term,
 }
+import ./helpers/checks { expect_about, expect_nothing, expect_unknown, expect_within_error }
 
 fn drive_of(corners: [(F64, F64)], period: F64? = none) -> Drive {
   Drive { corners: corners.map(((time, level)) => Corner { time, level }), period }
@@ -12,23 +13,6 @@ fn drive_of(corners: [(F64, F64)], period: F64? = none) -> Drive {
 fn rc(s: Complex) -> Complex { 1 / (s + 1) }
 
 fn high_pass(s: Complex) -> Complex { s / (s + 1) }
-
-// For a value that's known to eight places.
-fn expect_about(answer: Answer, value: F64, verdict: Verdict = :trusted) {
-  expect answer.value.is_near(value, 1e-8)
-  expect answer.verdict == verdict
-}
-
-// For a value that's known in full.
-fn expect_exact(answer: Answer, value: F64, verdict: Verdict = :trusted) {
-  expect answer.value.is_near(value, answer.error)
-  expect answer.verdict == verdict
-}
-
-fn expect_nothing(answer: Answer) {
-  expect answer.value == 0.0 and answer.error == 0.0
-  expect answer.method is :before_start and answer.verdict is :trusted
-}
 
 test "a circuit follows a ramp, and is trusted at its corners" {
   answers = laplace.invert_driven(rc, drive_of([(1.0, 0.0), (3.0, 2.0)]), [0.5, 1.0, 2.0, 3.0, 5.0])
@@ -66,7 +50,7 @@ test "there's no margin before a driven term's delay" {
   delays = [Delay { time: 0.9 }]
   answers = laplace.invert_driven(high_pass, drive_of([(0.0, 1.0)]), [0.3 * 3.0, 0.9], [], delays)
   expect_nothing(answers[0])
-  expect_exact(answers[1], 1.0, :unconfirmed)
+  expect_within_error(answers[1], 1.0, :unconfirmed)
 }
 
 test "at a corner with no net jump, the answer is the value just before it" {
@@ -79,7 +63,7 @@ test "at a corner with no net jump, the answer is the value just before it" {
 test "a response that's unbounded just after a jump has no value there" {
   [at, after] =
     laplace.invert_driven(s => s.sqrt(), drive_of([(1.0, 1.0)]), [1.0, 2.0]) else panic("two times")
-  expect at.value.is_nan() and at.verdict is :doubtful
+  expect_unknown(at)
   expect_about(after, 0.56418958)
 }
 
@@ -91,8 +75,8 @@ test "each delay shifts and weights the whole response, and one with no weight i
   ]
   answers = laplace.invert_driven(rc, drive_of([(0.0, 1.0)]), [0.5, 2.0, 4.0], delays: delays)
   expect_nothing(answers[0])
-  expect_exact(answers[1], -3.0 * (-1.0).expm1())
-  expect_exact(answers[2], (-1.0).expm1() - 3.0 * (-3.0).expm1())
+  expect_within_error(answers[1], -3.0 * (-1.0).expm1())
+  expect_within_error(answers[2], (-1.0).expm1() - 3.0 * (-3.0).expm1())
 }
 
 test "a corner that has no meaning is refused, even if no times are asked for" {
@@ -151,7 +135,7 @@ test "an edge can be as sharp as a float allows" {
   times = [0.5 * width, width, 3.0 * width, 7.0 * width, 1.0]
   for answer in laplace.invert_driven(high_pass, edge, times) {
     risen = min(answer.time, width)
-    expect_exact(answer, -(-risen).expm1() / width * (risen - answer.time).exp())
+    expect_within_error(answer, -(-risen).expm1() / width * (risen - answer.time).exp())
   }
 }
 
@@ -217,7 +201,7 @@ test "a stretch in which the input is 0 costs no contour" {
     drive_of(List.filled_by(200, k => (10.0 * F64(k), 0.0)) + [(2_000.0, 0.0), (2_000.0, 1.0)])
   answers =
     laplace.invert_driven(s => 1 / (s * s + 1), quiet, [2_003.0], [:point(Complex(0.0, 1.0))])
-  expect_exact(answers[0], 1.0 - 3.0.cos())
+  expect_within_error(answers[0], 1.0 - 3.0.cos())
 }
 
 const square: Drive = drive_of([(0.0, 1.0), (1.0, 1.0), (1.0, -1.0)], 2.0)
@@ -229,10 +213,10 @@ test "a circuit under a square wave is trusted between its jumps, for a billion 
   expect_about(answers[1], 0.63212056, :unconfirmed)
   expect_about(answers[2], 0.11318112)
   expect_about(answers[3], 0.11318112)
-  expect_exact(answers[4], -(0.5.tanh()), :unconfirmed)
+  expect_within_error(answers[4], -(0.5.tanh()), :unconfirmed)
 
   for answer in laplace.invert_driven(rc, square, [2e9 + 1e-5, 3e9, F64.max_value()]) {
-    expect answer.value.is_nan() and answer.verdict is :doubtful
+    expect_unknown(answer)
   }
 }
 
@@ -240,7 +224,10 @@ test "a thousand times after a million cycles are all trusted" {
   times = List.filled_by(1_000, i => 2_000_000.005 + 0.01 * F64(i))
   for answer in laplace.invert_driven(rc, square, times) {
     level = if answer.time.floor_mod(2.0) < 1.0 { 1.0 } else { -1.0 }
-    expect_exact(answer, level * (1.0 - (1.0 + 0.5.tanh()) * (-answer.time.floor_mod(1.0)).exp()))
+    expect_within_error(
+      answer,
+      level * (1.0 - (1.0 + 0.5.tanh()) * (-answer.time.floor_mod(1.0)).exp()),
+    )
   }
 }
 
@@ -272,17 +259,17 @@ test "a deep solid remembers a million pulses of heat" {
 
 test "a system that integrates is trusted after many cycles, if their areas cancel" {
   time = 2.0 * each(0.0, 1e3, 999_999_999.0) + 0.25
-  expect_exact(laplace.invert_driven(s => 1 / s, square, [time])[0], 0.25)
+  expect_within_error(laplace.invert_driven(s => 1 / s, square, [time])[0], 0.25)
 
   // A mass that's pushed like this doesn't drift.
   push = drive_of([(0.0, 1.0), (0.5, 1.0), (0.5, -1.0), (1.5, -1.0), (1.5, 1.0)], 2.0)
-  expect_exact(laplace.invert_driven(s => 1 / (s * s), push, [time])[0], 0.25 * 0.25 / 2.0)
+  expect_within_error(laplace.invert_driven(s => 1 / (s * s), push, [time])[0], 0.25 * 0.25 / 2.0)
 }
 
 test "an integrator keeps what rounding left in each cycle's area" {
   // The value is from Python's fractions.
   wave = drive_of([(0.0, 1.0), (0.1, 1.0), (0.1, -1.0), (0.3, -1.0), (0.3, 1.0)], 0.4)
-  expect_exact(laplace.invert_driven(s => 1 / s, wave, [2e8])[0], 2.7755575615628914e-8)
+  expect_within_error(laplace.invert_driven(s => 1 / s, wave, [2e8])[0], 2.7755575615628914e-8)
 }
 
 test "the work grows with the logarithm of the cycles" {
@@ -354,7 +341,7 @@ test "a lightly damped circuit isn't doubtful after many cycles" {
   ]) {
     // Each of the earlier jumps leaves a term of a geometric series.
     steady = (2 * (pole * 0.25).exp() / (1 + (pole * half).exp()) - 1) / pole
-    expect_exact(answer, steady.im, :unconfirmed)
+    expect_within_error(answer, steady.im, :unconfirmed)
   }
 }
 
@@ -387,7 +374,7 @@ test "a system with a row is unconfirmed between its echoes" {
     [0.5, 6.5, 21.5],
     echo_poles(-1.0),
   ) {
-    expect_exact(answer, echoed_square(answer.time, -1.0, 2.0), :unconfirmed)
+    expect_within_error(answer, echoed_square(answer.time, -1.0, 2.0), :unconfirmed)
   }
 }
 
@@ -432,7 +419,7 @@ test "a row that dies away isn't doubtful after many cycles" {
     echo_poles(reflection),
     delays,
   ) {
-    expect_exact(answer, 5.0 * echoed_square(answer.time, reflection, period), :unconfirmed)
+    expect_within_error(answer, 5.0 * echoed_square(answer.time, reflection, period), :unconfirmed)
   }
 }
 
@@ -450,19 +437,19 @@ test "an oscillation that neither method can reach at some age leaves a drive wi
     [1e6 + 0.5],
     [:point(pole)],
   )[0]
-  expect answer.value.is_nan() and answer.verdict is :doubtful
+  expect_unknown(answer)
 }
 
 test "a system that grows is followed through its cycles" {
   answer = laplace.invert_driven(s => 1 / (s - 1), square, [200.5], [:point(Complex(1.0))])[0]
-  expect_exact(answer, 0.5.tanh() * 200.5.exp())
+  expect_within_error(answer, 0.5.tanh() * 200.5.exp())
 }
 
 test "a narrow pulse and its opposite keep the digits of what's left" {
   // The value is from mpmath.
   corners = [(1.0, 0.0), (2.0, 0.7), (3.0, -0.7), (4.0, 0.0), (5.0, 0.0)]
   doublet = drive_of(corners.map(((time, level)) => (time.ldexp(-30), level)))
-  expect_exact(laplace.invert_driven(rc, doublet, [0.125])[0], -5.358108342841421e-19)
+  expect_within_error(laplace.invert_driven(rc, doublet, [0.125])[0], -5.358108342841421e-19)
 }
 
 test "allowing for a fast input takes no evaluations beyond the limit" {
@@ -489,5 +476,5 @@ test "a row is within its error of 0 before its first echo" {
     each((150.0, 0.042, 0.0, 1.0, 22.125), (590.0, 6.3 / 590.0, -1.0, 1.59, 284.178))
   input = drive_of([(0.0, 1.0), (period / 2.0, 1.0), (period / 2.0, low)], period)
   answers = laplace.invert_driven(s => late_echoes(s, delay), input, [time], [:row(0.0, gap)])
-  expect_exact(answers[0], 0.0, :unconfirmed)
+  expect_within_error(answers[0], 0.0, :unconfirmed)
 }

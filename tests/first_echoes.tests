@@ -1,6 +1,7 @@
 // Generated systems with a row, which pass nothing until their first echo, at time 1.
 
 import laplace { Answer, Complex, Corner, Drive, Options, Singularity }
+import ./helpers/checks { expect_honest }
 
 type Octave = Int where 0 <= it <= 9
 type Level = Int where -2 <= it <= 2
@@ -54,7 +55,7 @@ const times = List.filled_by(24, i => 0.97 * 0.9.powi(i))
 
 fn Line.expect_zero(self, answers: [Answer]) {
   for answer in answers {
-    expect answer.value.is_nan() or answer.value.is_near(0.0, answer.error)
+    expect_honest(answer, 0.0)
 
     // Long before the echo, an error that's honest needn't be large. A ringing may be out of reach.
     if answer.time < 0.125 and @filter is not :ringing(_) { expect answer.error < 1e-12 }

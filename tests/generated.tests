@@ -2,7 +2,8 @@
 
 import laplace { Answer, Complex, Delay, Options, Range, Term, Tolerance }
 import math { pi }
-import ./range_rules { expect_kept_in }
+import ./helpers/checks { expect_honest }
+import ./helpers/range_rules { expect_kept_in }
 
 type Order = Int where 1 <= it <= 6
 type Octave = Int where -4 <= it <= 8
@@ -129,11 +130,8 @@ fn Problem.is_in_reach(self, time: F64) -> Bool {
 
 test "an answer is within its error estimate, and has one while it's in reach" (problem: Problem) {
   for answer in problem.answers(problem.times()) {
-    if answer.value.is_nan() {
-      expect answer.verdict is :doubtful and not problem.is_in_reach(answer.time)
-    } else {
-      expect answer.value.is_near(problem.value_at(answer.time), answer.error)
-    }
+    expect_honest(answer, problem.value_at(answer.time))
+    if problem.is_in_reach(answer.time) { expect not answer.value.is_nan() }
   }
 }
 
@@ -175,7 +173,7 @@ test "an answer in a range is within its error estimate, even if the function is
   for range in [Range.never_negative, Range.probability] {
     for i, answer in problem.answers(times, range: range) {
       expect_kept_in(range, answer, usual[i])
-      expect answer.value.is_nan() or answer.value.is_near(problem.value_at(times[i]), answer.error)
+      expect_honest(answer, problem.value_at(times[i]))
     }
   }
 }

@@ -1,7 +1,7 @@
 // Generated drives, at any scale of time, against a model that steps a system's state through them.
 
 import laplace { Answer, Complex, Corner, Delay, Drive, Options, Range, Tolerance }
-import ./range_rules { expect_kept_in }
+import ./helpers/range_rules { expect_kept_in }
 
 // Ticks are eighths of a unit, and units are powers of two, so the model's times are exact.
 type Gap = Int where 0 <= it <= 9

@@ -3,6 +3,7 @@
 import laplace {
   Answer, Complex, Corner, Delay, Drive, DrivenTerm, Options, Range, Term, Tolerance, Verdict,
 }
+import ./helpers/checks { expect_about, expect_unknown }
 
 const never_negative = Options { range: :never_negative }
 const probability = Options { range: :probability }
@@ -17,12 +18,6 @@ fn served(s: Complex) -> Complex { 1 / (s * (s + 1)) }
 fn level(s: Complex, height: F64) -> Complex { height / s }
 
 fn negative_tail(s: Complex) -> Complex { -1 / (s + 1) }
-
-// For a value that's known to eight places.
-fn expect_about(answer: Answer, value: F64, verdict: Verdict = :trusted) {
-  expect answer.value.is_near(value, 1e-8)
-  expect answer.verdict == verdict
-}
 
 // This compares bits, so that -0 doesn't pass for 0.
 fn expect_exactly(answer: Answer, value: F64, verdict: Verdict = :trusted) {
@@ -109,7 +104,7 @@ test "a value that's never negative can be above 1, or be NaN" {
   expect_about(answers[1], 1.21306132)
 
   unbounded = laplace.invert(s => 1 / s.sqrt(), [0.0], options: never_negative)[0]
-  expect unbounded.value.is_nan() and unbounded.verdict is :doubtful
+  expect_unknown(unbounded)
 }
 
 test "a doubtful answer is kept in range, and stays doubtful" {

@@ -2,6 +2,7 @@
 // mpmath, working to 60 digits.
 
 import laplace { Complex, Options, Singularity, Tolerance, Verdict }
+import ./helpers/checks { expect_within_error }
 
 fn expect_values(
   transform: fn(Complex) -> Complex,
@@ -10,8 +11,7 @@ fn expect_values(
   exact: [(F64, F64)],
 ) {
   for i, answer in laplace.invert(transform, exact.map(((time, _)) => time), singularities) {
-    expect answer.verdict == verdict
-    expect answer.value.is_near(exact[i].1, answer.error)
+    expect_within_error(answer, exact[i].1, verdict)
   }
 }
 
@@ -59,7 +59,6 @@ test "a sharp front in a flow isn't trusted where the methods only happen to be 
   )
 
   for i, exact in [1.0000233525200846, 1.009830421673396] {
-    expect answers[i].value.is_near(exact, answers[i].error)
-    expect answers[i].verdict is :doubtful
+    expect_within_error(answers[i], exact, :doubtful)
   }
 }

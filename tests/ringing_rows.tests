@@ -1,17 +1,7 @@
 // Terms in which a row keeps setting off a ringing, or another row.
 
 import laplace { Answer, Complex, Corner, Drive, Options, Singularity, Term }
-
-// These two are for values that are known to eight places.
-
-fn expect_honest(answer: Answer, exact: F64) {
-  is_unknown = answer.value.is_nan() and answer.verdict is :doubtful
-  expect is_unknown or answer.value.is_near(exact, answer.error + 5e-9)
-}
-
-fn expect_unconfirmed(answer: Answer, exact: F64) {
-  expect answer.verdict is :unconfirmed and answer.value.is_near(exact, 1e-8)
-}
+import ./helpers/checks { eight_places, expect_about, expect_honest, expect_unknown }
 
 fn circuit(s: Complex) -> Complex { 1e6 / (s * s + 10 * s + 1e6) }
 
@@ -26,15 +16,15 @@ fn circuit_under_wave(times: [F64], options: Options = Options {}) -> List<Answe
 
 test "a tuned circuit rings again at each edge of a square wave" {
   early = circuit_under_wave([0.5, 1.5])
-  for i, exact in [1.07297905, -1.14588407] { expect_unconfirmed(early[i], exact) }
+  for i, exact in [1.07297905, -1.14588407] { expect_about(early[i], exact, :unconfirmed) }
   for i, answer in circuit_under_wave(List.filled_by(120, i => 10.5 + F64(i))) {
-    expect_honest(answer, if i % 2 == 0 { 1.14580461 } else { -1.14580461 })
+    expect_honest(answer, if i % 2 == 0 { 1.14580461 } else { -1.14580461 }, eight_places)
   }
 }
 
 test "a higher limit follows that ringing for longer" {
   answers = circuit_under_wave([40.5], Options { max_evaluations: 1_000_000 })
-  expect_unconfirmed(answers[0], 1.14580461)
+  expect_about(answers[0], 1.14580461, :unconfirmed)
 }
 
 test "an all-pass filter rings again too" {
@@ -44,7 +34,7 @@ test "an all-pass filter rings again too" {
     [circuit_pole, wave_row],
   )
 
-  expect_honest(answers[0], 1.00149589)
+  expect_honest(answers[0], 1.00149589, eight_places)
 }
 
 test "a short cable echoes each edge of a square wave" {
@@ -54,7 +44,7 @@ test "a short cable echoes each edge of a square wave" {
     [:row(rightmost: -5.0, gap: 3_200.0), wave_row],
   )
 
-  expect_honest(answers[0], 0.83894120)
+  expect_honest(answers[0], 0.83894120, eight_places)
 }
 
 test "a cable whose echoes almost fit a square wave isn't taken to be smooth" {
@@ -74,20 +64,20 @@ test "a cable whose echoes almost fit a square wave isn't taken to be smooth" {
     [cable.row(), wave_row],
     options: options,
   )
-  expect_honest(answers[0], exact)
+  expect_honest(answers[0], exact, eight_places)
 }
 
 test "two rows are unconfirmed between their jumps, if those are too few for a burst" {
   cable = Cable { delay: 1.0, gain: 0.5 }
   echoed = laplace.invert(s => cable.transfer(s) * wave(s), [20.5, 60.5], [cable.row(), wave_row])
-  for i, exact in [0.66666698, 0.66666667] { expect_unconfirmed(echoed[i], exact) }
+  for i, exact in [0.66666698, 0.66666667] { expect_about(echoed[i], exact, :unconfirmed) }
 
   lasting = Cable { delay: 1.0, gain: -0.9 }
   built_up = laplace.invert(s => lasting.transfer(s) * wave(s), [40.5], [lasting.row(), wave_row])
-  expect_unconfirmed(built_up[0], 10.0 * (1.0 - 0.9.powi(41)))
+  expect_about(built_up[0], 10.0 * (1.0 - 0.9.powi(41)), :unconfirmed)
 
   added = laplace.invert(s => wave(s) + 1.5 * wave(1.5 * s), [30.5], [wave_row, :row(0.0, 4.2)])
-  expect_unconfirmed(added[0], 2.0)
+  expect_about(added[0], 2.0, :unconfirmed)
 }
 
 test "a driven circuit rings at each echo, until the echoes have died away" {
@@ -98,9 +88,9 @@ test "a driven circuit rings at each echo, until the echoes have died away" {
     [circuit_pole, :row(rightmost: -0.105, gap: 6.3)],
   )
 
-  expect_honest(answers[0], 0.54508354)
-  expect_honest(answers[1], 0.52633031)
-  expect_unconfirmed(answers[2], 0.52631579)
+  expect_honest(answers[0], 0.54508354, eight_places)
+  expect_honest(answers[1], 0.52633031, eight_places)
+  expect_about(answers[2], 0.52631579, :unconfirmed)
 }
 
 test "a row whose poles are repeated isn't gone while it's still there, or still sets off a ringing" {
@@ -140,7 +130,7 @@ test "two rows that ring together with a fast input have that in their error" {
       if age > 0.0 and age.floor_mod(1.0) < 0.125 { exact += second.gain.powi(k) }
     }
 
-    expect_honest(answer, exact)
+    expect_honest(answer, exact, eight_places)
   }
 }
 
@@ -152,13 +142,13 @@ test "a row sets off nothing in another term" {
     Term { transform: wave, singularities: [wave_row] },
   ]
 
-  expect_unconfirmed(laplace.invert_sum(terms, [40.5])[0], 2.0)
+  expect_about(laplace.invert_sum(terms, [40.5])[0], 2.0, :unconfirmed)
 }
 
 test "a slow ringing is followed under a square wave" {
   singularities = [Singularity.point(Complex(-0.6, 0.8)), wave_row]
   answers = laplace.invert(s => wave(s) / (s * s + 1.2 * s + 1), [40.5], singularities)
-  expect_unconfirmed(answers[0], -0.11760234)
+  expect_about(answers[0], -0.11760234, :unconfirmed)
 }
 
 // Generated terms. A step comes back after each unit of time, and every echo goes through a load.
@@ -292,13 +282,13 @@ fn Setup.echoes(self, time: F64) -> List<F64> {
   List.filled_by(count, k => @reflection.gain.powi(k) * @load.step_response(time - F64(k)))
 }
 
-fn Setup.expect_within_error(self, answer: Answer) {
+fn Setup.expect_honest(self, answer: Answer) {
   ending = if @is_driven { @echoes(answer.time - 0.25) } else { List<F64>() }
   echoes = @echoes(answer.time) + ending.map(echo => -echo)
 
   // This is the model's own rounding, as the echoes cancel.
   rounding = 4.0 * F64.epsilon() * echoes.sum(echo => echo.abs())
-  expect answer.value.is_nan() or answer.value.is_near(echoes.sum(), answer.error + rounding)
+  expect_honest(answer, echoes.sum(), rounding)
 }
 
 // The tenths keep every time clear of a jump.
@@ -309,7 +299,7 @@ test "whatever a row sets off, an answer is within its error estimate" (
   offset: Tenths,
 ) {
   times = List.filled_by(20, i => 1.5.powi(i).floor() - 1.0 + 0.1 * F64(offset) + 0.0317)
-  for answer in setup.answers(times) { setup.expect_within_error(answer) }
+  for answer in setup.answers(times) { setup.expect_honest(answer) }
 }
 
 test "two rows are within the error estimate all through a cycle, however their echoes bunch up" (
@@ -324,7 +314,7 @@ test "two rows are within the error estimate all through a cycle, however their 
   last = (F64(limit - 300) / 82.0 * min(long.cable().delay, 1.0)).ceil()
   offsets = List.filled_by(24, i => 0.0043 * (-1.23).powi(i))
   times = [last, (last / 2.0).ceil()].flat_map(cycle => offsets.map(offset => cycle + offset))
-  for answer in setup.answers(times) { setup.expect_within_error(answer) }
+  for answer in setup.answers(times) { setup.expect_honest(answer) }
 }
 
 test "there's an answer while the limit can follow all of a term, and once it has all died away" (
@@ -341,9 +331,7 @@ test "there's an answer while the limit can follow all of a term, and once it ha
       expect not answer.value.is_nan()
     }
 
-    if top * (time - 0.25) > limit / 5.0 and -places[0].re * time < 100.0 {
-      expect answer.value.is_nan() and answer.verdict is :doubtful
-    }
+    if top * (time - 0.25) > limit / 5.0 and -places[0].re * time < 100.0 { expect_unknown(answer) }
 
     if slowest * time > 201.0 and places.sum(place => place.im / -place.re) < limit / 4.0 {
       expect answer.verdict is :unconfirmed
@@ -390,6 +378,6 @@ test "a row of repeated poles is within its error estimate, just after it has di
     }
 
     // The series hides the early echoes to within their last digit, and they dwarf what's left.
-    expect answer.value.is_nan() or answer.value.is_near(exact, answer.error + F64.epsilon() * peak)
+    expect_honest(answer, exact, F64.epsilon() * peak)
   }
 }

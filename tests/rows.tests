@@ -1,16 +1,9 @@
 // Functions whose transforms have an endless row of poles, from their first cycle to long after the
 // series can follow them.
 
-import laplace { Answer, Complex, InvalidInput, Options, Singularity, Term }
+import laplace { Complex, InvalidInput, Options, Singularity, Term }
 import math { pi }
-
-fn is_unknown_or_near(answer: Answer, exact: F64) -> Bool {
-  answer.value.is_nan() or answer.value.is_near(exact, answer.error)
-}
-
-fn is_unconfirmed_near(answer: Answer, exact: F64) -> Bool {
-  answer.verdict is :unconfirmed and answer.value.is_near(exact, 1e-8)
-}
+import ./helpers/checks { expect_about, expect_honest, expect_unknown }
 
 // This holds sin(k pi / 16) from time k / 32. Its poles are at 2 pi, 62 pi, 66 pi, 126 pi and so
 // on.
@@ -22,16 +15,18 @@ fn stepped_sine(s: Complex) -> Complex {
 test "a stepped sine isn't taken for a smooth one, once its steps are out of reach" {
   row: Singularity = :row(rightmost: 0.0, gap: 60.0 * pi)
   [early, late] = laplace.invert(stepped_sine, [0.3, 130.03], [row]) else panic("two times")
-  expect is_unconfirmed_near(early, 0.98078528)
-  expect late.verdict is :doubtful and is_unknown_or_near(late, 0.0)
+  expect_about(early, 0.98078528, :unconfirmed)
+  expect late.verdict is :doubtful
+  expect_honest(late, 0.0)
 }
 
 test "a square wave isn't taken for 0, once all of its poles are out of reach" {
   row: Singularity = :row(rightmost: 0.0, gap: 2.0 * pi)
   [early, late] =
     laplace.invert(s => (s / 2).tanh() / s, [10.5, 10_000.5], [row]) else panic("two times")
-  expect is_unconfirmed_near(early, 1.0)
-  expect late.verdict is :doubtful and is_unknown_or_near(late, 1.0)
+  expect_about(early, 1.0, :unconfirmed)
+  expect late.verdict is :doubtful
+  expect_honest(late, 1.0)
 }
 
 test "the wait in an M/D/1 queue has an answer both before and after its row has died away" {
@@ -39,7 +34,7 @@ test "the wait in an M/D/1 queue has an answer both before and after its row has
   answers =
     laplace.invert(s => (1 - 0.3 * s / (s - 0.7 + 0.7 * (-s).exp())) / s, [2.5, 10.5, 300.5], [row])
 
-  for i, exact in [0.14770393, 0.00066425, 0.0] { expect is_unconfirmed_near(answers[i], exact) }
+  for i, exact in [0.14770393, 0.00066425, 0.0] { expect_about(answers[i], exact, :unconfirmed) }
 }
 
 fn longer_wait(s: Complex, load: F64) -> Complex {
@@ -49,7 +44,7 @@ fn longer_wait(s: Complex, load: F64) -> Complex {
 
 test "the M/D/1 queue's formula with tanh keeps its digits, long after the usual one" {
   answers = laplace.invert(s => longer_wait(s, 0.7), [5.5, 300.0, 3e4, 3e7], [:row(-2.0, 8.0)])
-  expect is_unconfirmed_near(answers[0], 0.01945804)
+  expect_about(answers[0], 0.01945804, :unconfirmed)
   for answer in answers[1..] {
     expect answer.verdict is :unconfirmed and answer.value.abs() < 1e-12
   }
@@ -59,8 +54,8 @@ test "a train of pulses or spikes isn't taken to be low, once they're too narrow
   // The first is on for 1% of each period. The second is a square wave through a capacitor.
   pulse = laplace.invert(s => rise(0.01 * s) / (s * rise(s)), [200.005], [:row(0.0, 4.0 * pi)])[0]
   spike = laplace.invert(s => (s / 2).tanh() / (s + 100), [300.001], [:row(0.0, 2.0 * pi)])[0]
-  expect is_unknown_or_near(pulse, 1.0)
-  expect is_unknown_or_near(spike, 2.0 * (-0.1).exp())
+  expect_honest(pulse, 1.0)
+  expect_honest(spike, 2.0 * (-0.1).exp())
 }
 
 test "a row's error isn't lost at a time when the nearest jumps cancel in its estimate" {
@@ -83,7 +78,7 @@ test "samples that have all but underflowed aren't taken for a narrow pulse" {
   wave = Wave { staircase: :echoes(359), damping: 3, slack: 1, limit: 1_746 }
   options = Options { max_evaluations: wave.limit }
   answer = laplace.invert(s => wave.transform(s), [2.25], [wave.row()], options: options)[0]
-  expect is_unconfirmed_near(answer, 0.0)
+  expect_about(answer, 0.0, :unconfirmed)
 }
 
 test "a row whose gap isn't above 0 is refused, by its term and position" {
@@ -101,8 +96,8 @@ test "a row whose gap isn't above 0 is refused, by its term and position" {
 test "of several rows, the widest gap decides how late an answer can be, while any of them lasts" {
   rows: List<Singularity> = [:row(0.0, 2.0 * pi), :row(-1.0, 1e3)]
   answers = laplace.invert(s => (s / 2).tanh() / s, [0.5, 10.5, 140.5], each(rows, rows.reversed()))
-  expect is_unconfirmed_near(answers[0], 1.0) and answers[1].value.is_nan()
-  expect answers[2].value.is_nan()
+  expect_about(answers[0], 1.0, :unconfirmed)
+  for answer in answers[1..] { expect_unknown(answer) }
 }
 
 test "a gap or a time at the end of the floats' range gives a doubtful answer" {
@@ -123,7 +118,7 @@ test "a long-faded row does no harm, though the formula overflows at its frequen
     [:row(rightmost: 1e8 * 0.5.ln(), gap: 2e8 * pi)],
   )[0]
 
-  expect is_unconfirmed_near(driven, slab.value)
+  expect_about(driven, slab.value, :unconfirmed)
 }
 
 // Generated functions that hold a level for each unit of time, so that their values are exact.
@@ -218,8 +213,7 @@ test "a staircase is within its error estimate, however late the time" (
   for i, answer in laplace.invert(s => wave.transform(s), times, [wave.row()], options: options) {
     // Once a wave has faded, all that's left is the formula's own rounding, as its levels cancel.
     rounding = if wave.decay() * answer.time > 100.0 { 1e-14 } else { 0.0 }
-    exact = wave.level(steps[i])
-    expect answer.value.is_nan() or answer.value.is_near(exact, answer.error + rounding)
+    expect_honest(answer, wave.level(steps[i]), rounding)
     if wave.is_in_reach(answer.time) { expect not answer.value.is_nan() }
     if wave.is_out_of_reach(answer.time) { expect answer.verdict is :doubtful }
   }
@@ -270,7 +264,7 @@ test "a train is within its error estimate, during and around each event, howeve
     [:row(0.0, 4.0 * pi)],
     options: options,
   ) {
-    expect is_unknown_or_near(answer, train.value_at(answer.time))
+    expect_honest(answer, train.value_at(answer.time))
     if train.brevity == 1 and 4.0 * pi * answer.time < 0.08 * F64(train.limit - 300) {
       expect not answer.value.is_nan()
     }
