@@ -1,6 +1,4 @@
-pub fn drive_of(corners: [(F64, F64)], period: F64? = none) -> Drive {
-  Drive { corners: corners.map(((time, level)) => Corner { time, level }), period }
-}
+import /tests/helpers/drives { drive_of }
 
 fn segments_of(corners: [(F64, F64)], period: F64? = none) -> List<(F64, F64, F64, F64)> {
   Input(drive_of(corners, period)).segments

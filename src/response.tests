@@ -1,7 +1,7 @@
-import ./drive { drive_of }
+import /tests/helpers/drives { drive_of, log_of }
 
 test "forgetting the shapes bounds what's held, and costs no digit and no evaluation" {
-  log = Input(drive_of(List.filled_by(100, k => (F64(k), F64(k % 7)))))
+  log = Input(log_of(100, k => F64(k % 7)))
   var roomy = Response(log, [], 20_000), cramped = Response { ..roomy, most_held: 2_000 }
   var evaluations = 0
   for time in [90.5, 3.0, 40.0, 90.5, 99.0] {

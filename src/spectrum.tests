@@ -1,4 +1,4 @@
-import ./drive { drive_of }
+import /tests/helpers/drives { drive_of }
 
 test "a run's transform is right on both sides of where its series gives way to its halves" {
   input =

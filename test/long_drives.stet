@@ -1,6 +1,7 @@
 // Drives a circuit with a long log, and with a billion cycles, and checks every answer.
 
 import laplace { Answer, Complex, Corner, Drive }
+import /tests/helpers/drives { square }
 
 fn rc(s: Complex) -> Complex { 1 / (s + 1) }
 
@@ -36,10 +37,9 @@ fn follows_a_log() -> Bool {
 }
 
 fn follows_a_square_wave(start: F64) -> Bool {
-  corners = [(0.0, 1.0), (1.0, 1.0), (1.0, -1.0)].map(((time, level)) => Corner { time, level })
   times = List.filled_by(1_000, i => start + 0.005 + 0.01 * F64(i))
   began = Clock.monotonic()
-  answers = laplace.invert_driven(rc, Drive { corners, period: 2.0 }, times)
+  answers = laplace.invert_driven(rc, square, times)
   took = Clock.monotonic() - began
   Console.print("{answers.size} times from {start} in {took}")
   took < 10s and answers.all(answer => {

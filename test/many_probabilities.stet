@@ -1,6 +1,7 @@
 // Asks each call for a probability at 200,000 times, and checks every answer.
 
-import laplace { Answer, Complex, Corner, Drive, DrivenTerm, Options, Term }
+import laplace { Answer, Complex, DrivenTerm, Options, Term }
+import /tests/helpers/drives { unit_step }
 
 fn rc(s: Complex) -> Complex { 1 / (s + 1) }
 
@@ -19,11 +20,10 @@ fn is_right(answer: Answer) -> Bool {
 fn main() -> u8 {
   times = List.filled_by(200_000, i => F64(i + 1) / 1_000.0)
   options = Options { range: :probability }
-  step = Drive { corners: [Corner { time: 0.0, level: 1.0 }] }
-  driven = DrivenTerm { term: Term { transform: rc }, drive: step }
+  driven = DrivenTerm { term: Term { transform: rc }, drive: unit_step }
   answers = laplace.invert(served, times, options: options)
     + laplace.invert_sum([Term { transform: served }], times, options)
-    + laplace.invert_driven(rc, step, times, options: options)
+    + laplace.invert_driven(rc, unit_step, times, options: options)
     + laplace.invert_driven_sum([driven], times, options)
 
   Console.print("{answers.count(answer => answer.value == 1.0)} of {answers.size} are exactly 1")

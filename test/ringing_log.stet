@@ -1,6 +1,7 @@
 // Drives a ringing circuit with a long log, and checks every answer and the time that they take.
 
-import laplace { Answer, Complex, Corner, Drive }
+import laplace { Answer, Complex }
+import /tests/helpers/drives { log_of }
 
 const pole = Complex(-0.6, 0.8)
 
@@ -19,20 +20,16 @@ fn responses(count: Int) -> List<F64> {
   exact
 }
 
-fn log_of(count: Int) -> Drive {
-  Drive { corners: List.filled_by(count, k => Corner { time: F64(k), level: level(k) }) }
-}
-
 // The times allowed are for a machine that takes 1.7 seconds over this, so a busy one gets longer.
 fn slowness(asked: [Int]) -> F64 {
   began = Clock.monotonic()
-  _ = laplace.invert_driven(s => 1 / (s + 1), log_of(100_000), asked.map(k => F64(k)))
+  _ = laplace.invert_driven(s => 1 / (s + 1), log_of(100_000, level), asked.map(k => F64(k)))
   max((Clock.monotonic() - began).float_seconds() / 1.7, 1.0)
 }
 
 // The first `trusted` answers have to be trusted, and the rest unconfirmed.
 fn follows(count: Int, asked: [Int], trusted: Int, seconds: F64) -> Bool {
-  (log, times) = (log_of(count), asked.map(k => F64(k)))
+  (log, times) = (log_of(count, level), asked.map(k => F64(k)))
   began = Clock.monotonic()
   answers = laplace.invert_driven(s => 1 / (s * s + 1.2 * s + 1), log, times, [:point(pole)])
   took = Clock.monotonic() - began

@@ -1,14 +1,10 @@
 // Driven systems, as a user would write them.
 
 import laplace {
-  Answer, Complex, Corner, Delay, Drive, DrivenTerm, InvalidDrive, InvalidInput, Options,
-  Singularity, Term,
+  Answer, Complex, Delay, Drive, DrivenTerm, InvalidDrive, InvalidInput, Options, Singularity, Term,
 }
 import ./helpers/checks { expect_about, expect_nothing, expect_unknown, expect_within_error }
-
-fn drive_of(corners: [(F64, F64)], period: F64? = none) -> Drive {
-  Drive { corners: corners.map(((time, level)) => Corner { time, level }), period }
-}
+import ./helpers/drives { drive_of, log_of, square, square_of, triangle, unit_step }
 
 fn rc(s: Complex) -> Complex { 1 / (s + 1) }
 
@@ -48,7 +44,7 @@ test "a sawtooth jumps back at the end of each cycle, on whichever side a time h
 
 test "there's no margin before a driven term's delay" {
   delays = [Delay { time: 0.9 }]
-  answers = laplace.invert_driven(high_pass, drive_of([(0.0, 1.0)]), [0.3 * 3.0, 0.9], [], delays)
+  answers = laplace.invert_driven(high_pass, unit_step, [0.3 * 3.0, 0.9], [], delays)
   expect_nothing(answers[0])
   expect_within_error(answers[1], 1.0, :unconfirmed)
 }
@@ -73,7 +69,7 @@ test "each delay shifts and weights the whole response, and one with no weight i
     Delay { time: 3.0, weight: -1.0 },
     Delay { time: 4.0, weight: 0.0 },
   ]
-  answers = laplace.invert_driven(rc, drive_of([(0.0, 1.0)]), [0.5, 2.0, 4.0], delays: delays)
+  answers = laplace.invert_driven(rc, unit_step, [0.5, 2.0, 4.0], delays: delays)
   expect_nothing(answers[0])
   expect_within_error(answers[1], -3.0 * (-1.0).expm1())
   expect_within_error(answers[2], (-1.0).expm1() - 3.0 * (-3.0).expm1())
@@ -146,9 +142,7 @@ test "a tall, narrow pulse acts as an impulse" {
 
 fn wall(s: Complex) -> Complex { (-s.sqrt()).exp() }
 
-fn log_to(last: Int) -> Drive {
-  drive_of(List.filled_by(last + 1, k => (F64(k), F64(k * k % 11) / 10.0)))
-}
+fn log_to(last: Int) -> Drive { log_of(last + 1, k => F64(k * k % 11) / 10.0) }
 
 test "a wall is trusted at each time of its log, and a longer log changes no earlier answer" {
   times = List.filled_by(1_000, k => F64(k + 1))
@@ -204,9 +198,6 @@ test "a stretch in which the input is 0 costs no contour" {
   expect_within_error(answers[0], 1.0 - 3.0.cos())
 }
 
-const square: Drive = drive_of([(0.0, 1.0), (1.0, 1.0), (1.0, -1.0)], 2.0)
-const triangle: Drive = drive_of([(0.0, 0.0), (1.0, 1.0), (2.0, 0.0)], 2.0)
-
 test "a circuit under a square wave is trusted between its jumps, for a billion cycles" {
   answers = laplace.invert_driven(rc, square, [0.5, 1.0, 2_000_000.5, 2e9 - 1.5, 2e9])
   expect_about(answers[0], 0.39346934)
@@ -250,7 +241,7 @@ test "a ringing circuit is unconfirmed once its point is too high for the oldest
 }
 
 test "a deep solid remembers a million pulses of heat" {
-  pulses = drive_of([(0.0, 1.0), (0.5, 1.0), (0.5, 0.0)], 1.0)
+  pulses = square_of(1.0, low: 0.0)
   answers = laplace.invert_driven(s => 1 / s.sqrt(), pulses, [0.25, 1.25, 1_000_000.25])
   expect_about(answers[0], 0.56418958)
   expect_about(answers[1], 0.84855082)
@@ -334,7 +325,7 @@ test "a refused drive is named by its term" {
 test "a lightly damped circuit isn't doubtful after many cycles" {
   (decay, half) = (each(0.1, 0.05, 0.02, 0.01), each(1.0, 5.0, 50.0))
   pole = Complex(-decay, 1.0)
-  wave = drive_of([(0.0, 1.0), (half, 1.0), (half, -1.0)], 2.0 * half)
+  wave = square_of(2.0 * half)
   times = [1e5, 1e9].map(time => time + 0.25)
   for answer in laplace.invert_driven(s => 1 / ((s - pole) * (s - pole.conj())), wave, times, [
     :point(pole),
@@ -361,10 +352,6 @@ fn echoed_square(time: F64, reflection: F64, period: F64) -> F64 {
   }
 
   sum
-}
-
-fn square_of(period: F64) -> Drive {
-  drive_of([(0.0, 1.0), (period / 2.0, 1.0), (period / 2.0, -1.0)], period)
 }
 
 test "a system with a row is unconfirmed between its echoes" {
@@ -474,7 +461,7 @@ fn late_echoes(s: Complex, delay: F64) -> Complex { (-delay * s).exp() / (1 - (-
 test "a row is within its error of 0 before its first echo" {
   (delay, gap, low, period, time) =
     each((150.0, 0.042, 0.0, 1.0, 22.125), (590.0, 6.3 / 590.0, -1.0, 1.59, 284.178))
-  input = drive_of([(0.0, 1.0), (period / 2.0, 1.0), (period / 2.0, low)], period)
+  input = square_of(period, low)
   answers = laplace.invert_driven(s => late_echoes(s, delay), input, [time], [:row(0.0, gap)])
   expect_within_error(answers[0], 0.0, :unconfirmed)
 }

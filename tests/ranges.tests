@@ -1,9 +1,8 @@
 // Answers that are kept in a range, as a user would ask for them.
 
-import laplace {
-  Answer, Complex, Corner, Delay, Drive, DrivenTerm, Options, Range, Term, Tolerance, Verdict,
-}
+import laplace { Answer, Complex, Delay, DrivenTerm, Options, Range, Term, Tolerance, Verdict }
 import ./helpers/checks { expect_about, expect_unknown }
+import ./helpers/drives { drive_of }
 
 const never_negative = Options { range: :never_negative }
 const probability = Options { range: :probability }
@@ -86,8 +85,7 @@ test "the range is for the whole answer, and not for each term" {
 }
 
 test "a driven answer is kept in range, alone or as the only term of a sum" {
-  corners = [(0.0, 0.0), (1.0, 1.0), (100.0, 1.0), (101.0, 0.0)]
-  drive = Drive { corners: corners.map(((time, level)) => Corner { time, level }) }
+  drive = drive_of([(0.0, 0.0), (1.0, 1.0), (100.0, 1.0), (101.0, 0.0)])
   times = [0.5, 60.0, 160.0]
   answers = laplace.invert_driven(tail, drive, times, options: probability)
   expect_about(answers[0], 0.10653066)

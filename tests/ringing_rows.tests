@@ -2,6 +2,7 @@
 
 import laplace { Answer, Complex, Corner, Drive, Options, Singularity, Term }
 import ./helpers/checks { eight_places, expect_about, expect_honest, expect_unknown }
+import ./helpers/drives { drive_of, unit_step }
 
 fn circuit(s: Complex) -> Complex { 1e6 / (s * s + 10 * s + 1e6) }
 
@@ -83,7 +84,7 @@ test "two rows are unconfirmed between their jumps, if those are too few for a b
 test "a driven circuit rings at each echo, until the echoes have died away" {
   answers = laplace.invert_driven(
     s => circuit(s) / (1 + 0.9 * (-s).exp()),
-    Drive { corners: [Corner { time: 0.0, level: 1.0 }] },
+    unit_step,
     [32.5, 100.5, 2_100.5],
     [circuit_pole, :row(rightmost: -0.105, gap: 6.3)],
   )
@@ -266,14 +267,8 @@ fn Setup.answers(self, times: [F64]) -> List<Answer> {
     return laplace.invert(s => @transfer(s) / s, times, @singularities(), options: options)
   }
 
-  corners = [(0.0, 1.0), (0.25, 1.0), (0.25, 0.0)].map(((time, level)) => Corner { time, level })
-  laplace.invert_driven(
-    s => @transfer(s),
-    Drive { corners },
-    times,
-    @singularities(),
-    options: options,
-  )
+  pulse = drive_of([(0.0, 1.0), (0.25, 1.0), (0.25, 0.0)])
+  laplace.invert_driven(s => @transfer(s), pulse, times, @singularities(), options: options)
 }
 
 // Returns what each echo that has come by this time adds to the step response.
