@@ -1,9 +1,7 @@
 import ./src/pairs { Pair, square_wave, square_wave_poles }
 import ./tests/helpers/checks { expect_about, expect_nothing, expect_within_error }
-
-const unit_pole: List<Singularity> = [:point(Complex(0.0, 1.0))]
-
-fn sine(s: Complex) -> Complex { 1 / (s * s + 1) }
+import ./tests/helpers/evaluations { evaluations_for }
+import ./tests/helpers/transforms { charging, damped_cosine, rc, sine, unit_pole }
 
 test "each known pair is trusted, and is within its error estimate" {
   pair = each(Pair.all)
@@ -32,37 +30,23 @@ test "a time's answer doesn't depend on the other times" (ticks: Ticks) {
   }
 }
 
-fn evaluations_for(
-  times: [F64],
-  singularities: [Singularity] = [],
-  delays: [Delay] = [Delay { time: 0.0 }],
-  options: Options = Options {},
-) -> Int {
-  var count = 0
-  _ = invert(s => {
-    count += 1
-    1 / (s + 1)
-  }, times, singularities, delays, options)
-
-  count
-}
-
 test "times in one band share their evaluations" {
-  expect evaluations_for([1.5]) == 365
-  expect evaluations_for(List.filled_by(500, i => 1.0 + F64(i) / 500.0)) == 365
-  expect evaluations_for([1.5, 3.0, 1.2, 2.5]) == 2 * 365
-  expect evaluations_for([-1.0]) == 0
+  expect evaluations_for(rc, [1.5]) == 365
+  expect evaluations_for(rc, List.filled_by(500, i => 1.0 + F64(i) / 500.0)) == 365
+  expect evaluations_for(rc, [1.5, 3.0, 1.2, 2.5]) == 2 * 365
+  expect evaluations_for(rc, [-1.0]) == 0
 }
 
 test "the value at a start is found once, for all the times and delays that need it" {
-  expect evaluations_for([0.0]) == 64
-  expect evaluations_for([0.0, -0.0, 1.5, 0.0]) == 64 + 365
-  expect evaluations_for([0.0, 1.5], delays: [Delay { time: 0.0 }, Delay { time: 1.5 }]) == 64 + 365
+  expect evaluations_for(rc, [0.0]) == 64
+  expect evaluations_for(rc, [0.0, -0.0, 1.5, 0.0]) == 64 + 365
+  expect evaluations_for(rc, [0.0, 1.5], delays: [Delay { time: 0.0 }, Delay { time: 1.5 }])
+    == 64 + 365
 }
 
 test "a row takes all of the caller's evaluations, even if fewer would seem to do" {
   max_evaluations = each(300, 1_001, 25_000)
-  count = evaluations_for([1.5], [:row(0.0, 1.0)], options: Options { max_evaluations })
+  count = evaluations_for(rc, [1.5], [:row(0.0, 1.0)], options: Options { max_evaluations })
   expect max_evaluations - 1 <= count <= max_evaluations
 }
 
@@ -250,8 +234,6 @@ test "times at the ends of the floats' range are right or doubtful" {
   expect invert(s => 1 / (s - 1), [710.0], [:point(Complex(1.0))])[0].verdict is :doubtful
 }
 
-fn charging(s: Complex) -> Complex { 1 / (s * (s + 1)) }
-
 test "before its delay a function is exactly zero, and its transform isn't evaluated" {
   times = [-1.0, 0.0, 1.0, 2.0.nextafter(0.0)]
   answers = invert(_ => panic("it hasn't started"), times, delays: [Delay { time: 2.0 }])
@@ -351,7 +333,7 @@ test "a later copy changes nothing before its delay" {
 
 test "delayed copies share their evaluations" {
   delays = List.filled_by(100, i => Delay { time: F64(i) / 200.0 })
-  expect evaluations_for([1.9], delays: delays) == evaluations_for([1.9])
+  expect evaluations_for(rc, [1.9], delays: delays) == evaluations_for(rc, [1.9])
 }
 
 test "no copies, or a copy with no weight, add up to zero" {
@@ -399,10 +381,6 @@ test "a delay that's left in the transform is doubtful before it has passed" {
   for answer in invert(s => (-2 * s).exp() / s, [0.01, 0.5, 1.9, 2.0]) {
     expect answer.verdict is :doubtful
   }
-}
-
-fn damped_cosine(s: Complex, decay: F64, frequency: F64) -> Complex {
-  (s + decay) / ((s + decay) * (s + decay) + frequency * frequency)
 }
 
 type Small = Int where 0 <= it <= 12

@@ -40,16 +40,17 @@ test "the series declines an oscillation that it can't reach, unless that has di
   expect plan_for(1e3, [:point(Complex(0.0, 100.0)), :point(Complex(0.5))]) is not none
 }
 
-// The wave never settles, so the series goes as far as the limit lets it.
-fn evaluations_for(singularities: [Singularity], limit: Int) -> Int {
+// Returns the evaluations for a square wave at a jump, and the estimate there. It never settles, so
+// the series goes as far as the limit lets it.
+fn run_to_limit(singularities: [Singularity], limit: Int) -> (Int, Estimate) {
   var series = plan_for(1.0, singularities, limit) else panic("it's in reach")
   var evaluations = 0
-  _ = series.estimate(s => {
+  estimate = series.estimate(s => {
     evaluations += 1
     square_wave(s)
   }, 1.0)
 
-  evaluations
+  (evaluations, estimate)
 }
 
 test "the samples that measure faded parts count toward the limit" {
@@ -57,24 +58,18 @@ test "the samples that measure faded parts count toward the limit" {
   // to do that again at each of 2 points, but not of 50.
   (points, kept_back) = each((2, 3), (50, 1))
   faded = List.filled_by(points, i => Singularity.point(Complex(-200.0, 1e6 + F64(i))))
-  spare = List.filled_by(400, i => 600 + i - evaluations_for(faded + [:row(-200.0, 9e3)], 600 + i))
+  spare = List.filled_by(400, i => 600 + i - run_to_limit(faded + [:row(-200.0, 9e3)], 600 + i).0)
   expect spare.min() == kept_back
 }
 
 test "the samples that measure a lasting row, and what it sets off, count toward the limit" {
   points = List.filled_by(50, i => Singularity.point(Complex(-200.0, F64(i) / 2.0)))
-  expect 999 <= evaluations_for(points + [:row(-200.0, 40.0), :row(0.0, 30.0)], 1_000) <= 1_000
+  expect 999 <= run_to_limit(points + [:row(-200.0, 40.0), :row(0.0, 30.0)], 1_000).0 <= 1_000
 }
 
 test "a series that never settles stops at its limit" {
   limit = each(225, 416, 417, 1_000)
-  var series = plan_for(1.0, [], limit) else panic("it's in reach")
-  var evaluations = 0
-  estimate = series.estimate(s => {
-    evaluations += 1
-    square_wave(s)
-  }, 1.0)
-
+  (evaluations, estimate) = run_to_limit([], limit)
   expect limit / 2 < evaluations <= limit
   expect estimate.error > 1.0
 }

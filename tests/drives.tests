@@ -1,12 +1,13 @@
 // Driven systems, as a user would write them.
 
 import laplace {
-  Answer, Complex, Delay, Drive, DrivenTerm, InvalidDrive, InvalidInput, Options, Singularity, Term,
+  Answer, Complex, Delay, Drive, DrivenTerm, InvalidDrive, InvalidInput, Options, Term,
 }
 import ./helpers/checks { expect_about, expect_nothing, expect_unknown, expect_within_error }
 import ./helpers/drives { drive_of, log_of, square, square_of, triangle, unit_step }
-
-fn rc(s: Complex) -> Complex { 1 / (s + 1) }
+import ./helpers/cable { Cable }
+import ./helpers/evaluations { driven_evaluations_for }
+import ./helpers/transforms { rc, sine, step, unit_pole }
 
 fn high_pass(s: Complex) -> Complex { s / (s + 1) }
 
@@ -176,25 +177,14 @@ test "a ringing under a log depends on no other time or later corner, with its c
 }
 
 test "a long log takes no more evaluations than one part in each band" {
-  var count = 0
-  _ = laplace.invert_driven(
-    s => {
-      count += 1
-      wall(s)
-    },
-    log_to(200),
-    List.filled_by(200, k => F64(k + 1)),
-  )
-
-  expect count < 8 * 1_000
+  expect driven_evaluations_for(wall, log_to(200), List.filled_by(200, k => F64(k + 1))) < 8 * 1_000
 }
 
 test "a stretch in which the input is 0 costs no contour" {
   // The point is too high for any age over 1,024.
   quiet =
     drive_of(List.filled_by(200, k => (10.0 * F64(k), 0.0)) + [(2_000.0, 0.0), (2_000.0, 1.0)])
-  answers =
-    laplace.invert_driven(s => 1 / (s * s + 1), quiet, [2_003.0], [:point(Complex(0.0, 1.0))])
+  answers = laplace.invert_driven(sine, quiet, [2_003.0], unit_pole)
   expect_within_error(answers[0], 1.0 - 3.0.cos())
 }
 
@@ -264,20 +254,8 @@ test "an integrator keeps what rounding left in each cycle's area" {
 }
 
 test "the work grows with the logarithm of the cycles" {
-  var count = 0
-  _ = laplace.invert_driven(
-    s => {
-      count += 1
-      rc(s)
-    },
-    square,
-    [2e9 - 0.5],
-  )
-
-  expect count < 32 * 1_000
+  expect driven_evaluations_for(rc, square, [2e9 - 0.5]) < 32 * 1_000
 }
-
-fn step(s: Complex) -> Complex { 1 / s }
 
 test "a driven term and an ordinary one add up" {
   circuit = Term { transform: rc, delays: [Delay { time: 4.0, weight: 3.0 }] }
@@ -336,82 +314,63 @@ test "a lightly damped circuit isn't doubtful after many cycles" {
   }
 }
 
-// A line whose input comes back after each unit of time, multiplied by the reflection.
-fn echoes(s: Complex, reflection: F64) -> Complex { 1 / (1 - reflection * (-s).exp()) }
-
-fn echo_poles(reflection: F64) -> List<Singularity> {
-  [:row(rightmost: reflection.abs().ln(), gap: 6.3)]
-}
-
-// Returns the line's response to a square wave that starts at 1.
-fn echoed_square(time: F64, reflection: F64, period: F64) -> F64 {
-  var sum = 0.0
-  for k in 0..=time.floor().to_int_clamped(0, 1_000) {
-    level = if (time - F64(k)).floor_mod(period) < period / 2.0 { 1.0 } else { -1.0 }
-    sum += reflection.powi(k) * level
-  }
-
-  sum
-}
-
 test "a system with a row is unconfirmed between its echoes" {
-  for answer in laplace.invert_driven(
-    s => echoes(s, -1.0),
-    square,
-    [0.5, 6.5, 21.5],
-    echo_poles(-1.0),
-  ) {
-    expect_within_error(answer, echoed_square(answer.time, -1.0, 2.0), :unconfirmed)
+  cable = Cable { gain: -1.0 }
+  answers = laplace.invert_driven(s => cable.transfer(s), square, [0.5, 6.5, 21.5], [cable.row()])
+  for answer in answers {
+    expect_within_error(answer, cable.square_response(answer.time, 2.0), :unconfirmed)
   }
 }
 
 test "a row that rings with an input too fast for the series has that in its error" {
   // Every echo of this wave arrives in step, so they add up.
+  cable = Cable { gain: -1.0 }
   period = 2.0 / each(101.0, 1_001.0, 100_001.0)
   times = [1.3, 4.6, 17.2].map(time => time + period / 7.0)
   options = Options { max_evaluations: 2_000 }
   for answer in laplace.invert_driven(
-    s => echoes(s, -1.0),
+    s => cable.transfer(s),
     square_of(period),
     times,
-    echo_poles(-1.0),
+    [cable.row()],
     options: options,
   ) {
     expect answer.verdict is :doubtful
 
     // Where the series begins to see the wave, it's like a narrow pulse, and has no value.
-    exact = echoed_square(answer.time, -1.0, period)
+    exact = cable.square_response(answer.time, period)
     expect answer.error == F64.infinity() or answer.value.is_near(exact, answer.error)
   }
 }
 
 test "a fast input costs a row nothing before its first echo" {
+  cable = Cable { gain: -1.0 }
   answer = laplace.invert_driven(
-    s => echoes(s, -1.0) / s,
+    s => cable.transfer(s) / s,
     square_of(1e-6),
     [0.20000025],
-    echo_poles(-1.0),
+    [cable.row()],
   )[0]
   expect_about(answer, 2.5e-7, :unconfirmed)
 }
 
 test "a row that dies away isn't doubtful after many cycles" {
-  (reflection, period) = (each(0.5, -0.3, 0.1), each(2.0, 20.0))
+  (cable, period) = (Cable { gain: each(0.5, -0.3, 0.1) }, each(2.0, 20.0))
   times = [100.5, 1_003.5, 1e9 + 7.5]
   delays = [Delay { time: 0.0, weight: 5.0 }]
   for answer in laplace.invert_driven(
-    s => echoes(s, reflection),
+    s => cable.transfer(s),
     square_of(period),
     times,
-    echo_poles(reflection),
+    [cable.row()],
     delays,
   ) {
-    expect_within_error(answer, 5.0 * echoed_square(answer.time, reflection, period), :unconfirmed)
+    expect_within_error(answer, 5.0 * cable.square_response(answer.time, period), :unconfirmed)
   }
 }
 
 test "a pole that wasn't declared makes the oldest cycles disagree, and the answer doubtful" {
-  answers = laplace.invert_driven(s => 1 / (s * s + 1), triangle, [1.5, 60.5])
+  answers = laplace.invert_driven(sine, triangle, [1.5, 60.5])
   expect answers[0].verdict is :trusted
   expect answers[1].verdict is :doubtful and answers[1].disagreement > 0.01
 }
@@ -440,28 +399,16 @@ test "a narrow pulse and its opposite keep the digits of what's left" {
 }
 
 test "allowing for a fast input takes no evaluations beyond the limit" {
+  cable = Cable { gain: 0.5 }
   burst = drive_of(List.filled_by(65, k => (F64(k) / 1_000.0, F64(k % 2))))
-  var count = 0
-  _ = laplace.invert_driven(
-    s => {
-      count += 1
-      echoes(s, 0.5)
-    },
-    burst,
-    [each(5.5, 100.5)],
-    echo_poles(0.5),
-  )
-
-  expect count <= 20_000
+  times = [each(5.5, 100.5)]
+  expect driven_evaluations_for(s => cable.transfer(s), burst, times, [cable.row()]) <= 20_000
 }
-
-// A line whose input first arrives after the delay, and then again after each further one.
-fn late_echoes(s: Complex, delay: F64) -> Complex { (-delay * s).exp() / (1 - (-delay * s).exp()) }
 
 test "a row is within its error of 0 before its first echo" {
   (delay, gap, low, period, time) =
     each((150.0, 0.042, 0.0, 1.0, 22.125), (590.0, 6.3 / 590.0, -1.0, 1.59, 284.178))
-  input = square_of(period, low)
-  answers = laplace.invert_driven(s => late_echoes(s, delay), input, [time], [:row(0.0, gap)])
+  (cable, input) = (Cable { delay, gain: 1.0 }, square_of(period, low))
+  answers = laplace.invert_driven(s => cable.far_end(s), input, [time], [:row(0.0, gap)])
   expect_within_error(answers[0], 0.0, :unconfirmed)
 }

@@ -2,6 +2,7 @@
 
 import laplace { Answer, Complex, Corner, Drive, Options, Singularity }
 import ./helpers/checks { expect_honest }
+import ./helpers/cable { Cable }
 
 type Octave = Int where 0 <= it <= 9
 type Level = Int where -2 <= it <= 2
@@ -24,14 +25,14 @@ fn Filter.transfer(self, s: Complex) -> Complex {
   }
 }
 
-data Line { filter: Filter, is_inverting: Bool, limit: Limit }
+// The far end of a cable, through a filter.
+data Setup { filter: Filter, is_inverting: Bool, limit: Limit }
 
-fn Line.transfer(self, s: Complex) -> Complex {
-  gain = if @is_inverting { -0.9 } else { 1.0 }
-  @filter.transfer(s) * (-s).exp() / (1 - gain * (-s).exp())
+fn Setup.transfer(self, s: Complex) -> Complex {
+  @filter.transfer(s) * Cable { gain: if @is_inverting { -0.9 } else { 1.0 } }.far_end(s)
 }
 
-fn Line.singularities(self) -> List<Singularity> {
+fn Setup.singularities(self) -> List<Singularity> {
   if @filter is :ringing(octave) {
     [:row(0.0, 6.3), :point(pole(octave))]
   } else {
@@ -53,7 +54,7 @@ fn staircase(levels: Levels, brevity: Octave, repeats: Bool) -> Drive {
 // These go back to where the first echo is beyond the series' next period.
 const times = List.filled_by(24, i => 0.97 * 0.9.powi(i))
 
-fn Line.expect_zero(self, answers: [Answer]) {
+fn Setup.expect_zero(self, answers: [Answer]) {
   for answer in answers {
     expect_honest(answer, 0.0)
 
@@ -63,27 +64,27 @@ fn Line.expect_zero(self, answers: [Answer]) {
 }
 
 test "a row is within its error of 0 before its first echo, under any drive" (
-  line: Line,
+  setup: Setup,
   levels: Levels,
   brevity: Octave,
   repeats: Bool,
 ) {
   input = staircase(levels, brevity, repeats)
-  options = Options { max_evaluations: line.limit }
-  line.expect_zero(
+  options = Options { max_evaluations: setup.limit }
+  setup.expect_zero(
     laplace.invert_driven(
-      s => line.transfer(s),
+      s => setup.transfer(s),
       input,
       times,
-      line.singularities(),
+      setup.singularities(),
       options: options,
     )
   )
 }
 
-test "a row is within its error of 0 before its first echo, without a drive" (line: Line) {
-  options = Options { max_evaluations: line.limit }
-  line.expect_zero(
-    laplace.invert(s => line.transfer(s) / s, times, line.singularities(), options: options)
+test "a row is within its error of 0 before its first echo, without a drive" (setup: Setup) {
+  options = Options { max_evaluations: setup.limit }
+  setup.expect_zero(
+    laplace.invert(s => setup.transfer(s) / s, times, setup.singularities(), options: options)
   )
 }

@@ -3,16 +3,14 @@
 import laplace { Answer, Complex, Delay, DrivenTerm, Options, Range, Term, Tolerance, Verdict }
 import ./helpers/checks { expect_about, expect_unknown }
 import ./helpers/drives { drive_of }
+import ./helpers/evaluations { evaluations_for }
+import ./helpers/transforms { charging, rc }
 
 const never_negative = Options { range: :never_negative }
 const probability = Options { range: :probability }
 
 // Time t is at position t - 1.
 const whole_times: List<F64> = List.filled_by(100, i => F64(i + 1))
-
-fn tail(s: Complex) -> Complex { 1 / (s + 1) }
-
-fn served(s: Complex) -> Complex { 1 / (s * (s + 1)) }
 
 fn level(s: Complex, height: F64) -> Complex { height / s }
 
@@ -25,44 +23,36 @@ fn expect_exactly(answer: Answer, value: F64, verdict: Verdict = :trusted) {
 }
 
 test "a tail that's never negative ends at exactly 0, and with no range dips below it" {
-  answers = laplace.invert(tail, whole_times, options: never_negative)
+  answers = laplace.invert(rc, whole_times, options: never_negative)
   expect answers.all(answer => answer.verdict is :trusted and answer.value >= 0.0)
   expect_about(answers[0], 0.36787944)
   expect_exactly(answers[68], 0.0)
   expect_exactly(answers[71], 0.0)
 
-  usual = laplace.invert(tail, whole_times)
+  usual = laplace.invert(rc, whole_times)
   expect usual[68].value.is_near(-5.3e-18, 0.05e-18)
   expect usual[71].value.is_near(-1.4e-17, 0.05e-17)
 }
 
 test "a probability ends at exactly 1, which a value that's only never negative can pass" {
-  answers = laplace.invert(served, whole_times, options: probability)
+  answers = laplace.invert(charging, whole_times, options: probability)
   expect answers.all(answer => answer.verdict is :trusted and answer.value <= 1.0)
   expect_exactly(answers[35], 1.0)
   expect_exactly(answers[40], 1.0)
 
-  unbounded = laplace.invert(served, whole_times, options: never_negative)
+  unbounded = laplace.invert(charging, whole_times, options: never_negative)
   expect_exactly(unbounded[40], 1.0000000000000013)
 }
 
-fn evaluations_for(options: Options) -> Int {
-  var count = 0
-  _ = laplace.invert(s => {
-    count += 1
-    served(s)
-  }, whole_times, options: options)
-
-  count
-}
-
 test "a range takes no more evaluations" {
-  expect evaluations_for(Options { range: each(Range.all) }) == evaluations_for(Options {})
+  options = Options { range: each(Range.all) }
+  expect evaluations_for(charging, whole_times, options: options)
+    == evaluations_for(charging, whole_times)
 }
 
 test "the range is for the whole answer, and not for each copy" {
   pulse = [Delay { time: 1.0 }, Delay { time: 2.0, weight: -1.0 }]
-  answers = laplace.invert(served, [0.5, 3.0, 70.0], delays: pulse, options: never_negative)
+  answers = laplace.invert(charging, [0.5, 3.0, 70.0], delays: pulse, options: never_negative)
   expect_exactly(answers[0], 0.0)
   expect answers[0].error == 0.0
   expect_about(answers[1], 0.23254416)
@@ -87,12 +77,12 @@ test "the range is for the whole answer, and not for each term" {
 test "a driven answer is kept in range, alone or as the only term of a sum" {
   drive = drive_of([(0.0, 0.0), (1.0, 1.0), (100.0, 1.0), (101.0, 0.0)])
   times = [0.5, 60.0, 160.0]
-  answers = laplace.invert_driven(tail, drive, times, options: probability)
+  answers = laplace.invert_driven(rc, drive, times, options: probability)
   expect_about(answers[0], 0.10653066)
   expect_exactly(answers[1], 1.0)
   expect_exactly(answers[2], 0.0)
 
-  only = DrivenTerm { term: Term { transform: tail }, drive }
+  only = DrivenTerm { term: Term { transform: rc }, drive }
   expect laplace.invert_driven_sum([only], times, probability) == answers
 }
 
@@ -107,7 +97,7 @@ test "a value that's never negative can be above 1, or be NaN" {
 
 test "a doubtful answer is kept in range, and stays doubtful" {
   options = Options { ..never_negative, tolerance: Tolerance { absolute: 1e-20, relative: 1e-3 } }
-  expect_exactly(laplace.invert(tail, [69.0], options: options)[0], 0.0, :doubtful)
+  expect_exactly(laplace.invert(rc, [69.0], options: options)[0], 0.0, :doubtful)
 }
 
 test "an infinite value is left as it is" {

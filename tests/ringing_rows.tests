@@ -3,16 +3,21 @@
 import laplace { Answer, Complex, Corner, Drive, Options, Singularity, Term }
 import ./helpers/checks { eight_places, expect_about, expect_honest, expect_unknown }
 import ./helpers/drives { drive_of, unit_step }
+import ./helpers/cable { Cable }
+import /src/pairs { square_wave }
 
 fn circuit(s: Complex) -> Complex { 1e6 / (s * s + 10 * s + 1e6) }
-
-fn wave(s: Complex) -> Complex { (s / 2).tanh() / s }
 
 const circuit_pole: Singularity = :point(Complex(-5.0, 999_975.0.sqrt()))
 const wave_row: Singularity = :row(rightmost: 0.0, gap: 6.3)
 
 fn circuit_under_wave(times: [F64], options: Options = Options {}) -> List<Answer> {
-  laplace.invert(s => circuit(s) * wave(s), times, [circuit_pole, wave_row], options: options)
+  laplace.invert(
+    s => circuit(s) * square_wave(s),
+    times,
+    [circuit_pole, wave_row],
+    options: options,
+  )
 }
 
 test "a tuned circuit rings again at each edge of a square wave" {
@@ -30,7 +35,7 @@ test "a higher limit follows that ringing for longer" {
 
 test "an all-pass filter rings again too" {
   answers = laplace.invert(
-    s => (s * s - 10 * s + 1e6) / (s * s + 10 * s + 1e6) * wave(s),
+    s => (s * s - 10 * s + 1e6) / (s * s + 10 * s + 1e6) * square_wave(s),
     [40.5],
     [circuit_pole, wave_row],
   )
@@ -40,7 +45,7 @@ test "an all-pass filter rings again too" {
 
 test "a short cable echoes each edge of a square wave" {
   answers = laplace.invert(
-    s => 1.99 * (-0.001 * s).exp() / (1 + 0.99 * (-0.002 * s).exp()) * wave(s),
+    s => 1.99 * (-0.001 * s).exp() / (1 + 0.99 * (-0.002 * s).exp()) * square_wave(s),
     [46.5],
     [:row(rightmost: -5.0, gap: 3_200.0), wave_row],
   )
@@ -60,7 +65,7 @@ test "a cable whose echoes almost fit a square wave isn't taken to be smooth" {
   cable = Cable { delay, gain }
   options = Options { max_evaluations: limit }
   answers = laplace.invert(
-    s => cable.transfer(s) * wave(s),
+    s => cable.transfer(s) * square_wave(s),
     [time],
     [cable.row(), wave_row],
     options: options,
@@ -69,15 +74,21 @@ test "a cable whose echoes almost fit a square wave isn't taken to be smooth" {
 }
 
 test "two rows are unconfirmed between their jumps, if those are too few for a burst" {
-  cable = Cable { delay: 1.0, gain: 0.5 }
-  echoed = laplace.invert(s => cable.transfer(s) * wave(s), [20.5, 60.5], [cable.row(), wave_row])
+  cable = Cable { gain: 0.5 }
+  echoed =
+    laplace.invert(s => cable.transfer(s) * square_wave(s), [20.5, 60.5], [cable.row(), wave_row])
   for i, exact in [0.66666698, 0.66666667] { expect_about(echoed[i], exact, :unconfirmed) }
 
-  lasting = Cable { delay: 1.0, gain: -0.9 }
-  built_up = laplace.invert(s => lasting.transfer(s) * wave(s), [40.5], [lasting.row(), wave_row])
+  lasting = Cable { gain: -0.9 }
+  built_up =
+    laplace.invert(s => lasting.transfer(s) * square_wave(s), [40.5], [lasting.row(), wave_row])
   expect_about(built_up[0], 10.0 * (1.0 - 0.9.powi(41)), :unconfirmed)
 
-  added = laplace.invert(s => wave(s) + 1.5 * wave(1.5 * s), [30.5], [wave_row, :row(0.0, 4.2)])
+  added = laplace.invert(
+    s => square_wave(s) + 1.5 * square_wave(1.5 * s),
+    [30.5],
+    [wave_row, :row(0.0, 4.2)],
+  )
   expect_about(added[0], 2.0, :unconfirmed)
 }
 
@@ -96,7 +107,7 @@ test "a driven circuit rings at each echo, until the echoes have died away" {
 
 test "a row whose poles are repeated isn't gone while it's still there, or still sets off a ringing" {
   // A step goes through a chain of echo chambers. The values are from mpmath.
-  (chambers, row) = (Cable { delay: 1.0, gain: -0.5 }, Singularity.row(0.5.ln(), 6.3))
+  (chambers, row) = (Cable { gain: -0.5 }, Singularity.row(0.5.ln(), 6.3))
   plain = laplace.invert(s => (chambers.transfer(s) / 2).pow(130.0) / s, [256.5], [row])[0]
   ringing = laplace.invert(
     s => (chambers.transfer(s) / 2).pow(113.0) * circuit(s) * s / 1e6,
@@ -116,7 +127,7 @@ test "two rows that ring together with a fast input have that in their error" {
     level: if k == 4 * cycles { 0.0 } else if k % 4 < 2 { 1.0 } else { -1.0 },
   })
 
-  first = Cable { delay: 1.0, gain: 1.0 }
+  first = Cable { gain: 1.0 }
   second = Cable { delay: 1.0 + period * each(1.0, 13.0), gain: each(1.0, 0.9) }
   times = [7.0, 15.0, 30.0, 120.0, 250.0].map(time => time + 0.0625 + period / 4.0)
   for answer in laplace.invert_driven(
@@ -140,7 +151,7 @@ fn circuit_under_step(s: Complex) -> Complex { circuit(s) / s }
 test "a row sets off nothing in another term" {
   terms = [
     Term { transform: circuit_under_step, singularities: [circuit_pole] },
-    Term { transform: wave, singularities: [wave_row] },
+    Term { transform: square_wave, singularities: [wave_row] },
   ]
 
   expect_about(laplace.invert_sum(terms, [40.5])[0], 2.0, :unconfirmed)
@@ -148,7 +159,7 @@ test "a row sets off nothing in another term" {
 
 test "a slow ringing is followed under a square wave" {
   singularities = [Singularity.point(Complex(-0.6, 0.8)), wave_row]
-  answers = laplace.invert(s => wave(s) / (s * s + 1.2 * s + 1), [40.5], singularities)
+  answers = laplace.invert(s => square_wave(s) / (s * s + 1.2 * s + 1), [40.5], singularities)
   expect_about(answers[0], -0.11760234, :unconfirmed)
 }
 
@@ -201,18 +212,6 @@ fn Pass.ringing(self, pole: Complex, age: F64) -> F64 {
   2.0 * (residue * (pole * age).exp()).re
 }
 
-// Its step response is 1 at first, and gains the powers of `gain`, one after each delay.
-data Cable { delay: F64, gain: F64 }
-
-fn Cable.transfer(self, s: Complex) -> Complex { 1 / (1 - @gain * (-@delay * s).exp()) }
-
-fn Cable.row(self) -> Singularity { :row(@gain.abs().ln() / @delay, 6.3 / @delay) }
-
-fn Cable.step_response(self, age: F64) -> F64 {
-  count = (age / @delay).floor() + 1.0
-  if @gain == 1.0 { count } else { (1.0 - @gain.pow(count)) / (1.0 - @gain) }
-}
-
 fn short_cable(octave: Octave) -> Cable {
   delay = 0.25 / 1.9.powi(octave)
   Cable { delay, gain: -(-6.0 * delay).exp() }
@@ -255,7 +254,7 @@ type Limit = Int where 400 <= it <= 3_000
 // If it's driven, the step is a drive, which ends after a quarter of a unit.
 data Setup { reflection: Reflection, load: Load, is_driven: Bool, limit: Limit }
 
-fn Setup.source(self) -> Cable { Cable { delay: 1.0, gain: @reflection.gain } }
+fn Setup.source(self) -> Cable { Cable { gain: @reflection.gain } }
 
 fn Setup.transfer(self, s: Complex) -> Complex { @source().transfer(s) * @load.transfer(s) }
 
@@ -344,7 +343,7 @@ test "a row of repeated poles is within its error estimate, just after it has di
   circuit: (Pass, Octave, Octave)?,
   limit: Limit,
 ) {
-  chamber = Cable { delay: 1.0, gain: -0.1 * F64(tenths) }
+  chamber = Cable { gain: -0.1 * F64(tenths) }
   load = circuit.map(((pass, decay, quality)) => Load.circuit(pass, decay, quality))
   start = 1.0.ldexp((100.0 / -chamber.gain.abs().ln()).frexp().1)
   answers = laplace.invert(

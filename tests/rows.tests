@@ -4,6 +4,7 @@
 import laplace { Complex, InvalidInput, Options, Singularity, Term }
 import math { pi }
 import ./helpers/checks { expect_about, expect_honest, expect_unknown }
+import /src/pairs { square_wave }
 
 // This holds sin(k pi / 16) from time k / 32. Its poles are at 2 pi, 62 pi, 66 pi, 126 pi and so
 // on.
@@ -22,8 +23,7 @@ test "a stepped sine isn't taken for a smooth one, once its steps are out of rea
 
 test "a square wave isn't taken for 0, once all of its poles are out of reach" {
   row: Singularity = :row(rightmost: 0.0, gap: 2.0 * pi)
-  [early, late] =
-    laplace.invert(s => (s / 2).tanh() / s, [10.5, 10_000.5], [row]) else panic("two times")
+  [early, late] = laplace.invert(square_wave, [10.5, 10_000.5], [row]) else panic("two times")
   expect_about(early, 1.0, :unconfirmed)
   expect late.verdict is :doubtful
   expect_honest(late, 1.0)
@@ -95,7 +95,7 @@ test "a row whose gap isn't above 0 is refused, by its term and position" {
 
 test "of several rows, the widest gap decides how late an answer can be, while any of them lasts" {
   rows: List<Singularity> = [:row(0.0, 2.0 * pi), :row(-1.0, 1e3)]
-  answers = laplace.invert(s => (s / 2).tanh() / s, [0.5, 10.5, 140.5], each(rows, rows.reversed()))
+  answers = laplace.invert(square_wave, [0.5, 10.5, 140.5], each(rows, rows.reversed()))
   expect_about(answers[0], 1.0, :unconfirmed)
   for answer in answers[1..] { expect_unknown(answer) }
 }
@@ -106,7 +106,7 @@ test "a gap or a time at the end of the floats' range gives a doubtful answer" {
     (:row(-1.0, F64.max_value()), 1e3),
     (:row(0.0, 7.0), F64.max_value()),
   )
-  expect laplace.invert(s => (s / 2).tanh() / s, [time], [row])[0].verdict is :doubtful
+  expect laplace.invert(square_wave, [time], [row])[0].verdict is :doubtful
 }
 
 test "a long-faded row does no harm, though the formula overflows at its frequency" {
