@@ -3,8 +3,37 @@
 
 import laplace { Complex, InvalidInput, Options, Singularity, Term }
 import math { pi }
+import /src/pairs { square_wave, square_wave_poles }
 import ./helpers/checks { expect_about, expect_honest, expect_unknown }
-import /src/pairs { square_wave }
+import ./helpers/transforms { sine }
+
+test "the contour is skipped for an endless row, and the series alone is unconfirmed" {
+  [middle, jump] =
+    laplace.invert(square_wave, [1.5, 3.0], square_wave_poles) else panic("two times")
+  expect middle.method is :series and middle.verdict is :unconfirmed
+  expect middle.value.is_near(-1.0, middle.error) and middle.trusted_value() is none
+  expect jump.method is :series and jump.verdict is :doubtful
+}
+
+test "a square wave isn't doubtful late in a band, where rounding is magnified most" {
+  for answer in laplace.invert(square_wave, [0.24, 1.9, 15.5], square_wave_poles) {
+    expect answer.verdict is :unconfirmed
+    expect answer.value.is_near(if answer.time < 1.0 { 1.0 } else { -1.0 }, answer.error)
+  }
+}
+
+test "a square wave isn't taken for a sine, late on when its poles are many terms apart" {
+  times = [100.5, 200.5, 400.25, 1_000.5]
+  options = Options { max_evaluations: 40_000 }
+  by_default = laplace.invert(square_wave, times, square_wave_poles)
+  for answer in by_default[..2].list()
+      + laplace.invert(square_wave, times, square_wave_poles, options: options) {
+    expect answer.value.is_near(1.0, answer.error) and answer.error < 1.0
+  }
+
+  expect by_default[2].value.is_near(1.0, by_default[2].error) and by_default[2].error < 2.0
+  expect by_default[3].value.is_nan()
+}
 
 // This holds sin(k pi / 16) from time k / 32. Its poles are at 2 pi, 62 pi, 66 pi, 126 pi and so
 // on.
