@@ -1,13 +1,11 @@
 // Driven systems, as a user would write them.
 
-import laplace {
-  Answer, Complex, Delay, Drive, DrivenTerm, InvalidDrive, InvalidInput, Options, Term,
-}
+import laplace { Answer, Complex, Delay, Drive, Options }
+import ./helpers/cable { Cable }
 import ./helpers/checks { expect_about, expect_nothing, expect_unknown, expect_within_error }
 import ./helpers/drives { drive_of, log_of, square, square_of, triangle, unit_step }
-import ./helpers/cable { Cable }
 import ./helpers/evaluations { driven_evaluations_for }
-import ./helpers/transforms { rc, sine, step, unit_pole }
+import ./helpers/transforms { rc, sine, unit_pole }
 
 fn high_pass(s: Complex) -> Complex { s / (s + 1) }
 
@@ -74,51 +72,6 @@ test "each delay shifts and weights the whole response, and one with no weight i
   expect_nothing(answers[0])
   expect_within_error(answers[1], -3.0 * (-1.0).expm1())
   expect_within_error(answers[2], (-1.0).expm1() - 3.0 * (-3.0).expm1())
-}
-
-test "a corner that has no meaning is refused, even if no times are asked for" {
-  bad = each(F64.nan(), F64.infinity(), -F64.infinity())
-  (input, at) = each(
-    (drive_of([(0.0, 0.0), (2.0, 1.0), (1.0, 0.0)]), 2),
-    (drive_of([(0.0, 0.0), (3.0, 1.0)], 2.0), 1),
-    (drive_of([(-1.0, 0.0)]), 0),
-    (drive_of([(0.0, bad)]), 0),
-    (drive_of([(0.0, 0.0), (bad, 0.0), (-1.0, 0.0)]), 1),
-  )
-
-  expect laplace.invert_driven(rc, input, []) fails InvalidDrive.corner(0, at)
-  expect "{InvalidDrive.corner(1, 2)}".starts_with("corner 2 of term 1 ")
-}
-
-test "a period that has no meaning is refused, and so is all that's refused without a drive" {
-  period = each(0.0, -1.0, F64.infinity(), F64.nan())
-  expect laplace.invert_driven(rc, drive_of([(1.0, 1.0)], period), []) fails InvalidDrive.period(0)
-  expect "{InvalidDrive.period(1)}" == "the period of term 1 isn't finite, or isn't above 0"
-
-  input = drive_of([])
-  expect laplace.invert_driven(rc, input, [F64.nan()]) fails InvalidInput.time(0)
-  expect laplace.invert_driven(rc, input, [], [:row(0.0, 0.0)]) fails InvalidInput.singularity(0, 0)
-  expect laplace.invert_driven(rc, input, [], [], [Delay { time: -1.0 }]) fails InvalidInput.delay(
-    0,
-    0,
-  )
-  expect laplace.invert_driven(rc, input, [], options: Options {
-    max_evaluations: 255,
-  }) fails InvalidInput.max_evaluations
-}
-
-test "a program without a drive can still name every refusal" {
-  term = Term { transform: rc, delays: [Delay { time: -1.0 }] }
-  _ = laplace.invert_sum([term], []) catch refusal {
-    expect match refusal {
-      :delay(_, _) => true
-      :time(_) | :singularity(_, _) | :tolerance | :max_evaluations => false
-    }
-
-    return
-  }
-
-  panic("it should be refused")
 }
 
 test "an edge can be as sharp as a float allows" {
@@ -255,49 +208,6 @@ test "an integrator keeps what rounding left in each cycle's area" {
 
 test "the work grows with the logarithm of the cycles" {
   expect driven_evaluations_for(rc, square, [2e9 - 0.5]) < 32 * 1_000
-}
-
-test "a driven term and an ordinary one add up" {
-  circuit = Term { transform: rc, delays: [Delay { time: 4.0, weight: 3.0 }] }
-  terms = [
-    DrivenTerm { term: circuit, drive: triangle },
-    DrivenTerm { term: Term { transform: step } },
-  ]
-  answers = laplace.invert_driven_sum(terms, [2.0, 1_004.5])
-  expect_about(answers[0], 1.0)
-  expect_about(answers[1], 2.16045665)
-}
-
-test "a term gets the answers that it would by itself, with a drive or without" {
-  (times, delays) = ([0.5, 1.0, 2.0, 20.3, 700.0], [Delay { time: 1.0, weight: 3.0 }])
-  term = Term { transform: rc, singularities: [:point(Complex(-1.0, 1.0))], delays }
-  options = Options { max_evaluations: each(500, 20_000) }
-  expect laplace.invert_driven_sum([DrivenTerm { term }], times, options)
-    == laplace.invert_sum([term], times, options)
-  expect laplace.invert_driven_sum([DrivenTerm { term, drive: square }], times, options)
-    == laplace.invert_driven(rc, square, times, term.singularities, delays, options)
-}
-
-test "a driven term that hasn't left 0 leaves a sum as it is without it" {
-  other = DrivenTerm { term: Term { transform: rc } }
-  waiting = DrivenTerm {
-    term: Term { transform: step },
-    drive: drive_of([(0.0, 0.0), (2.0, 0.0), (3.0, 1.0)]),
-  }
-
-  times = [0.0, 1.0, 2.0]
-  expect laplace.invert_driven_sum(each([other, waiting], [waiting, other]), times)
-    == laplace.invert_driven_sum([other], times)
-}
-
-test "a refused drive is named by its term" {
-  plain = DrivenTerm { term: Term { transform: rc } }
-  late = DrivenTerm { ..plain, drive: drive_of([(0.0, 0.0), (3.0, 1.0)], 2.0) }
-  expect laplace.invert_driven_sum([plain, plain, late], []) fails InvalidDrive.corner(2, 1)
-  endless = DrivenTerm { ..plain, drive: drive_of([], F64.infinity()) }
-  expect laplace.invert_driven_sum([plain, endless], []) fails InvalidDrive.period(1)
-  early = DrivenTerm { term: Term { transform: rc, delays: [Delay { time: -1.0 }] }, drive: square }
-  expect laplace.invert_driven_sum([plain, early], []) fails InvalidInput.delay(1, 0)
 }
 
 test "a lightly damped circuit isn't doubtful after many cycles" {

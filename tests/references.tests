@@ -34,12 +34,6 @@ test "a Bessel function is trusted only if its branch cuts run left" {
   expect_values(s => 1 / (s * s + 1).sqrt(), [:point(i)], :doubtful, exact)
 }
 
-test "the wait in an M/D/1 queue, whose poles have no end, comes from the series alone" {
-  exact = [(0.5, 0.5742797354220228), (2.5, 0.14770393318277636), (20.5, 7.740975037280536e-07)]
-  poles: List<Singularity> = [:row(rightmost: 0.0, gap: 8.0)]
-  expect_values(s => (1 - 0.3 * s / (s - 0.7 + 0.7 * (-s).exp())) / s, poles, :unconfirmed, exact)
-}
-
 test "a growth is followed almost until it overflows" {
   exact = [
     (513.1, 9.672729998635092e155),

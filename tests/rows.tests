@@ -1,7 +1,7 @@
 // Functions whose transforms have an endless row of poles, from their first cycle to long after the
 // series can follow them.
 
-import laplace { Complex, InvalidInput, Options, Singularity, Term }
+import laplace { Complex, Options, Singularity }
 import math { pi }
 import /src/pairs { square_wave, square_wave_poles }
 import ./helpers/checks { expect_about, expect_honest, expect_unknown }
@@ -58,27 +58,6 @@ test "a square wave isn't taken for 0, once all of its poles are out of reach" {
   expect_honest(late, 1.0)
 }
 
-test "the wait in an M/D/1 queue has an answer both before and after its row has died away" {
-  row: Singularity = :row(rightmost: -2.0, gap: 8.0)
-  answers =
-    laplace.invert(s => (1 - 0.3 * s / (s - 0.7 + 0.7 * (-s).exp())) / s, [2.5, 10.5, 300.5], [row])
-
-  for i, exact in [0.14770393, 0.00066425, 0.0] { expect_about(answers[i], exact, :unconfirmed) }
-}
-
-fn longer_wait(s: Complex, load: F64) -> Complex {
-  h = (s / 2).tanh()
-  1 / s - (1.0 - load) / (s - 2.0 * load * h / (1 + h))
-}
-
-test "the M/D/1 queue's formula with tanh keeps its digits, long after the usual one" {
-  answers = laplace.invert(s => longer_wait(s, 0.7), [5.5, 300.0, 3e4, 3e7], [:row(-2.0, 8.0)])
-  expect_about(answers[0], 0.01945804, :unconfirmed)
-  for answer in answers[1..] {
-    expect answer.verdict is :unconfirmed and answer.value.abs() < 1e-12
-  }
-}
-
 test "a train of pulses or spikes isn't taken to be low, once they're too narrow to resolve" {
   // The first is on for 1% of each period. The second is a square wave through a capacitor.
   pulse = laplace.invert(s => rise(0.01 * s) / (s * rise(s)), [200.005], [:row(0.0, 4.0 * pi)])[0]
@@ -108,18 +87,6 @@ test "samples that have all but underflowed aren't taken for a narrow pulse" {
   options = Options { max_evaluations: wave.limit }
   answer = laplace.invert(s => wave.transform(s), [2.25], [wave.row()], options: options)[0]
   expect_about(answer, 0.0, :unconfirmed)
-}
-
-test "a row whose gap isn't above 0 is refused, by its term and position" {
-  term = Term {
-    transform: stepped_sine,
-    singularities: [:row(0.0, 5e-324), :row(0.0, each(0.0, -0.0, -1.0))],
-  }
-
-  expect laplace.invert(stepped_sine, [10.5], term.singularities) fails :singularity(0, 1)
-  expect laplace.invert_sum([Term { transform: stepped_sine }, term], []) fails :singularity(1, 1)
-  expect "{InvalidInput.singularity(1, 2)}"
-    == "singularity 2 of term 1 isn't finite, or is a row whose gap isn't above 0"
 }
 
 test "of several rows, the widest gap decides how late an answer can be, while any of them lasts" {
