@@ -1,3 +1,14 @@
+// Each time gets its own answer, and the standard transforms get the right ones.
+//
+// The other tests are filed by subject. Those in tests/ use the package as a caller would:
+// - Any call: verdicts, evaluations, delays, starts, sums, ranges and refusals.
+// - Declared singularities: points, rows, ringing_rows and first_echoes.
+// - Drives: drives, periodic_drives, logs and driven_rows.
+// - Known answers: queues and references, and the models in generated and generated_drives.
+//
+// What they share is in tests/helpers/. A module in src/ has its own tests beside it, and the
+// scripts in test/ run the largest inputs.
+
 import ./src/pairs { Pair }
 import ./tests/helpers/checks { expect_within_error }
 import ./tests/helpers/transforms { sine }

@@ -1,8 +1,30 @@
-// Generated systems with a row, which pass nothing until their first echo, at time 1.
+// Systems with a row, before their first echo.
 
 import laplace { Answer, Complex, Corner, Drive, Options, Singularity }
-import ./helpers/checks { expect_honest }
 import ./helpers/cable { Cable }
+import ./helpers/checks { expect_about, expect_honest, expect_within_error }
+import ./helpers/drives { square_of }
+
+test "a row is within its error of 0 before its first echo" {
+  (delay, gap, low, period, time) =
+    each((150.0, 0.042, 0.0, 1.0, 22.125), (590.0, 6.3 / 590.0, -1.0, 1.59, 284.178))
+  (cable, input) = (Cable { delay, gain: 1.0 }, square_of(period, low))
+  answers = laplace.invert_driven(s => cable.far_end(s), input, [time], [:row(0.0, gap)])
+  expect_within_error(answers[0], 0.0, :unconfirmed)
+}
+
+test "a fast input costs a row nothing before its first echo" {
+  cable = Cable { gain: -1.0 }
+  answer = laplace.invert_driven(
+    s => cable.transfer(s) / s,
+    square_of(1e-6),
+    [0.20000025],
+    [cable.row()],
+  )[0]
+  expect_about(answer, 2.5e-7, :unconfirmed)
+}
+
+// Generated systems, whose first echo is at time 1.
 
 type Octave = Int where 0 <= it <= 9
 type Level = Int where -2 <= it <= 2

@@ -1,10 +1,10 @@
 // Terms in which a row keeps setting off a ringing, or another row.
 
 import laplace { Answer, Complex, Corner, Drive, Options, Singularity, Term }
+import /src/pairs { square_wave }
+import ./helpers/cable { Cable }
 import ./helpers/checks { eight_places, expect_about, expect_honest, expect_unknown }
 import ./helpers/drives { drive_of, unit_step }
-import ./helpers/cable { Cable }
-import /src/pairs { square_wave }
 
 fn circuit(s: Complex) -> Complex { 1e6 / (s * s + 10 * s + 1e6) }
 
