@@ -125,3 +125,15 @@ test "a refused drive is named by its term" {
   early = DrivenTerm { term: Term { transform: rc, delays: [Delay { time: -1.0 }] }, drive: square }
   expect laplace.invert_driven_sum([plain, early], []) fails InvalidInput.delay(1, 0)
 }
+
+test "of several faults, a refusal names a time, then the limit, and then the first faulty term" {
+  bad_corner = DrivenTerm { term: Term { transform: rc }, drive: drive_of([(-1.0, 1.0)]) }
+  bad_delay = DrivenTerm { term: Term { transform: rc, delays: [Delay { time: -1.0 }] } }
+  terms = [bad_corner, bad_delay]
+  expect laplace.invert_driven_sum(terms, [1.0]) fails InvalidDrive.corner(0, 0)
+  expect laplace.invert_driven_sum(terms.reversed(), [1.0]) fails InvalidInput.delay(0, 0)
+
+  options = Options { max_evaluations: 255 }
+  expect laplace.invert_driven_sum(terms, [1.0], options) fails InvalidInput.max_evaluations
+  expect laplace.invert_driven_sum(terms, [F64.nan()], options) fails InvalidInput.time(0)
+}

@@ -3,7 +3,9 @@
 import laplace { Answer, Complex, Corner, Drive, Options, Singularity, Term }
 import /src/pairs { square_wave }
 import ./helpers/cable { Cable }
-import ./helpers/checks { eight_places, expect_about, expect_honest, expect_unknown }
+import ./helpers/checks {
+  eight_places, expect_about, expect_honest, expect_unknown, expect_within_error,
+}
 import ./helpers/drives { drive_of, unit_step }
 
 fn circuit(s: Complex) -> Complex { 1e6 / (s * s + 10 * s + 1e6) }
@@ -31,6 +33,15 @@ test "a tuned circuit rings again at each edge of a square wave" {
 test "a higher limit follows that ringing for longer" {
   answers = circuit_under_wave([40.5], Options { max_evaluations: 1_000_000 })
   expect_about(answers[0], 1.14580461, :unconfirmed)
+}
+
+test "that ringing has no answer from the first band that the limit can't follow" {
+  expect_unknown(circuit_under_wave([2.5])[0])
+
+  answers = circuit_under_wave([126.5, 128.5], Options { max_evaluations: 1_000_000 })
+  expect_within_error(answers[0], 1.14580461, :doubtful)
+  expect answers[0].value.is_near(1.14580461, 1e-8)
+  expect_unknown(answers[1])
 }
 
 test "an all-pass filter rings again too" {
@@ -90,6 +101,18 @@ test "two rows are unconfirmed between their jumps, if those are too few for a b
     [wave_row, :row(0.0, 4.2)],
   )
   expect_about(added[0], 2.0, :unconfirmed)
+}
+
+test "a term can have three rows, in either order" {
+  (short, long) = (Cable { gain: 0.5 }, Cable { delay: 2.0, gain: -0.25 })
+  rows: List<Singularity> = [wave_row, :row(-0.69, 6.3), :row(-0.69, 3.2)]
+  answers = laplace.invert(
+    s => square_wave(s) * short.transfer(s) * long.transfer(s),
+    [2.5, 10.5],
+    each(rows, rows.reversed()),
+  )
+
+  for i, exact in [0.5, 0.533203125] { expect_about(answers[i], exact, :unconfirmed) }
 }
 
 test "a driven circuit rings at each echo, until the echoes have died away" {

@@ -4,7 +4,9 @@
 import laplace { Complex, Options, Singularity }
 import math { pi }
 import /src/pairs { square_wave, square_wave_poles }
+import ./helpers/cable { Cable }
 import ./helpers/checks { expect_about, expect_honest, expect_unknown }
+import ./helpers/drives { unit_step }
 import ./helpers/transforms { sine }
 
 test "the contour is skipped for an endless row, and the series alone is unconfirmed" {
@@ -96,6 +98,17 @@ test "of several rows, the widest gap decides how late an answer can be, while a
   for answer in answers[1..] { expect_unknown(answer) }
 }
 
+test "a row can grow, with a drive or without" {
+  (cable, row) = (Cable { gain: 2.0 }, Singularity.row(rightmost: 0.7, gap: 6.3))
+  times = [0.0, 0.5, 10.5]
+  answers = each(
+    laplace.invert(s => cable.transfer(s) / s, times, [row]),
+    laplace.invert_driven(s => cable.transfer(s), unit_step, times, [row]),
+  )
+
+  for i, exact in [1.0, 1.0, 2_047.0] { expect_about(answers[i], exact, :unconfirmed) }
+}
+
 test "a gap or a time at the end of the floats' range gives a doubtful answer" {
   (row, time): (Singularity, F64) = each(
     (:row(0.0, F64.max_value()), 1.5),
@@ -103,6 +116,16 @@ test "a gap or a time at the end of the floats' range gives a doubtful answer" {
     (:row(0.0, 7.0), F64.max_value()),
   )
   expect laplace.invert(square_wave, [time], [row])[0].verdict is :doubtful
+}
+
+test "a row that has died away has no answer unless the limit lets its gap be searched" {
+  cable = Cable { gain: 0.5 }
+  (gap, max_evaluations, is_searched) =
+    each((13_000.0, 20_000, true), (14_000.0, 20_000, false), (14_000.0, 21_000, true))
+  options = Options { max_evaluations }
+  answers =
+    laplace.invert(s => cable.transfer(s) / s, [1_000.5], [:row(-0.69, gap)], options: options)
+  if is_searched { expect_about(answers[0], 2.0, :unconfirmed) } else { expect_unknown(answers[0]) }
 }
 
 test "a long-faded row does no harm, though the formula overflows at its frequency" {

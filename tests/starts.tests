@@ -1,6 +1,7 @@
 // The value at a function's start. src/initial_value.tests has more on how it's found.
 
 import laplace { Complex, Delay }
+import ./helpers/checks { expect_about, expect_unknown }
 
 test "exactly at a delay, the answer is the value just after it, and is unconfirmed" {
   pulse = [Delay { time: 0.0, weight: 5.0 }, Delay { time: 3.0, weight: -5.0 }]
@@ -29,4 +30,10 @@ test "a slab that takes hours to heat starts at 0, when its times are in seconds
   expect start.verdict is :unconfirmed and start.value.is_near(0.0, start.error)
   expect switch_off.verdict is :unconfirmed
   expect switch_off.value.is_near(0.39319618278091223, switch_off.error)
+}
+
+test "an impulse at the start has no value there, and later times get the rest of the function" {
+  answers = laplace.invert(s => s / (s + 1), [0.0, 1.0])
+  expect_unknown(answers[0])
+  expect_about(answers[1], -0.36787944)
 }

@@ -2,8 +2,9 @@
 
 import laplace { Complex, Delay, DrivenTerm, Options, Term, Tolerance }
 import /src/pairs { square_wave, square_wave_poles }
+import ./helpers/cable { Cable }
 import ./helpers/checks { expect_about, expect_within_error }
-import ./helpers/drives { drive_of, square, triangle }
+import ./helpers/drives { drive_of, square, triangle, unit_step }
 import ./helpers/transforms { charging, damped_cosine, rc, sine, step, unit_pole }
 
 test "no copies, or a copy with no weight, add up to zero" {
@@ -107,6 +108,26 @@ test "a driven term that hasn't left 0 leaves a sum as it is without it" {
   times = [0.0, 1.0, 2.0]
   expect laplace.invert_driven_sum(each([other, waiting], [waiting, other]), times)
     == laplace.invert_driven_sum([other], times)
+}
+
+fn half_echoes(s: Complex) -> Complex { Cable { gain: 0.5 }.transfer(s) }
+
+test "a driven term's row costs a sum its trust only once that term has started" {
+  echoing = Term {
+    transform: half_echoes,
+    singularities: [:row(rightmost: -0.69, gap: 6.3)],
+    delays: [Delay { time: 5.0, weight: 2.0 }],
+  }
+
+  terms = [
+    DrivenTerm { term: Term { transform: rc }, drive: drive_of([(0.0, 0.0), (1.0, 1.0)]) },
+    DrivenTerm { term: echoing, drive: unit_step },
+    DrivenTerm { term: Term { transform: step } },
+  ]
+
+  answers = laplace.invert_driven_sum(terms, [4.0, 7.5])
+  expect_about(answers[0], 1.96852857)
+  expect_about(answers[1], 5.49904965, :unconfirmed)
 }
 
 // Generated sums of delayed oscillations.
