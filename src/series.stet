@@ -11,18 +11,9 @@ part beats
 import math { pi, tau }
 import ./band { Band, Estimate, has_stalled }
 import ./complex { Complex }
+import ./series/average { bell, narrowest_width, term_weights }
+import ./series/grid { Grid, damping, period, polynomial, spacing, turn_at, undamping }
 import ./singularities { Singularity, has_row, top_frequency }
-
-// In a band's units. The next period leaks in by exp(-damping * period), which is 2e-15, and
-// rounding is magnified by up to exp(damping), which is 5,000. The damping isn't a round number, so
-// that no sample falls on a point such as 1, where a formula may be 0 / 0.
-const period = 4.0
-const damping = 2.7 * pi
-const spacing = tau / period
-
-// A bell this steep and this wide hides the abrupt start from the whole band, to within rounding.
-const steepness = 36.0
-const narrowest_width = 96
 
 // Without this many whole terms first, a decaying function would need a wider average to settle.
 const least_lead = 32.0
@@ -48,10 +39,7 @@ const least_steps = 16.0
 type Width = Int where it > 0
 
 pub type Series {
-  band: Band,
-  // The series works in a unit of time that's this many times the band's. That takes as many times
-  // the terms, and magnifies rounding far less.
-  slack: F64,
+  grid: Grid,
   // The local frequencies of the points that last, and 0.
   frequencies: List<F64>,
   pub readonly has_lasting_row: Bool,
@@ -147,8 +135,7 @@ pub fn Series.plan(
   // A part that only a row keeps up spans a hundred terms or more, whose roundings mostly cancel.
   noise = band.noise(max(band.local_rate(top_frequency(unfaded)), max(top, gap) / 10.0))
   Series {
-    band,
-    slack,
+    grid: Grid { band, slack },
     frequencies,
     has_lasting_row,
     gap_terms,
@@ -187,17 +174,11 @@ fn local_place(singularity: Singularity, band: Band) -> Complex {
 // Returns the size of exp(s t) when the band starts, given the real part of s.
 fn fading(re: F64) -> F64 { (re * 0.5).exp() }
 
-fn Series.local_time(self, time: F64) -> F64 { @band.local_time(time) / @slack }
-
-fn Series.sample(self, transform: fn(Complex) -> Complex, point: Complex) -> Complex {
-  @band.sample(transform, point / @slack) / @slack
-}
-
 // Widens the average until that changes it by no more than rounding does, or stops helping, or
 // evaluations run out.
 pub fn Series.estimate(edit self, transform: fn(Complex) -> Complex, time: F64) -> Estimate {
-  local_time = @local_time(time)
-  turn = Complex.at_angle(spacing * local_time)
+  local_time = @grid.local_time(time)
+  turn = turn_at(local_time)
   var sum = 0.0, size = 0.0, change = 0.0, width = @first_width, index = 0
   loop {
     decreases @max_width - width
@@ -230,7 +211,7 @@ pub fn Series.estimate(edit self, transform: fn(Complex) -> Complex, time: F64) 
 
   // Before a row's first echo the whole sum is a leak, which can't be more than its terms.
   error += @hidden_error + size * min(@leak_share, undamping(local_time))
-  @band.restore(Estimate { value: sum * undamping(local_time), error }, time)
+  @grid.band.restore(Estimate { value: sum * undamping(local_time), error }, time)
 }
 
 // A row's jumps can be too close together to resolve, and the last change then says too little. So
@@ -257,7 +238,7 @@ fn Series.unresolved_error(edit self, local_time: F64, size: F64) -> F64 {
 // it's then larger on both sides.
 fn envelope(coefficients: [Complex], local_time: F64, shift: F64) -> F64 {
   times = [local_time - shift, local_time, local_time + shift]
-  turns = times.map(time => Complex.at_angle(spacing * time))
+  turns = times.map(time => turn_at(time))
 
   // Three sums in one loop take little longer than one, whose steps wait for each other.
   var sums = [Complex(0.0); 3]
@@ -272,12 +253,14 @@ fn envelope(coefficients: [Complex], local_time: F64, shift: F64) -> F64 {
 // Whether the changes can show every jump that a lasting row makes of a stretch of an input, whose
 // segments come at up to this pace. Each makes one jump for each of the row's own.
 pub fn Series.resolves(self, width: F64, segments: Int, pace: F64) -> Bool {
-  echoes = 1.0 + F64(@gap_terms) * @local_time(width) / period
+  echoes = 1.0 + F64(@gap_terms) * @grid.local_time(width) / period
   F64(segments) * echoes <= 8.0 or @crowding(pace) * echoes <= 1.0
 }
 
 // This is 1 when a wave has only its first few harmonics in reach.
-fn Series.crowding(self, pace: F64) -> F64 { 8.0 / (@local_time(1.0 / pace) * F64(@first_width)) }
+fn Series.crowding(self, pace: F64) -> F64 {
+  8.0 / (@grid.local_time(1.0 / pace) * F64(@first_width))
+}
 
 // Returns how much a system with a lasting row may pass of the harmonics that are out of reach, in
 // a stretch whose level is within 1. That's taken to be no more than it passes at the top of the
@@ -290,40 +273,37 @@ pub fn Series.fast_gain(
   pace: F64,
 ) -> F64 {
   // A bell over this many terms picks out about an eighth of the stretch's ages.
-  count = (96.0 / @local_time(width)).to_int_clamped(narrowest_width, @first_width)
-  times = List.filled_by(9, i => @local_time(age + width * F64(i) / 8.0))
+  count = (96.0 / @grid.local_time(width)).to_int_clamped(narrowest_width, @first_width)
+  times = List.filled_by(9, i => @grid.local_time(age + width * F64(i) / 8.0))
   weights = List.filled_by(count, k => bell(k, count))
   first = @lead + 2 * @first_width - count - @gap_terms
-  samples = List.filled_by(count + @gap_terms, k => {
-    @sample(transfer, Complex(damping, spacing * F64(first + k)))
-  })
+  samples = List.filled_by(count + @gap_terms, k => { @grid.term(transfer, first + k) })
 
   var largest = 0.0
   for offset in 0..=@gap_terms by count / 6 {
     coefficients = List.filled_by(count, k => samples[offset + k] * weights[k])
     largest = max(largest, times.sum(time => {
-      polynomial(coefficients, Complex.at_angle(spacing * time)).abs() * undamping(time)
+      polynomial(coefficients, turn_at(time)).abs() * undamping(time)
     }))
   }
 
   // An impulse of 1 makes a size of a tenth of the count. This leaves a margin of 4.
-  var gain = @band.local_rate(40.0 * @slack * largest / F64(count))
+  var gain = @grid.band.local_rate(40.0 * @grid.slack * largest / F64(count))
 
   // Further up, all of a burst's jumps may be in step with the input.
-  if @beat is some(beat) { gain *= beat.most_jumps(@local_time(age + width)) }
+  if @beat is some(beat) { gain *= beat.most_jumps(@grid.local_time(age + width)) }
 
   // Harmonics fall off in proportion, so a slower wave has less beyond the same reach.
-  gain * min(@crowding(pace), 1.0) * (@band.growth_rate * (age + width)).exp()
+  gain * min(@crowding(pace), 1.0) * (@grid.band.growth_rate * (age + width)).exp()
 }
-
-fn undamping(local_time: F64) -> F64 { (damping * local_time).exp() * 2.0 / period }
 
 // Allows for what leaks in from the next period, which no change of width would reveal. A sample
 // with little damping shows how large the function's part at that frequency is by then.
 fn Series.measure_leak(edit self, transform: fn(Complex) -> Complex) -> F64 {
   slight = damping / 8.0
-  size =
-    @frequencies.sum(frequency => @sample(transform, Complex(slight, frequency * @slack)).abs())
+  size = @frequencies.sum(
+    frequency => @grid.sample(transform, Complex(slight, frequency * @grid.slack)).abs()
+  )
 
   factor = (slight * (period + 1.0) - damping * period).exp()
   if not @has_lasting_row { return 2.0 * size * factor }
@@ -341,7 +321,7 @@ fn Series.measure_leak(edit self, transform: fn(Complex) -> Complex) -> F64 {
 fn Series.undamp(self, transform: fn(Complex) -> Complex, re: F64, terms: [Int]) -> (F64, F64) {
   var size = 0.0, usual = 5e-324
   for k in terms {
-    size = max(size, @sample(transform, Complex(re, spacing * F64(k))).abs())
+    size = max(size, @grid.sample(transform, Complex(re, spacing * F64(k))).abs())
     usual = max(usual, @samples[k].abs())
   }
 
@@ -364,7 +344,7 @@ fn Series.measure_left_out(self, transform: fn(Complex) -> Complex) -> F64 {
 // A part is an integral round its singularity, whose size shows in a sample to the right of that.
 fn Series.measure_part(self, transform: fn(Complex) -> Complex, place: Complex, re: F64) -> F64 {
   radius = re - place.re
-  2.0 * radius * @band.sample(transform, Complex(re, place.im)).abs() * fading(re)
+  2.0 * radius * @grid.band.sample(transform, Complex(re, place.im)).abs() * fading(re)
 }
 
 // Any gap holds a pole that isn't far weaker than those above it, but it may be anywhere there. So
@@ -376,10 +356,10 @@ fn Series.measure_faded_row(self, transform: fn(Complex) -> Complex, row: FadedR
   var total = 0.0
   for k in 0..row.count {
     im = row.start.im + row.step * (F64(k) + 0.5)
-    size = @band.sample(transform, Complex(re, im)).abs()
+    size = @grid.band.sample(transform, Complex(re, im)).abs()
     if not size.is_finite() {
       // No pole is to blame if the formula can't be evaluated at so high a frequency at all.
-      is_too_high = not @band.sample(transform, Complex(damping, im)).is_finite()
+      is_too_high = not @grid.band.sample(transform, Complex(damping, im)).is_finite()
       return if is_too_high and fading(reach) == 0.0 { total } else { F64.infinity() }
     }
 
@@ -406,9 +386,7 @@ fn Series.measure_ringing(self, transform: fn(Complex) -> Complex, row: FadedRow
 }
 
 fn Series.add_round(edit self, transform: fn(Complex) -> Complex, width: Int) {
-  for k in @samples.size..@lead + width {
-    @samples.push(@sample(transform, Complex(damping, spacing * F64(k))))
-  }
+  for k in @samples.size..@lead + width { @samples.push(@grid.term(transform, k)) }
 
   if @rounds.is_empty() {
     @hidden_error = @measure_leak(transform)
@@ -437,31 +415,4 @@ fn Series.widening(self, width: Int) -> List<Complex> {
 
 fn Series.weighted(self, weights: [F64]) -> List<Complex> {
   List.filled_by(weights.size, k => @samples[k] * weights[k])
-}
-
-// Returns each term's share in the average of `width` partial sums, the first of which has just
-// over `lead` terms.
-fn term_weights(lead: Int, width: Int) -> List<F64> {
-  var weights = List.filled(lead + width, 0.0), total = 0.0
-  for k in reverse 0..lead + width {
-    if k >= lead { total += bell(k - lead, width) }
-    weights[k] = total
-  }
-
-  for edit weight in weights { weight /= total }
-
-  // Every other sample also stands for its mirror image.
-  weights[0] /= 2.0
-  weights
-}
-
-fn bell(k: Int, width: Int) -> F64 {
-  x = F64(2 * k + 1) / F64(width) - 1.0
-  (steepness * ((1.0 - x * x).sqrt() - 1.0)).exp()
-}
-
-fn polynomial(coefficients: [Complex], z: Complex) -> Complex {
-  var sum = Complex(0.0)
-  for coefficient in reverse coefficients { sum = sum * z + coefficient }
-  sum
 }

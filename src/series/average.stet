@@ -1,0 +1,26 @@
+// The weighted average of partial sums that makes the series converge.
+
+// A bell this steep and this wide hides the abrupt start from the whole band, to within rounding.
+const steepness = 36.0
+pub const narrowest_width = 96
+
+// Returns each term's share in the average of `width` partial sums, the first of which has just
+// over `lead` terms.
+pub fn term_weights(lead: Int, width: Int) -> List<F64> {
+  var weights = List.filled(lead + width, 0.0), total = 0.0
+  for k in reverse 0..lead + width {
+    if k >= lead { total += bell(k - lead, width) }
+    weights[k] = total
+  }
+
+  for edit weight in weights { weight /= total }
+
+  // Every other sample also stands for its mirror image.
+  weights[0] /= 2.0
+  weights
+}
+
+pub fn bell(k: Int, width: Int) -> F64 {
+  x = F64(2 * k + 1) / F64(width) - 1.0
+  (steepness * ((1.0 - x * x).sqrt() - 1.0)).exp()
+}
