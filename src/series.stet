@@ -8,12 +8,13 @@
 
 part beats
 
-import math { pi, tau }
+import math { tau }
 import ./band { Band, Estimate, has_stalled }
 import ./complex { Complex }
 import ./series/average { bell, narrowest_width, term_weights }
+import ./series/faded { Faded, has_faded }
 import ./series/grid { Grid, damping, period, polynomial, spacing, turn_at, undamping }
-import ./singularities { Singularity, has_row, top_frequency }
+import ./singularities { Singularity, decay_by, has_row, local_place, top_frequency }
 
 // Without this many whole terms first, a decaying function would need a wider average to settle.
 const least_lead = 32.0
@@ -21,20 +22,6 @@ const least_lead = 32.0
 // A row's leak is also measured at these terms. They're clear of any zero at the origin, and are
 // spaced so that no wave has a zero at all of them.
 const clear_terms = [7, 13, 19, 29]
-
-// A faded part is measured this share of the way to its singularity. It isn't a round number, so
-// that the sample doesn't fall on another one.
-const approach = pi / 6.0
-
-// Once exp(s t) would underflow there, it's measured at this real part, where that's about 1e-44.
-const late_approach = -64.0 * pi
-
-// A faded row is measured along a line this share of the way to it. That's nearer than for a point,
-// since a pole may be well above or below the nearest sample.
-const row_approach = pi / 4.5
-
-// A gap takes at least this many steps. In longer ones, a repeated pole could hide between two.
-const least_steps = 16.0
 
 type Width = Int where it > 0
 
@@ -46,11 +33,7 @@ pub type Series {
   // How many terms span the widest gap of the rows that last.
   gap_terms: Int,
   beat: Beat?,
-  // The local places of the faded points that the series stops short of.
-  left_out: List<Complex>,
-  faded_rows: List<FadedRow>,
-  // Whether the limit has room to measure each faded row at each point that's left out.
-  can_measure_ringing: Bool,
+  faded: Faded,
   // How many terms are taken in full, to get past the declared oscillations.
   lead: Int,
   // How many partial sums the first average covers. Each later one covers twice as many.
@@ -68,10 +51,6 @@ pub type Series {
   // For a beat, the places where the last change peaks.
   jumps: List<Jump> = [],
 }
-
-// A gap of a row that the series stops short of, from the local place `start` upward. No step is
-// longer than the row's distance from the imaginary axis.
-type FadedRow { start: Complex, step: F64, count: Int }
 
 // The coefficients that turn the previous average into the next, and the sum of their sizes.
 type Round { coefficients: List<Complex>, size: F64 }
@@ -94,28 +73,24 @@ pub fn Series.plan(
   top = band.local_rate(top_frequency(points))
   gap = band.local_rate(top_frequency(rows))
 
-  var left_out = List<Complex>(), faded_rows = List<FadedRow>()
-  for singularity in singularities {
-    if has_lasting_row or not has_faded(singularity, band) { continue }
-    place = local_place(singularity, band)
-    if singularity is :row(_, _) {
-      faded_rows.push(try FadedRow.plan(singularity, band, top, max_evaluations))
-    } else if place.im > top {
-      left_out.push(place)
-    }
-  }
-
+  none_faded: [Singularity] = []
+  var faded = try Faded.plan(
+    band,
+    if has_lasting_row { none_faded } else { singularities },
+    top,
+    max_evaluations,
+  )
   least_terms = top / spacing + least_lead
-  row_samples = faded_rows.sum(row => row.count + 1)
-  var measurements = frequencies.size + left_out.size + row_samples
+  var measurements = frequencies.size
   if has_lasting_row { measurements += clear_terms.size }
-  spare = F64(max_evaluations - measurements - 2 * narrowest_width) - least_terms
-  can_measure_ringing = F64(left_out.size) * F64(row_samples) <= spare / 2.0
-  if can_measure_ringing { measurements += left_out.size * row_samples }
+  spare =
+    F64(max_evaluations - measurements - faded.evaluations() - 2 * narrowest_width) - least_terms
+  faded.add_ringings(spare / 2.0)
+  measurements += faded.evaluations()
 
   // Slack blurs a row's jumps, which does less harm than rounding after a decay of exp(-15). It has
   // to leave room to double the width twice, and for the width that a row needs.
-  has_jumps = rows.any(row => -local_place(row, band).re * 0.5 < 15.0)
+  has_jumps = rows.any(row => decay_by(row, band) < 15.0)
   row_width = if has_lasting_row { 8.0 * max(least_terms, gap / spacing) } else { 0.0 }
   terms = least_terms + gap / spacing + max(F64(4 * narrowest_width), row_width) + 24.0
   room = F64(max_evaluations - measurements) / terms
@@ -140,39 +115,13 @@ pub fn Series.plan(
     has_lasting_row,
     gap_terms,
     beat: Beat.between(rows.map(row => local_place(row, band) * slack)),
-    left_out,
-    faded_rows,
-    can_measure_ringing,
+    faded,
     lead,
     first_width,
     max_width,
     noise,
   }
 }
-
-// Returns none if the gap has too many steps to measure. The count is found in the caller's units,
-// since the band's may overflow.
-fn FadedRow.plan(row: Singularity, band: Band, top: F64, max_evaluations: Int) -> FadedRow? {
-  steps = row.place().im / (band.growth_rate - row.place().re)
-  count = try max(steps + 1.0, least_steps).floor().to_int(1, max_evaluations)
-  place = local_place(row, band)
-  FadedRow { start: Complex(place.re, top), step: place.im / F64(count), count }
-}
-
-// A part of the function that has decayed by exp(-100) when the band starts is usually far below
-// rounding.
-fn has_faded(singularity: Singularity, band: Band) -> Bool {
-  -local_place(singularity, band).re * 0.5 > 100.0
-}
-
-// Returns the place, or its mirror image above the real axis, in the band's units.
-fn local_place(singularity: Singularity, band: Band) -> Complex {
-  place = singularity.place()
-  Complex(band.local_rate(place.re - band.growth_rate), band.local_rate(place.im.abs()))
-}
-
-// Returns the size of exp(s t) when the band starts, given the real part of s.
-fn fading(re: F64) -> F64 { (re * 0.5).exp() }
 
 // Widens the average until that changes it by no more than rounding does, or stops helping, or
 // evaluations run out.
@@ -328,72 +277,12 @@ fn Series.undamp(self, transform: fn(Complex) -> Complex, re: F64, terms: [Int])
   (size, size / usual)
 }
 
-// Allows for the faded parts, since a repeated pole's power of time can make up for its decay.
-fn Series.measure_left_out(self, transform: fn(Complex) -> Complex) -> F64 {
-  @left_out.sum(place => {
-    re = approach * place.re
-    if fading(re) > 0.0 { return @measure_part(transform, place, re) }
-
-    // A pole that overflows this sample is repeated so often that its part is still 0. It's more
-    // likely that the formula can't be evaluated at so high a frequency.
-    size = @measure_part(transform, place, late_approach)
-    if size.is_finite() { size } else { 0.0 }
-  })
-}
-
-// A part is an integral round its singularity, whose size shows in a sample to the right of that.
-fn Series.measure_part(self, transform: fn(Complex) -> Complex, place: Complex, re: F64) -> F64 {
-  radius = re - place.re
-  2.0 * radius * @grid.band.sample(transform, Complex(re, place.im)).abs() * fading(re)
-}
-
-// Any gap holds a pole that isn't far weaker than those above it, but it may be anywhere there. So
-// each sample stands for a pole as far away as the nearest one can be.
-fn Series.measure_faded_row(self, transform: fn(Complex) -> Complex, row: FadedRow) -> F64 {
-  re = row_approach * row.start.re
-  radius = (re - row.start.re).hypot(row.step / 2.0)
-  reach = row.start.re + radius
-  var total = 0.0
-  for k in 0..row.count {
-    im = row.start.im + row.step * (F64(k) + 0.5)
-    size = @grid.band.sample(transform, Complex(re, im)).abs()
-    if not size.is_finite() {
-      // No pole is to blame if the formula can't be evaluated at so high a frequency at all.
-      is_too_high = not @grid.band.sample(transform, Complex(damping, im)).is_finite()
-      return if is_too_high and fading(reach) == 0.0 { total } else { F64.infinity() }
-    }
-
-    // A huge sample can make up for a weight that would underflow by itself.
-    total += 2.0 * radius * (size.ln() + reach * 0.5).exp()
-  }
-
-  total
-}
-
-// What's left of a row can be far stronger where it sets off a point than it is in its first gap.
-fn Series.measure_ringing(self, transform: fn(Complex) -> Complex, row: FadedRow) -> F64 {
-  if not @can_measure_ringing { return 0.0 }
-  gap = row.step * F64(row.count)
-  @left_out.sum(place => {
-    around = FadedRow { ..row, start: Complex(row.start.re, place.im - gap / 2.0) }
-
-    // The faster a point decays, the more of the row's poles it strengthens.
-    size = @measure_faded_row(transform, around) * (1.0 - 4.0 * place.re / gap)
-
-    // Poles that overflow here did in the first gap too. Otherwise the formula can't go so high.
-    if size.is_finite() { size } else { 0.0 }
-  })
-}
-
 fn Series.add_round(edit self, transform: fn(Complex) -> Complex, width: Int) {
   for k in @samples.size..@lead + width { @samples.push(@grid.term(transform, k)) }
 
   if @rounds.is_empty() {
-    @hidden_error = @measure_leak(transform)
-      + @measure_left_out(transform)
-      + @faded_rows.sum(
-        row => @measure_faded_row(transform, row) + @measure_ringing(transform, row)
-      )
+    @hidden_error =
+      @measure_leak(transform) + @faded.measure_points(transform) + @faded.measure_rows(transform)
   }
 
   coefficients = if @rounds.is_empty() {

@@ -1,5 +1,6 @@
 // What a caller declares about the places where a transform isn't analytic.
 
+import ./band { Band }
 import ./complex { Complex }
 
 // The mirror image below the real axis is implied. So are the origin and the negative real axis,
@@ -18,6 +19,17 @@ pub fn Singularity.place(self) -> Complex {
     :point(place) => place
     :row(rightmost, gap) => Complex(rightmost, gap)
   }
+}
+
+// Returns the place, or its mirror image above the real axis, in the band's units.
+pub fn local_place(singularity: Singularity, band: Band) -> Complex {
+  place = singularity.place()
+  Complex(band.local_rate(place.re - band.growth_rate), band.local_rate(place.im.abs()))
+}
+
+// Returns how far its part of the function has decayed when the band starts, as a power of e.
+pub fn decay_by(singularity: Singularity, band: Band) -> F64 {
+  -local_place(singularity, band).re * 0.5
 }
 
 pub fn Singularity.is_valid(self) -> Bool {

@@ -2,7 +2,6 @@
 
 import laplace { Answer, Complex, Delay, Options, Range, Term, Tolerance }
 import math { pi }
-import /src/pairs { square_wave }
 import ./helpers/checks { expect_honest }
 import ./helpers/range_rules { expect_kept_in }
 

@@ -7,7 +7,6 @@ import /src/pairs { square_wave, square_wave_poles }
 import ./helpers/cable { Cable }
 import ./helpers/checks { expect_about, expect_honest, expect_unknown }
 import ./helpers/drives { unit_step }
-import ./helpers/transforms { sine }
 
 test "the contour is skipped for an endless row, and the series alone is unconfirmed" {
   [middle, jump] =
