@@ -180,11 +180,11 @@ fn Response.unseen_error(
   band = Band.containing(age, growth_rate(@singularities))
   series =
     Series.plan(band, @singularities, @max_evaluations, lone_slack) else return F64.infinity()
-  if not series.has_lasting_row { return 0.0 }
+  rows = series.rows else return 0.0
   (width, pace) = (stretch.width(@input), stretch.pace(@input))
-  if series.resolves(width, stretch.segments(), pace) { return 0.0 }
+  if series.resolves(rows, width, stretch.segments(), pace) { return 0.0 }
 
-  gain = series.fast_gain(s => sample(edit @samples, transfer, s), age, width, pace)
+  gain = series.fast_gain(rows, s => sample(edit @samples, transfer, s), age, width, pace)
   if gain.is_nan() { F64.infinity() } else { gain * stretch.peak(@input) }
 }
 

@@ -6,12 +6,12 @@
 // a Kaiser-like bell in place of Euler's binomial one, which needs a quarter of the terms. They
 // don't depend on the time, so for a whole band the series is one polynomial.
 
-part beats
+part series/lasting_rows
 
-import math { tau }
 import ./band { Band, Estimate, has_stalled }
 import ./complex { Complex }
-import ./series/average { bell, narrowest_width, term_weights }
+import ./series/average { Average, bell, narrowest_width, term_weights }
+import ./series/beats { Beat, Jump, find_jumps }
 import ./series/faded { Faded, has_faded }
 import ./series/grid { Grid, damping, period, polynomial, spacing, turn_at, undamping }
 import ./singularities { Singularity, decay_by, has_row, local_place, top_frequency }
@@ -29,10 +29,7 @@ pub type Series {
   grid: Grid,
   // The local frequencies of the points that last, and 0.
   frequencies: List<F64>,
-  pub readonly has_lasting_row: Bool,
-  // How many terms span the widest gap of the rows that last.
-  gap_terms: Int,
-  beat: Beat?,
+  pub readonly rows: LastingRows?,
   faded: Faded,
   // How many terms are taken in full, to get past the declared oscillations.
   lead: Int,
@@ -46,10 +43,13 @@ pub type Series {
   leak_share: F64 = 0.0,
   samples: List<Complex> = [],
   rounds: List<Round> = [],
-  // For a row, the coefficients that would turn an average of half the first width into the first.
-  earlier_change: List<Complex> = [],
-  // For a beat, the places where the last change peaks.
-  jumps: List<Jump> = [],
+  row_work: RowWork = RowWork {},
+}
+
+pub data LastingRows {
+  // How many terms span the widest of their gaps.
+  gap_terms: Int,
+  beat: Beat?,
 }
 
 // The coefficients that turn the previous average into the next, and the sum of their sizes.
@@ -112,9 +112,11 @@ pub fn Series.plan(
   Series {
     grid: Grid { band, slack },
     frequencies,
-    has_lasting_row,
-    gap_terms,
-    beat: Beat.between(rows.map(row => local_place(row, band) * slack)),
+    rows: if has_lasting_row {
+      LastingRows { gap_terms, beat: Beat.between(rows.map(row => local_place(row, band) * slack)) }
+    } else {
+      none
+    },
     faded,
     lead,
     first_width,
@@ -123,12 +125,24 @@ pub fn Series.plan(
   }
 }
 
+pub fn Series.estimate(edit self, transform: fn(Complex) -> Complex, time: F64) -> Estimate {
+  average = @widen(transform, @grid.local_time(time))
+  scale = undamping(average.local_time)
+
+  // Beside a jump, the change is only about a fifth of the jump, and the error can be half of it.
+  var error = (4.0 * average.change + average.rounding) * scale
+  if @rows is some(rows) { error = max(error, @row_error(rows, average)) }
+
+  // Before a row's first echo the whole sum is a leak, which can't be more than its terms.
+  error += @hidden_error + average.size * min(@leak_share, scale)
+  @grid.band.restore(Estimate { value: average.value * scale, error }, time)
+}
+
 // Widens the average until that changes it by no more than rounding does, or stops helping, or
 // evaluations run out.
-pub fn Series.estimate(edit self, transform: fn(Complex) -> Complex, time: F64) -> Estimate {
-  local_time = @grid.local_time(time)
+fn Series.widen(edit self, transform: fn(Complex) -> Complex, local_time: F64) -> Average {
   turn = turn_at(local_time)
-  var sum = 0.0, size = 0.0, change = 0.0, width = @first_width, index = 0
+  var value = 0.0, size = 0.0, change = 0.0, width = @first_width, index = 0
   loop {
     decreases @max_width - width
 
@@ -141,68 +155,20 @@ pub fn Series.estimate(edit self, transform: fn(Complex) -> Complex, time: F64) 
 
     // A formula usually loses more digits further out, so the narrower average is then the better.
     if index > 1 and has_stalled(previous_change / size, change / size) { break }
-    sum += correction.re
+    value += correction.re
     is_settled = index > 0 and not change > @noise * size
     if is_settled or width > @max_width / 2 { break }
     width *= 2
     index += 1
   }
 
-  // Beside a jump, the change is only about a fifth of the jump, and the error can be half of it.
-  var error = (4.0 * change + @noise * size) * undamping(local_time)
-  if @has_lasting_row and change > F64.epsilon() * size {
-    error = max(error, @unresolved_error(local_time, size))
-  }
-
-  if @beat is some(beat) {
-    error = max(error, @burst_error(beat, local_time, change, size))
-  }
-
-  // Before a row's first echo the whole sum is a leak, which can't be more than its terms.
-  error += @hidden_error + size * min(@leak_share, undamping(local_time))
-  @grid.band.restore(Estimate { value: sum * undamping(local_time), error }, time)
-}
-
-// A row's jumps can be too close together to resolve, and the last change then says too little. So
-// this looks to each side of the time, and compares that change with the one before it.
-fn Series.unresolved_error(edit self, local_time: F64, size: F64) -> F64 {
-  if @earlier_change.is_empty() { @earlier_change = @widening(@first_width) }
-
-  // This is about a third as far as one jump spreads in the last change.
-  shift = 3.0 / F64(@first_width)
-  latest = envelope(@rounds[1].coefficients, local_time, shift)
-  earlier = envelope(@earlier_change, local_time, 2.0 * shift)
-
-  // A jump's changes stay the same size. A narrow pulse's double, with no sign of where they'll
-  // end. Digits that are lost, in the formula or to underflow, make them grow too, but not far.
-  if latest > 1.5 * earlier and latest > 1e-6 * max(size, 1e-300) { return F64.infinity() }
-
-  // Changes that have shrunk a hundredfold come from jumps that are well clear of the time. But
-  // with several rows, they can hide a far smaller jump that isn't.
-  if @beat is not none { return 32.0 * latest }
-  8.0 * latest * min(100.0 * latest / earlier, 1.0)
-}
-
-// Returns the size of a change around a time. Two jumps can cancel in it at the time itself, but
-// it's then larger on both sides.
-fn envelope(coefficients: [Complex], local_time: F64, shift: F64) -> F64 {
-  times = [local_time - shift, local_time, local_time + shift]
-  turns = times.map(time => turn_at(time))
-
-  // Three sums in one loop take little longer than one, whose steps wait for each other.
-  var sums = [Complex(0.0); 3]
-  for coefficient in reverse coefficients {
-    for i in 0..3 { sums[i] = sums[i] * turns[i] + coefficient }
-  }
-
-  sizes = List.filled_by(3, i => sums[i].abs() * undamping(times[i]))
-  max(sizes[1], min(sizes[0], sizes[2]))
+  Average { local_time, value, change, size, rounding: @noise * size }
 }
 
 // Whether the changes can show every jump that a lasting row makes of a stretch of an input, whose
 // segments come at up to this pace. Each makes one jump for each of the row's own.
-pub fn Series.resolves(self, width: F64, segments: Int, pace: F64) -> Bool {
-  echoes = 1.0 + F64(@gap_terms) * @grid.local_time(width) / period
+pub fn Series.resolves(self, rows: LastingRows, width: F64, segments: Int, pace: F64) -> Bool {
+  echoes = 1.0 + F64(rows.gap_terms) * @grid.local_time(width) / period
   F64(segments) * echoes <= 8.0 or @crowding(pace) * echoes <= 1.0
 }
 
@@ -216,6 +182,7 @@ fn Series.crowding(self, pace: F64) -> F64 {
 // series, where any gap holds a pole.
 pub fn Series.fast_gain(
   self,
+  rows: LastingRows,
   transfer: fn(Complex) -> Complex,
   age: F64,
   width: F64,
@@ -225,11 +192,11 @@ pub fn Series.fast_gain(
   count = (96.0 / @grid.local_time(width)).to_int_clamped(narrowest_width, @first_width)
   times = List.filled_by(9, i => @grid.local_time(age + width * F64(i) / 8.0))
   weights = List.filled_by(count, k => bell(k, count))
-  first = @lead + 2 * @first_width - count - @gap_terms
-  samples = List.filled_by(count + @gap_terms, k => { @grid.term(transfer, first + k) })
+  first = @lead + 2 * @first_width - count - rows.gap_terms
+  samples = List.filled_by(count + rows.gap_terms, k => { @grid.term(transfer, first + k) })
 
   var largest = 0.0
-  for offset in 0..=@gap_terms by count / 6 {
+  for offset in 0..=rows.gap_terms by count / 6 {
     coefficients = List.filled_by(count, k => samples[offset + k] * weights[k])
     largest = max(largest, times.sum(time => {
       polynomial(coefficients, turn_at(time)).abs() * undamping(time)
@@ -240,7 +207,7 @@ pub fn Series.fast_gain(
   var gain = @grid.band.local_rate(40.0 * @grid.slack * largest / F64(count))
 
   // Further up, all of a burst's jumps may be in step with the input.
-  if @beat is some(beat) { gain *= beat.most_jumps(@grid.local_time(age + width)) }
+  if rows.beat is some(beat) { gain *= beat.most_jumps(@grid.local_time(age + width)) }
 
   // Harmonics fall off in proportion, so a slower wave has less beyond the same reach.
   gain * min(@crowding(pace), 1.0) * (@grid.band.growth_rate * (age + width)).exp()
@@ -255,10 +222,10 @@ fn Series.measure_leak(edit self, transform: fn(Complex) -> Complex) -> F64 {
   )
 
   factor = (slight * (period + 1.0) - damping * period).exp()
-  if not @has_lasting_row { return 2.0 * size * factor }
+  rows = @rows else return 2.0 * size * factor
 
   // A row's first pole may be anywhere in its gap.
-  (row_size, gap_gain) = @undamp(transform, slight, List.filled_by(@gap_terms, k => k + 1))
+  (row_size, gap_gain) = @undamp(transform, slight, List.filled_by(rows.gap_terms, k => k + 1))
 
   // Its echoes can bring any frequency, however little they have of those. So all of the terms are
   // taken to gain as much from less damping as some do, which is more the later the echoes come.
@@ -291,7 +258,6 @@ fn Series.add_round(edit self, transform: fn(Complex) -> Complex, width: Int) {
     @widening(width)
   }
 
-  if @beat is not none and not @rounds.is_empty() { @jumps = find_jumps(coefficients) }
   @rounds.push(Round { size: coefficients.sum(c => c.abs()), coefficients })
 }
 

@@ -4,6 +4,17 @@
 const steepness = 36.0
 pub const narrowest_width = 96
 
+// The average that the series ends on for a time. Nothing in it has been undamped yet.
+pub data Average {
+  local_time: F64,
+  value: F64,
+  // How much the last widening changed it.
+  change: F64,
+  // The sum of its terms' sizes, and how much of that to allow for rounding.
+  size: F64,
+  rounding: F64,
+}
+
 // Returns each term's share in the average of `width` partial sums, the first of which has just
 // over `lead` terms.
 pub fn term_weights(lead: Int, width: Int) -> List<F64> {

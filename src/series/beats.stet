@@ -4,11 +4,13 @@
 // bunch up into bursts that are too fast for the series. It's smooth inside one, and only shows a
 // jump at each edge, which looks like any other. Times and rates here are local.
 
-part of series
+import math { tau }
+import ../complex { Complex }
+import ../fourier { values_round_circle }
+import ./average { Average }
+import ./grid { period, spacing, undamping }
 
-import ./fourier { values_round_circle }
-
-type Beat {
+pub type Beat {
   // The most jumps that a burst can gain in each unit of time.
   pace: F64,
   // How much faster one of the rows decays, which makes a burst weaker away from its edge.
@@ -17,11 +19,11 @@ type Beat {
   least_period: F64,
 }
 
-type Jump { time: F64, size: F64 }
+pub type Jump { time: F64, size: F64 }
 
 // Returns none unless there are several rows, which are given by their places. A burst has at most
 // one echo of each jump of the sparser rows, and the two that decay slowest make the strongest.
-fn Beat.between(rows: [Complex]) -> Beat? {
+pub fn Beat.between(rows: [Complex]) -> Beat? {
   [slowest, next, ..] = rows.map(row => -row.re).sorted() else return none
   var gaps = rows.map(row => row.im).sorted()
   widest = try gaps.pop()
@@ -29,10 +31,10 @@ fn Beat.between(rows: [Complex]) -> Beat? {
 }
 
 // Returns how many jumps a burst can have by a time, with two to spare.
-fn Beat.most_jumps(self, time: F64) -> F64 { @pace * time + 2.0 }
+pub fn Beat.most_jumps(self, time: F64) -> F64 { @pace * time + 2.0 }
 
 // Returns the peaks of a change, from a grid that's about as fine as a jump spreads in it.
-fn find_jumps(change: [Complex]) -> List<Jump> {
+pub fn find_jumps(change: [Complex]) -> List<Jump> {
   sizes = values_round_circle(change, change.size / 3).map(value => value.abs())
   var jumps = List<Jump>()
   for k in 1..sizes.size / 2 {
@@ -44,28 +46,29 @@ fn find_jumps(change: [Complex]) -> List<Jump> {
   jumps
 }
 
-// Any jump that's near enough may be the edge of a burst that the time is in. The change is the
-// last one at that time, and the size is that of the series' terms.
-fn Series.burst_error(self, beat: Beat, time: F64, change: F64, size: F64) -> F64 {
-  (rounding, middle) = (@noise * size, spacing * F64(@first_width))
+// Any jump that's near enough may be the edge of a burst that the time is in. The jumps are those
+// of the change from an average of this width to one of twice that.
+pub fn Beat.burst_error(self, jumps: [Jump], width: Int, average: Average) -> F64 {
+  Average { local_time: time, change, size, rounding, .. } = average
+  middle = spacing * F64(width)
 
   // A burst is longest if it's only just too fast, which is near the top of the widest average. It
   // can be nearer the middle if the change shows a trace of it.
   frequency = middle * if change > rounding { 1.2 } else { 1.7 }
-  count = beat.most_jumps(time)
+  count = @most_jumps(time)
   var longest = count * tau / frequency
 
   // Bursts that reach each other can join up with no edge, for a period of the sparser rows.
-  if longest >= beat.least_period { longest += 1.0 / beat.pace }
+  if longest >= @least_period { longest += 1.0 / @pace }
 
   var error = 0.0
-  for jump in @jumps {
+  for jump in jumps {
     distance = (jump.time - time).abs()
     if distance > longest or jump.size < rounding / 8.0 { continue }
 
     // The other edge has to be far enough beyond the time not to show in the change. It spreads as
     // a bell does, and is taken to be a thousand times weaker than the decay makes it.
-    other_edge = 1e-3 * jump.size * (-beat.decay * time).exp()
+    other_edge = 1e-3 * jump.size * (-@decay * time).exp()
     clearance = 14.0 / middle * max(other_edge / max(change, rounding), 1.0).ln().sqrt()
     if distance + clearance > longest { continue }
 
@@ -73,7 +76,7 @@ fn Series.burst_error(self, beat: Beat, time: F64, change: F64, size: F64) -> F6
     height = (32.0 + count) * jump.size * undamping(jump.time)
 
     // A row may decay faster than was declared, so this decay starts from the terms' size at least.
-    decayed = max(height, size) * (-beat.decay * time * distance / longest).exp()
+    decayed = max(height, size) * (-@decay * time * distance / longest).exp()
     error = max(error, min(height, decayed))
   }
 
