@@ -68,7 +68,7 @@ pub fn Inverse.at(edit self, transform: fn(Complex) -> Complex, time: F64) -> Fi
   band = Band.containing(time, @growth_rate)
   edit methods = @bands.get_or_insert_by(band.exponent, () => Methods {
     contour: Contour.plan(band, @singularities, @max_evaluations),
-    series: Series.plan(band, @singularities, @max_evaluations),
+    series: Series.for_band(band, @singularities, @max_evaluations),
   })
 
   methods.find(transform, time)
@@ -87,7 +87,7 @@ pub fn Inverse.by_series(
   band = Band.containing(time, @growth_rate)
   edit planned = @lone_bands.get_or_insert_by(
     band.exponent,
-    () => Series.plan(band, @singularities, @max_evaluations, most_slack),
+    () => Series.for_band(band, @singularities, @max_evaluations, most_slack),
   )
 
   estimate = if edit planned is some(series) { series.estimate(transform, time) } else { unknown }

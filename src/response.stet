@@ -179,8 +179,8 @@ fn Response.unseen_error(
 
   band = Band.containing(age, growth_rate(@singularities))
   series =
-    Series.plan(band, @singularities, @max_evaluations, lone_slack) else return F64.infinity()
-  rows = series.rows else return 0.0
+    Series.for_band(band, @singularities, @max_evaluations, lone_slack) else return F64.infinity()
+  :lasting_rows(rows) = series.plan.rest else return 0.0
   (width, pace) = (stretch.width(@input), stretch.pace(@input))
   if series.resolves(rows, width, stretch.segments(), pace) { return 0.0 }
 

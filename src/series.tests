@@ -2,7 +2,7 @@ import ./pairs { Pair, square_wave, square_wave_poles }
 import ./singularities { growth_rate }
 
 fn plan_for(time: F64, singularities: [Singularity], max_evaluations: Int = 4_000) -> Series? {
-  Series.plan(Band.containing(time, growth_rate(singularities)), singularities, max_evaluations)
+  Series.for_band(Band.containing(time, growth_rate(singularities)), singularities, max_evaluations)
 }
 
 test "the series recovers each known pair, to within its error estimate" {

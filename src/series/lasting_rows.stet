@@ -18,16 +18,16 @@ fn Series.row_error(edit self, rows: LastingRows, average: Average) -> F64 {
 
   if @row_work.jumps is none { @row_work.jumps = find_jumps(@rounds[1].coefficients) }
   jumps = @row_work.jumps else panic("they've just been found")
-  max(unresolved, beat.burst_error(jumps, @first_width, average))
+  max(unresolved, beat.burst_error(jumps, @plan.first_width, average))
 }
 
 // A row's jumps can be too close together to resolve, and the last change then says too little. So
 // this looks to each side of the time, and compares that change with the one before it.
 fn Series.unresolved_error(edit self, rows: LastingRows, average: Average) -> F64 {
-  if @row_work.earlier_change.is_empty() { @row_work.earlier_change = @widening(@first_width) }
+  if @row_work.earlier_change.is_empty() { @row_work.earlier_change = @widening(@plan.first_width) }
 
   // This is about a third as far as one jump spreads in the last change.
-  shift = 3.0 / F64(@first_width)
+  shift = 3.0 / F64(@plan.first_width)
   latest = envelope(@rounds[1].coefficients, average.local_time, shift)
   earlier = envelope(@row_work.earlier_change, average.local_time, 2.0 * shift)
 
