@@ -6,6 +6,7 @@ import ./band { Band, Estimate, unknown }
 import ./complex { Complex }
 import ./contour { Contour, is_too_high }
 import ./drive { Input }
+import ./fast_inputs
 import ./inverse { Inverse }
 import ./parts { Part, Shape, Stretch, parts_at }
 import ./series { Series }
@@ -167,8 +168,6 @@ fn Response.invert(
   finding
 }
 
-// A row's poles go on beyond the series' reach, where they may ring with a fast input. The series
-// would see neither, and settle on an answer without them.
 fn Response.unseen_error(
   edit self,
   transfer: fn(Complex) -> Complex,
@@ -180,12 +179,13 @@ fn Response.unseen_error(
   band = Band.containing(age, growth_rate(@singularities))
   series =
     Series.for_band(band, @singularities, @max_evaluations, lone_slack) else return F64.infinity()
-  :lasting_rows(rows) = series.plan.rest else return 0.0
-  (width, pace) = (stretch.width(@input), stretch.pace(@input))
-  if series.resolves(rows, width, stretch.segments(), pace) { return 0.0 }
-
-  gain = series.fast_gain(rows, s => sample(edit @samples, transfer, s), age, width, pace)
-  if gain.is_nan() { F64.infinity() } else { gain * stretch.peak(@input) }
+  fast_inputs.unseen_error(
+    series.plan,
+    s => sample(edit @samples, transfer, s),
+    @input,
+    stretch,
+    age,
+  )
 }
 
 fn sample(

@@ -10,9 +10,9 @@ part series/lasting_rows
 
 import ./band { Band, Estimate, has_stalled }
 import ./complex { Complex }
-import ./series/average { Average, bell, narrowest_width, term_weights }
+import ./series/average { Average, term_weights }
 import ./series/beats { Jump, find_jumps }
-import ./series/grid { period, polynomial, turn_at, undamping }
+import ./series/grid { polynomial, turn_at, undamping }
 import ./series/plan { HiddenError, LastingRows, Plan }
 import ./singularities { Singularity }
 
@@ -77,54 +77,6 @@ fn Series.widen(edit self, transform: fn(Complex) -> Complex, local_time: F64) -
   }
 
   Average { local_time, value, change, size, rounding: @plan.noise * size }
-}
-
-// Whether the changes can show every jump that a lasting row makes of a stretch of an input, whose
-// segments come at up to this pace. Each makes one jump for each of the row's own.
-pub fn Series.resolves(self, rows: LastingRows, width: F64, segments: Int, pace: F64) -> Bool {
-  echoes = 1.0 + F64(rows.gap_terms) * @plan.grid.local_time(width) / period
-  F64(segments) * echoes <= 8.0 or @crowding(pace) * echoes <= 1.0
-}
-
-// This is 1 when a wave has only its first few harmonics in reach.
-fn Series.crowding(self, pace: F64) -> F64 {
-  8.0 / (@plan.grid.local_time(1.0 / pace) * F64(@plan.first_width))
-}
-
-// Returns how much a system with a lasting row may pass of the harmonics that are out of reach, in
-// a stretch whose level is within 1. That's taken to be no more than it passes at the top of the
-// series, where any gap holds a pole.
-pub fn Series.fast_gain(
-  self,
-  rows: LastingRows,
-  transfer: fn(Complex) -> Complex,
-  age: F64,
-  width: F64,
-  pace: F64,
-) -> F64 {
-  // A bell over this many terms picks out about an eighth of the stretch's ages.
-  count = (96.0 / @plan.grid.local_time(width)).to_int_clamped(narrowest_width, @plan.first_width)
-  times = List.filled_by(9, i => @plan.grid.local_time(age + width * F64(i) / 8.0))
-  weights = List.filled_by(count, k => bell(k, count))
-  first = @plan.lead + 2 * @plan.first_width - count - rows.gap_terms
-  samples = List.filled_by(count + rows.gap_terms, k => { @plan.grid.term(transfer, first + k) })
-
-  var largest = 0.0
-  for offset in 0..=rows.gap_terms by count / 6 {
-    coefficients = List.filled_by(count, k => samples[offset + k] * weights[k])
-    largest = max(largest, times.sum(time => {
-      polynomial(coefficients, turn_at(time)).abs() * undamping(time)
-    }))
-  }
-
-  // An impulse of 1 makes a size of a tenth of the count. This leaves a margin of 4.
-  var gain = @plan.grid.band.local_rate(40.0 * @plan.grid.slack * largest / F64(count))
-
-  // Further up, all of a burst's jumps may be in step with the input.
-  if rows.beat is some(beat) { gain *= beat.most_jumps(@plan.grid.local_time(age + width)) }
-
-  // Harmonics fall off in proportion, so a slower wave has less beyond the same reach.
-  gain * min(@crowding(pace), 1.0) * (@plan.grid.band.growth_rate * (age + width)).exp()
 }
 
 fn Series.add_round(edit self, transform: fn(Complex) -> Complex, width: Int) {
