@@ -34,8 +34,9 @@ pub data Term {
 pub data Options {
   // This decides the verdicts. It doesn't change the values, or the work that's done.
   tolerance: Tolerance = Tolerance {},
-  // The most evaluations that each method may make for one band of times, which spans a factor of
-  // two. More are needed to follow an oscillation for longer.
+  // The most evaluations that one run of a method may make for a band of times, which spans a
+  // factor of two. Each method has one run in a band, but with a drive the series can have a
+  // second, for answers that can't be trusted. More are needed to follow an oscillation for longer.
   max_evaluations: Int = 20_000,
   // A finite value that's outside this is given as the nearer end, and the distance is added to its
   // error. It's for the whole answer, so a term or a copy may be outside it.

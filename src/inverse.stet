@@ -15,7 +15,6 @@ pub type Inverse {
   pub readonly max_evaluations: Int,
   // The key is the band's exponent.
   bands: Map<Int, Methods>,
-  lone_bands: Map<Int, Series?> = Map(),
   start: Estimate? = none,
 }
   // A band may keep this many evaluations in memory.
@@ -72,26 +71,6 @@ pub fn Inverse.at(edit self, transform: fn(Complex) -> Complex, time: F64) -> Fi
   })
 
   methods.find(transform, time)
-}
-
-// Runs the series alone, for a time after the start. Every call has to be given the same slack.
-pub fn Inverse.by_series(
-  edit self,
-  transform: fn(Complex) -> Complex,
-  time: F64,
-  most_slack: F64,
-) -> Finding {
-  claim identical(@singularities, old @singularities) and @max_evaluations == old @max_evaluations
-  claim not result.is_confirmed
-
-  band = Band.containing(time, @growth_rate)
-  edit planned = @lone_bands.get_or_insert_by(
-    band.exponent,
-    () => Series.for_band(band, @singularities, @max_evaluations, most_slack),
-  )
-
-  estimate = if edit planned is some(series) { series.estimate(transform, time) } else { unknown }
-  Finding.unconfirmed(estimate, :series)
 }
 
 fn Methods.find(edit self, transform: fn(Complex) -> Complex, time: F64) -> Finding {

@@ -49,8 +49,8 @@ pub fn Stretch.pace(self, input: Input) -> F64 {
 // A stretch's age is the time since it ended.
 pub data Part { shape: Shape, age: F64, weight: F64 = 1.0 }
 
-// Whether it's a stretch of a log, or of less than a cycle. Few times share such a shape.
-pub fn Part.is_within_a_cycle(self, input: Input) -> Bool {
+// Whether it's a stretch that has only some of a log's segments, or of a cycle's.
+pub fn Part.is_partial_stretch(self, input: Input) -> Bool {
   @shape is :stretch(stretch) and stretch.run != input.whole()
 }
 

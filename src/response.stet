@@ -1,39 +1,31 @@
 // A system's response to an input. Each part of the input is inverted as a transform of its own,
 // which is the system's times that of the part's shape.
 
+part series_alone
+
 import ./answer { Finding, is_compared, keeps_doubts }
-import ./band { Band, Estimate, unknown }
+import ./band { Band, unknown }
 import ./complex { Complex }
 import ./contour { Contour, is_too_high }
 import ./drive { Input }
-import ./fast_inputs
 import ./inverse { Inverse }
-import ./parts { Part, Shape, Stretch, parts_at }
+import ./parts { Part, Shape, parts_at }
 import ./series { Series }
-import ./singularities { Singularity, growth_rate, has_row }
-import ./spectrum { Spectra }
-
-// Without the contour, an answer's error is the series' own allowance for rounding, added up over a
-// hundred parts or so. This much slack makes that about a thousand times smaller.
-const lone_slack = 3.0
-
-// A contour's work on a stretch of a log grows with the square of its height. So an answer that
-// can't be confirmed anyway only uses those that fit in this many evaluations.
-const modest_evaluations = 1_000
+import ./singularities { Singularity, growth_rate }
+import ./transforms { Transforms }
 
 // Every call on a Response has to be given the same transfer function.
 pub type Response {
   pub readonly input: Input,
   pub readonly singularities: List<Singularity>,
   pub readonly max_evaluations: Int,
-  spectra: Spectra = Spectra(),
+  growth_rate: F64,
+  transforms: Transforms = Transforms(),
+  // A shape has an inverse for both methods, and a series for each band in which that's run alone.
   inverses: Map<Shape, Inverse> = Map(),
-  // How many values the inverses hold, and how many they may, which is about 150 MB of them. A long
-  // log has shapes without end, and one that's made again gives the same answers.
-  held: Int = 0,
+  series_alone: Map<(Shape, Int), Series?> = Map(),
+  // Those two keep every value that `transforms` gives them. This many take about 150 MB.
   most_held: Int = 3_000_000,
-  // The transfer function's values, by the bits of s. Every shape asks for the same ones in a band.
-  samples: Map<(u64, u64), Complex> = Map(),
 }
   claim 256 <= @max_evaluations <= 10_000_000
   claim every _, inverse in @inverses {
@@ -47,7 +39,7 @@ pub fn Response.new(
 ) -> Response {
   require 256 <= max_evaluations <= 10_000_000
 
-  Response { input, singularities, max_evaluations }
+  Response { input, singularities, max_evaluations, growth_rate: growth_rate(singularities) }
 }
 
 // Returns none until the input has left 0. The time can't be before the delay.
@@ -99,33 +91,17 @@ fn Response.add_up(edit self, transfer: fn(Complex) -> Complex, parts: [Part]) -
       }
     }
 
-    is_alone = not is_confirmable and not @has_contour(part, @unconfirmed_limit(part))
-    sum = sum.plus(@invert(transfer, part, is_alone), part.weight)
+    sum = sum.plus(@invert(transfer, part, is_confirmable), part.weight)
   }
 
   sum
-}
-
-// Returns the most evaluations that a part's contour is worth, in an answer that isn't confirmed.
-fn Response.unconfirmed_limit(self, part: Part) -> Int {
-  if part.is_within_a_cycle(@input) {
-    min(modest_evaluations, @max_evaluations)
-  } else {
-    @max_evaluations
-  }
-}
-
-// Whether a contour at the part's age fits in this many evaluations.
-fn Response.has_contour(self, part: Part, evaluations: Int) -> Bool {
-  band = Band.containing(part.age, growth_rate(@singularities))
-  Contour.plan(band, @singularities, evaluations) is not none
 }
 
 fn Response.invert(
   edit self,
   transfer: fn(Complex) -> Complex,
   part: Part,
-  is_alone: Bool,
+  is_confirmable: Bool,
 ) -> Finding {
   claim @has_the_problem_of(old self)
   claim if part.age == 0.0 or is_too_high(@singularities, part.age.frexp().1, @max_evaluations) {
@@ -140,61 +116,29 @@ fn Response.invert(
     }
   }
 
-  if @held > @most_held {
-    @inverses.clear()
-    @held = 0
-  }
+  @make_room()
+  if not is_confirmable and @is_for_series_alone(part) { return @by_series_alone(transfer, part) }
 
   edit inverse =
     @inverses.get_or_insert_by(part.shape, () => Inverse(@singularities, @max_evaluations))
+  inverse.at(s => @transforms.of_response(transfer, @input, part.shape, s), part.age)
+}
 
-  finding = if is_alone and part.age > 0.0 {
-    inverse.by_series(s => {
-      @held += 1
-      sample(edit @samples, transfer, s) * @spectra.at(@input, part.shape, s)
-    }, part.age, lone_slack)
-  } else {
-    inverse.at(s => {
-      @held += 1
-      sample(edit @samples, transfer, s) * @spectra.at(@input, part.shape, s)
-    }, part.age)
+// A long log has shapes without end, and one that's made again gives the same answers.
+fn Response.make_room(edit self) {
+  if @transforms.count > @most_held {
+    @inverses.clear()
+    @series_alone.clear()
+    @transforms.restart_count()
   }
-
-  if has_row(@singularities) and part.shape is :stretch(stretch) {
-    error = finding.error + @unseen_error(transfer, stretch, part.age)
-    return Finding.unconfirmed(Estimate { value: finding.value, error }, finding.method)
-  }
-
-  finding
 }
 
-fn Response.unseen_error(
-  edit self,
-  transfer: fn(Complex) -> Complex,
-  stretch: Stretch,
-  age: F64,
-) -> F64 {
-  claim @has_the_problem_of(old self)
-
-  band = Band.containing(age, growth_rate(@singularities))
-  series =
-    Series.for_band(band, @singularities, @max_evaluations, lone_slack) else return F64.infinity()
-  fast_inputs.unseen_error(
-    series.plan,
-    s => sample(edit @samples, transfer, s),
-    @input,
-    stretch,
-    age,
-  )
+// Whether a contour at the part's age fits in this many evaluations.
+fn Response.has_contour(self, part: Part, evaluations: Int) -> Bool {
+  Contour.plan(@band_of(part), @singularities, evaluations) is not none
 }
 
-fn sample(
-  edit samples: Map<(u64, u64), Complex>,
-  transfer: fn(Complex) -> Complex,
-  s: Complex,
-) -> Complex {
-  samples.get_or_insert_by((s.re.bits(), s.im.bits()), () => transfer(s))
-}
+fn Response.band_of(self, part: Part) -> Band { Band.containing(part.age, @growth_rate) }
 
 pub spec fn Response.has_the_problem_of(self, other: Response) -> Bool {
   identical(@input, other.input)

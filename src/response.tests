@@ -11,10 +11,10 @@ test "forgetting the shapes bounds what's held, and costs no digit and no evalua
       1 / (s + 1)
     }, time, 0.0)
 
-    expect found == expected and cramped.held < 4_000
+    expect found == expected and cramped.transforms.count < 4_000
   }
 
-  expect roomy.held > 10_000 and evaluations == roomy.samples.size
+  expect roomy.transforms.count > 10_000 and evaluations == roomy.transforms.samples.size
 }
 
 // Returns how many of its parts' values a system works out for one time, and what it finds.
@@ -27,7 +27,7 @@ fn work_for(
 ) -> (Int, Finding?) {
   var response = Response(log, singularities, limit)
   found = response.at(transfer, time, 0.0)
-  (response.held, found)
+  (response.transforms.count, found)
 }
 
 type Tenths = Int where 3 <= it <= 20
