@@ -124,8 +124,8 @@ pub fn invert_driven_sum(
   List.filled_by(times.size, i => answer_for(times[i], findings[i], options))
 }
 
-fn DrivenTerm.add_to(self, edit findings: [Finding], times: [F64], max_evaluations: Int) {
-  require findings.size == times.size, fewest_evaluations <= max_evaluations <= most_evaluations
+fn DrivenTerm.add_to(self, edit findings: [Finding], times: [F64], max_evaluations: Limit) {
+  require findings.size == times.size
 
   claim every i, time in times {
     if is_before(time, @term.delays) { identical(findings[i], (old findings)[i]) }

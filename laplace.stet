@@ -9,6 +9,7 @@ import ./src/answer { Finding, is_compared, keeps_doubts }
 import ./src/complex
 import ./src/contour { is_low_enough, is_too_high }
 import ./src/inverse { Inverse }
+import ./src/limit { Limit }
 import ./src/singularities
 
 pub type Answer = answer.Answer
@@ -43,12 +44,9 @@ pub data Options {
   range: Range = :any_value,
 }
 
-// The series needs at least 225 to give any answer.
-pub const fewest_evaluations = 256
-
-// Evaluations are kept in memory, where this many take each method about half a gigabyte for a
-// band.
-pub const most_evaluations = 10_000_000
+// `Options.max_evaluations` can be from 256 to 10,000,000.
+pub const fewest_evaluations = limit.fewest
+pub const most_evaluations = limit.most
 
 // Positions count from 0. A singularity or a delay has its term's position, and then its own.
 pub type InvalidInput =
@@ -270,9 +268,9 @@ fn add_term(
   transform: fn(Complex) -> Complex,
   singularities: [Singularity],
   delays: [Delay],
-  max_evaluations: Int,
+  max_evaluations: Limit,
 ) {
-  require findings.size == times.size, fewest_evaluations <= max_evaluations <= most_evaluations
+  require findings.size == times.size
 
   // A term adds nothing before its delay, whatever the other terms have added.
   claim every i, time in times {

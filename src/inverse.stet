@@ -5,6 +5,7 @@ import ./band { Band, Estimate, unknown }
 import ./complex { Complex }
 import ./contour { Contour, is_low_enough, is_too_high }
 import ./initial_value { initial_value }
+import ./limit { Limit }
 import ./series { Series }
 import ./singularities { Singularity, growth_rate }
 
@@ -12,13 +13,11 @@ import ./singularities { Singularity, growth_rate }
 pub type Inverse {
   pub readonly singularities: List<Singularity>,
   growth_rate: F64,
-  pub readonly max_evaluations: Int,
+  pub readonly max_evaluations: Limit,
   // The key is the band's exponent.
   bands: Map<Int, Methods>,
   start: Estimate? = none,
 }
-  // A band may keep this many evaluations in memory.
-  claim 256 <= @max_evaluations <= 10_000_000
   claim @growth_rate >= 0.0
     and every singularity in @singularities { not singularity.place().re > @growth_rate }
   claim every exponent, methods in @bands {
@@ -27,9 +26,7 @@ pub type Inverse {
 
 type Methods { contour: Contour?, series: Series? }
 
-pub fn Inverse.new(singularities: [Singularity], max_evaluations: Int) -> Inverse {
-  require 256 <= max_evaluations <= 10_000_000
-
+pub fn Inverse.new(singularities: [Singularity], max_evaluations: Limit) -> Inverse {
   Inverse { singularities, growth_rate: growth_rate(singularities), max_evaluations, bands: Map() }
 }
 

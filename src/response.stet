@@ -9,6 +9,7 @@ import ./complex { Complex }
 import ./contour { Contour, is_too_high }
 import ./drive { Input }
 import ./inverse { Inverse }
+import ./limit { Limit }
 import ./parts { Part, Shape, parts_at }
 import ./series { Series }
 import ./singularities { Singularity, growth_rate }
@@ -18,7 +19,7 @@ import ./transforms { Transforms }
 pub type Response {
   pub readonly input: Input,
   pub readonly singularities: List<Singularity>,
-  pub readonly max_evaluations: Int,
+  pub readonly max_evaluations: Limit,
   growth_rate: F64,
   transforms: Transforms = Transforms(),
   // A shape has an inverse for both methods, and a series for each band in which that's run alone.
@@ -27,7 +28,6 @@ pub type Response {
   // Those two keep every value that `transforms` gives them. This many take about 150 MB.
   most_held: Int = 3_000_000,
 }
-  claim 256 <= @max_evaluations <= 10_000_000
   claim every _, inverse in @inverses {
     identical(inverse.singularities, @singularities) and inverse.max_evaluations == @max_evaluations
   }
@@ -35,10 +35,8 @@ pub type Response {
 pub fn Response.new(
   take input: Input,
   singularities: [Singularity],
-  max_evaluations: Int,
+  max_evaluations: Limit,
 ) -> Response {
-  require 256 <= max_evaluations <= 10_000_000
-
   Response { input, singularities, max_evaluations, growth_rate: growth_rate(singularities) }
 }
 

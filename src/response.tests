@@ -31,12 +31,12 @@ fn work_for(
 }
 
 type Tenths = Int where 3 <= it <= 20
-type Limit = Int where 2_000 <= it <= 50_000
+type ModestLimit = Int where 2_000 <= it <= 50_000
 
 test "once it can't be trusted, a damped ringing under a log costs only a few times a plain decay" (
   decay: Tenths,
   frequency: Tenths,
-  limit: Limit,
+  limit: ModestLimit,
 ) {
   // The log is long enough for the point to be too high for its oldest part.
   pole = Complex(-0.1 * F64(decay), 1.0) * F64(frequency)
