@@ -203,78 +203,3 @@ fn add_driven_copies(
     }
   }
 }
-
-fn check_drive(term: Int, input: Drive) fails InvalidDrive {
-  claim succeeds == is_valid_drive(input)
-  claim if fails InvalidDrive.period(named) { named == term and not is_valid_period(input) }
-  claim if fails InvalidDrive.corner(named, at) {
-    named == term and 0 <= at < input.corners.size and not is_valid_corner(input, at)
-  }
-
-  if input.period is some(period) and not (period.is_finite() and period > 0.0) {
-    fail :period(term)
-  }
-
-  latest = input.period else F64.max_value()
-  for at, corner in input.corners {
-    earliest = if at == 0 { 0.0 } else { input.corners[at - 1].time }
-    if not (earliest <= corner.time <= latest and corner.level.is_finite()) {
-      fail :corner(term, at)
-    }
-  }
-}
-
-// The claims above are written in terms of these.
-
-spec fn is_valid_period(input: Drive) -> Bool {
-  if input.period is some(period) { 0.0 < period < F64.infinity() }
-}
-
-spec fn is_valid_corner(input: Drive, at: Int) -> Bool {
-  0 <= at < input.corners.size and {
-    corner = input.corners[at]
-    corner.level.is_finite()
-      and 0.0 <= corner.time < F64.infinity()
-      and (at == 0 or input.corners[at - 1].time <= corner.time)
-      and (if input.period is some(period) { corner.time <= period })
-  }
-}
-
-spec fn is_valid_drive(input: Drive) -> Bool {
-  is_valid_period(input) and every at in 0..input.corners.size { is_valid_corner(input, at) }
-}
-
-spec fn is_valid_driven_term(each: DrivenTerm) -> Bool {
-  is_valid_term(each.term.singularities, each.term.delays)
-    and (if each.drive is some(input) { is_valid_drive(input) })
-}
-
-// Each copy that has started was worked out. Unless its input was still at 0, the methods agreed on
-// it, and Response.at says what that means for its parts.
-spec fn agreed_on_each_response(
-  time: F64,
-  singularities: [Singularity],
-  delays: [Delay],
-  limit: F64,
-) -> Bool {
-  every delay in delays {
-    if has_started(delay, time) {
-      any Response.at(response, _, at, shift) returned outcome {
-        identical(response.singularities, singularities)
-          and identical(at, time)
-          and identical(shift, delay.time)
-          and if outcome is some(found) {
-            is_compared(found) and delay.weight.abs() * found.disagreement <= limit
-          }
-      }
-    }
-  }
-}
-
-spec fn agreed_on_term(each: DrivenTerm, time: F64, limit: F64) -> Bool {
-  if each.drive is none {
-    agreed_on_each_copy(time, each.term.singularities, each.term.delays, limit)
-  } else {
-    agreed_on_each_response(time, each.term.singularities, each.term.delays, limit)
-  }
-}

@@ -1,0 +1,151 @@
+// Adds up each time's terms and copies, and turns the total into its answer.
+
+part of laplace
+
+import ./answer { Finding, keeps_doubts }
+import ./inverse { Inverse }
+import ./limit { Limit }
+
+// Adds a term's value at each time to the finding for that time.
+fn add_term(
+  edit findings: [Finding],
+  times: [F64],
+  transform: fn(Complex) -> Complex,
+  singularities: [Singularity],
+  delays: [Delay],
+  max_evaluations: Limit,
+) {
+  require findings.size == times.size
+
+  // A term adds nothing before its delay, whatever the other terms have added.
+  claim every i, time in times {
+    if is_before(time, delays) { identical(findings[i], (old findings)[i]) }
+  }
+
+  claim every i, time in times {
+    if rules_out_contour(time, singularities, delays, max_evaluations)
+        or lacks_contour((old findings)[i]) {
+      lacks_contour(findings[i])
+    }
+  }
+
+  claim every i, time in times {
+    if allows_contour(time, singularities, delays, max_evaluations)
+        and (old findings)[i].is_confirmed {
+      findings[i].is_confirmed
+    }
+  }
+
+  claim every i, time in times {
+    if is_compared(findings[i]) {
+      keeps_doubts(findings[i], (old findings)[i])
+        and agreed_on_each_copy(time, singularities, delays, findings[i].disagreement)
+    }
+  }
+
+  var inverse = Inverse(singularities, max_evaluations)
+  for i, time in times {
+    add_copies(edit findings[i], time, edit inverse, transform, delays)
+  }
+}
+
+// Adds the copies of a term that have started by one time.
+fn add_copies(
+  edit finding: Finding,
+  time: F64,
+  edit inverse: Inverse,
+  transform: fn(Complex) -> Complex,
+  delays: [Delay],
+) {
+  spec singularities = old inverse.singularities
+  spec evaluations = old inverse.max_evaluations
+
+  claim identical(inverse.singularities, singularities) and inverse.max_evaluations == evaluations
+  claim if is_before(time, delays) { identical(finding, old finding) }
+  claim if rules_out_contour(time, singularities, delays, evaluations)
+      or lacks_contour(old finding) {
+    lacks_contour(finding)
+  }
+
+  claim if allows_contour(time, singularities, delays, evaluations) and (old finding).is_confirmed {
+    finding.is_confirmed
+  }
+
+  claim if is_compared(finding) {
+    keeps_doubts(finding, old finding)
+      and agreed_on_each_copy(time, singularities, delays, finding.disagreement)
+  }
+
+  for done, delay in delays {
+    invariant if is_compared(finding) {
+      keeps_doubts(finding, old finding)
+        and agreed_on_each_copy(time, singularities, delays[..done], finding.disagreement)
+    }
+
+    invariant identical(inverse.singularities, singularities)
+      and inverse.max_evaluations == evaluations
+    invariant if is_before(time, delays) { identical(finding, old finding) }
+    invariant if rules_out_contour(time, singularities, delays[..done], evaluations)
+        or lacks_contour(old finding) {
+      lacks_contour(finding)
+    }
+
+    invariant if allows_contour(time, singularities, delays, evaluations)
+        and (old finding).is_confirmed {
+      finding.is_confirmed
+    }
+
+    if delay.is_active_at(time) {
+      finding = finding.plus(inverse.at(transform, delay.age_at(time)), delay.weight)
+    }
+  }
+}
+
+// A copy with no weight is left out, since its value could be NaN.
+fn Delay.is_active_at(self, time: F64) -> Bool { time >= @time and @weight != 0.0 }
+
+// A time on a grid often rounds to just after the delay that was meant. Many formulas cancel at so
+// small an age, and in the same way for both methods, so it counts as 0.
+fn Delay.age_at(self, time: F64) -> F64 {
+  age = time - @time
+
+  // Near the margin this product is exact, where 1e-15 times the delay would be rounded.
+  if age * 1e15 <= @time { 0.0 } else { age }
+}
+
+// The range comes first, so that the verdict is on the value and the error that the caller gets.
+fn answer_for(time: F64, total: Finding, options: Options) -> Answer {
+  proved require is_amount(options.tolerance.absolute), is_amount(options.tolerance.relative)
+
+  spec usual = total.judge(time, options.tolerance)
+
+  claim if is_in(usual.value, options.range) or not usual.value.is_finite() {
+    identical(result, usual)
+  } else {
+    identical(result.value, if usual.value < 0.0 { 0.0 } else { 1.0 })
+  }
+
+  claim result.method == usual.method and identical(result.disagreement, usual.disagreement)
+
+  // A range never makes an answer look surer than it is, or hides how far it was moved.
+  claim result.verdict is :doubtful or result.verdict == usual.verdict
+  claim if usual.value.is_finite() and usual.error >= 0.0 {
+    result.error >= usual.error and result.error >= (usual.value - result.value).abs()
+  }
+
+  kept = total.kept_in(options.range)
+  proof moving_allows_no_more(options.tolerance, total.value)
+  kept.judge(time, options.tolerance)
+}
+
+// A value is only moved towards 0, where the tolerance is no wider.
+proof fn moving_allows_no_more(tolerance: Tolerance, value: F64) {
+  require is_amount(tolerance.absolute), is_amount(tolerance.relative)
+
+  spec limit = tolerance.absolute + tolerance.relative * value.abs()
+
+  claim if value.is_finite() { tolerance.absolute + tolerance.relative * 0.0 <= limit }
+  claim if value.is_finite() and value > 1.0 {
+    tolerance.absolute + tolerance.relative * 1.0 <= limit
+  }
+}
