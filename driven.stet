@@ -2,8 +2,7 @@
 
 part of laplace
 
-import ./src/drive { Input }
-import ./src/response { Response }
+import ./src/drive
 
 pub type Corner = drive.Corner
 pub type Drive = drive.Drive
@@ -66,8 +65,7 @@ pub fn invert_driven(
   check_drive(0, input)
 
   var findings = List.filled(times.size, answer.nothing)
-  response = Response(Input(input), singularities, options.max_evaluations)
-  add_driven_term(edit findings, times, transfer, response, delays)
+  add_term(edit findings, times, transfer, singularities, delays, input, options.max_evaluations)
   List.filled_by(times.size, i => answer_for(times[i], findings[i], options))
 }
 
@@ -139,67 +137,5 @@ fn DrivenTerm.add_to(self, edit findings: [Finding], times: [F64], max_evaluatio
   }
 
   Term { transform, singularities, delays } = @term
-  if @drive is some(input) {
-    response = Response(Input(input), singularities, max_evaluations)
-    add_driven_term(edit findings, times, transform, response, delays)
-  } else {
-    add_term(edit findings, times, transform, singularities, delays, max_evaluations)
-  }
-}
-
-// Adds a driven term's value at each time to the finding for that time.
-fn add_driven_term(
-  edit findings: [Finding],
-  times: [F64],
-  transfer: fn(Complex) -> Complex,
-  take response: Response,
-  delays: [Delay],
-) {
-  require findings.size == times.size
-
-  spec singularities = old response.singularities
-
-  claim every i, time in times {
-    if is_before(time, delays) { identical(findings[i], (old findings)[i]) }
-  }
-
-  claim every i, time in times {
-    if is_compared(findings[i]) {
-      keeps_doubts(findings[i], (old findings)[i])
-        and agreed_on_each_response(time, singularities, delays, findings[i].disagreement)
-    }
-  }
-
-  for i, time in times {
-    add_driven_copies(edit findings[i], time, edit response, transfer, delays)
-  }
-}
-
-// Adds the copies of a driven term that have started by one time.
-fn add_driven_copies(
-  edit finding: Finding,
-  time: F64,
-  edit response: Response,
-  transfer: fn(Complex) -> Complex,
-  delays: [Delay],
-) {
-  spec singularities = old response.singularities
-
-  claim identical(response.singularities, singularities)
-  claim if is_before(time, delays) { identical(finding, old finding) }
-  claim if is_compared(finding) {
-    keeps_doubts(finding, old finding)
-      and agreed_on_each_response(time, singularities, delays, finding.disagreement)
-  }
-
-  for done, delay in delays {
-    invariant if is_compared(finding) {
-      keeps_doubts(finding, old finding)
-        and agreed_on_each_response(time, singularities, delays[..done], finding.disagreement)
-    }
-
-    if delay.is_active_at(time) and response.at(transfer, time, delay.time) is some(found) {
-      finding = finding.plus(found, delay.weight)
-    }
-  }
+  add_term(edit findings, times, transform, singularities, delays, @drive, max_evaluations)
 }

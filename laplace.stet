@@ -125,7 +125,7 @@ pub fn invert(
   check_term(0, singularities, delays)
 
   var findings = List.filled(times.size, answer.nothing)
-  add_term(edit findings, times, transform, singularities, delays, options.max_evaluations)
+  add_term(edit findings, times, transform, singularities, delays, none, options.max_evaluations)
   List.filled_by(times.size, i => answer_for(times[i], findings[i], options))
 }
 
@@ -218,6 +218,7 @@ pub fn invert_sum(terms: [Term], times: [F64], options: Options = Options {}) ->
       term.transform,
       term.singularities,
       term.delays,
+      none,
       options.max_evaluations,
     )
   }

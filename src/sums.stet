@@ -3,8 +3,10 @@
 part of laplace
 
 import ./answer { Finding, keeps_doubts }
+import ./drive { Input }
 import ./inverse { Inverse }
 import ./limit { Limit }
+import ./response { Response }
 
 // Adds a term's value at each time to the finding for that time.
 fn add_term(
@@ -13,9 +15,12 @@ fn add_term(
   transform: fn(Complex) -> Complex,
   singularities: [Singularity],
   delays: [Delay],
+  input: read Drive?,
   max_evaluations: Limit,
 ) {
   require findings.size == times.size
+
+  spec is_driven = input is not none
 
   // A term adds nothing before its delay, whatever the other terms have added.
   claim every i, time in times {
@@ -23,14 +28,15 @@ fn add_term(
   }
 
   claim every i, time in times {
-    if rules_out_contour(time, singularities, delays, max_evaluations)
+    if (not is_driven and rules_out_contour(time, singularities, delays, max_evaluations))
         or lacks_contour((old findings)[i]) {
       lacks_contour(findings[i])
     }
   }
 
   claim every i, time in times {
-    if allows_contour(time, singularities, delays, max_evaluations)
+    if not is_driven
+        and allows_contour(time, singularities, delays, max_evaluations)
         and (old findings)[i].is_confirmed {
       findings[i].is_confirmed
     }
@@ -39,13 +45,13 @@ fn add_term(
   claim every i, time in times {
     if is_compared(findings[i]) {
       keeps_doubts(findings[i], (old findings)[i])
-        and agreed_on_each_copy(time, singularities, delays, findings[i].disagreement)
+        and agreed_on_each(time, singularities, delays, is_driven, findings[i].disagreement)
     }
   }
 
-  var inverse = Inverse(singularities, max_evaluations)
+  var source = Source(singularities, input, max_evaluations)
   for i, time in times {
-    add_copies(edit findings[i], time, edit inverse, transform, delays)
+    add_copies(edit findings[i], time, edit source, transform, delays)
   }
 }
 
@@ -53,52 +59,100 @@ fn add_term(
 fn add_copies(
   edit finding: Finding,
   time: F64,
-  edit inverse: Inverse,
+  edit source: Source,
   transform: fn(Complex) -> Complex,
   delays: [Delay],
 ) {
-  spec singularities = old inverse.singularities
-  spec evaluations = old inverse.max_evaluations
+  spec singularities = (old source).singularities()
+  spec evaluations = (old source).max_evaluations()
+  spec is_driven = (old source) is :driven(_)
 
-  claim identical(inverse.singularities, singularities) and inverse.max_evaluations == evaluations
+  claim source.has_the_problem_of(old source)
   claim if is_before(time, delays) { identical(finding, old finding) }
-  claim if rules_out_contour(time, singularities, delays, evaluations)
+  claim if (not is_driven and rules_out_contour(time, singularities, delays, evaluations))
       or lacks_contour(old finding) {
     lacks_contour(finding)
   }
 
-  claim if allows_contour(time, singularities, delays, evaluations) and (old finding).is_confirmed {
+  claim if not is_driven
+      and allows_contour(time, singularities, delays, evaluations)
+      and (old finding).is_confirmed {
     finding.is_confirmed
   }
 
   claim if is_compared(finding) {
     keeps_doubts(finding, old finding)
-      and agreed_on_each_copy(time, singularities, delays, finding.disagreement)
+      and agreed_on_each(time, singularities, delays, is_driven, finding.disagreement)
   }
 
   for done, delay in delays {
     invariant if is_compared(finding) {
       keeps_doubts(finding, old finding)
-        and agreed_on_each_copy(time, singularities, delays[..done], finding.disagreement)
+        and agreed_on_each(time, singularities, delays[..done], is_driven, finding.disagreement)
     }
 
-    invariant identical(inverse.singularities, singularities)
-      and inverse.max_evaluations == evaluations
+    invariant source.has_the_problem_of(old source)
     invariant if is_before(time, delays) { identical(finding, old finding) }
-    invariant if rules_out_contour(time, singularities, delays[..done], evaluations)
+    invariant if (not is_driven
+          and rules_out_contour(time, singularities, delays[..done], evaluations))
         or lacks_contour(old finding) {
       lacks_contour(finding)
     }
 
-    invariant if allows_contour(time, singularities, delays, evaluations)
+    invariant if not is_driven
+        and allows_contour(time, singularities, delays, evaluations)
         and (old finding).is_confirmed {
       finding.is_confirmed
     }
 
-    if delay.is_active_at(time) {
-      finding = finding.plus(inverse.at(transform, delay.age_at(time)), delay.weight)
+    if delay.is_active_at(time) and source.copy_at(transform, time, delay) is some(found) {
+      finding = finding.plus(found, delay.weight)
     }
   }
+}
+
+// What works out a term's copies. It's the only thing that a drive changes.
+type Source = plain(Inverse) | driven(Response)
+
+fn Source.new(singularities: [Singularity], input: read Drive?, max_evaluations: Limit) -> Source {
+  match input {
+    none => :plain(Inverse(singularities, max_evaluations))
+    some(given) => :driven(Response(Input(given), singularities, max_evaluations))
+  }
+}
+
+// Returns none until a drive has left 0. A response is given the time and the delay apart, since it
+// has its own margin round each corner.
+fn Source.copy_at(
+  edit self,
+  transform: fn(Complex) -> Complex,
+  time: F64,
+  delay: Delay,
+) -> Finding? {
+  match edit self {
+    :plain(inverse) => inverse.at(transform, delay.age_at(time))
+    :driven(response) => response.at(transform, time, delay.time)
+  }
+}
+
+spec fn Source.singularities(self) -> [Singularity] {
+  match self {
+    :plain(inverse) => inverse.singularities
+    :driven(response) => response.singularities
+  }
+}
+
+spec fn Source.max_evaluations(self) -> Int {
+  match self {
+    :plain(inverse) => inverse.max_evaluations
+    :driven(response) => response.max_evaluations
+  }
+}
+
+spec fn Source.has_the_problem_of(self, other: Source) -> Bool {
+  (self is :driven(_)) == (other is :driven(_))
+    and identical(@singularities(), other.singularities())
+    and @max_evaluations() == other.max_evaluations()
 }
 
 // A copy with no weight is left out, since its value could be NaN.

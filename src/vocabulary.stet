@@ -168,10 +168,20 @@ spec fn agreed_on_each_response(
   }
 }
 
-spec fn agreed_on_term(each: DrivenTerm, time: F64, limit: F64) -> Bool {
-  if each.drive is none {
-    agreed_on_each_copy(time, each.term.singularities, each.term.delays, limit)
+spec fn agreed_on_each(
+  time: F64,
+  singularities: [Singularity],
+  delays: [Delay],
+  is_driven: Bool,
+  limit: F64,
+) -> Bool {
+  if is_driven {
+    agreed_on_each_response(time, singularities, delays, limit)
   } else {
-    agreed_on_each_response(time, each.term.singularities, each.term.delays, limit)
+    agreed_on_each_copy(time, singularities, delays, limit)
   }
+}
+
+spec fn agreed_on_term(each: DrivenTerm, time: F64, limit: F64) -> Bool {
+  agreed_on_each(time, each.term.singularities, each.term.delays, each.drive is not none, limit)
 }
