@@ -102,40 +102,6 @@ pub fn invert_driven_sum(
     if each.drive is some(input) { check_drive(at, input) }
   }
 
-  var findings = List.filled(times.size, answer.nothing)
-  for done, each in terms {
-    invariant every i, time in times {
-      if (every earlier in terms[..done] { is_before(time, earlier.term.delays) }) {
-        identical(findings[i], answer.nothing)
-      }
-    }
-
-    invariant every i, time in times {
-      if is_compared(findings[i]) {
-        every earlier in terms[..done] { agreed_on_term(earlier, time, findings[i].disagreement) }
-      }
-    }
-
-    each.add_to(edit findings, times, options.max_evaluations)
-  }
-
+  findings = add_up(terms, times, options.max_evaluations)
   List.filled_by(times.size, i => answer_for(times[i], findings[i], options))
-}
-
-fn DrivenTerm.add_to(self, edit findings: [Finding], times: [F64], max_evaluations: Limit) {
-  require findings.size == times.size
-
-  claim every i, time in times {
-    if is_before(time, @term.delays) { identical(findings[i], (old findings)[i]) }
-  }
-
-  claim every i, time in times {
-    if is_compared(findings[i]) {
-      keeps_doubts(findings[i], (old findings)[i])
-        and agreed_on_term(self, time, findings[i].disagreement)
-    }
-  }
-
-  Term { transform, singularities, delays } = @term
-  add_term(edit findings, times, transform, singularities, delays, @drive, max_evaluations)
 }

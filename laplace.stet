@@ -180,48 +180,6 @@ pub fn invert_sum(terms: [Term], times: [F64], options: Options = Options {}) ->
   check_request(times, options)
   for at, term in terms { check_term(at, term.singularities, term.delays) }
 
-  var findings = List.filled(times.size, answer.nothing)
-  for done, term in terms {
-    invariant every i, time in times {
-      if (every earlier in terms[..done] { is_before(time, earlier.delays) }) {
-        identical(findings[i], answer.nothing)
-      }
-    }
-
-    invariant every i, time in times {
-      if (any earlier in terms[..done] {
-        rules_out_contour(time, earlier.singularities, earlier.delays, options.max_evaluations)
-      }) {
-        lacks_contour(findings[i])
-      }
-    }
-
-    invariant every i, time in times {
-      if (every earlier in terms[..done] {
-        allows_contour(time, earlier.singularities, earlier.delays, options.max_evaluations)
-      }) {
-        findings[i].is_confirmed
-      }
-    }
-
-    invariant every i, time in times {
-      if is_compared(findings[i]) {
-        every earlier in terms[..done] {
-          agreed_on_each_copy(time, earlier.singularities, earlier.delays, findings[i].disagreement)
-        }
-      }
-    }
-
-    add_term(
-      edit findings,
-      times,
-      term.transform,
-      term.singularities,
-      term.delays,
-      none,
-      options.max_evaluations,
-    )
-  }
-
+  findings = add_up(terms, times, options.max_evaluations)
   List.filled_by(times.size, i => answer_for(times[i], findings[i], options))
 }

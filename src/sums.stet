@@ -8,6 +8,40 @@ import ./inverse { Inverse }
 import ./limit { Limit }
 import ./response { Response }
 
+// A term of either kind of sum.
+trait Summand {
+  as_term(self) -> read Term
+  input(self) -> read Drive?
+}
+
+Term is Summand {
+  fn as_term(self) -> read Term { self }
+  fn input(self) -> read Drive? { none }
+}
+
+DrivenTerm is Summand {
+  fn as_term(self) -> read Term { @term }
+  fn input(self) -> read Drive? { @drive }
+}
+
+// Returns the total of the terms at each time.
+fn add_up<T: Summand>(terms: [T], times: [F64], max_evaluations: Limit) -> List<Finding> {
+  claim result.size == times.size
+  claim every i, time in times { is_total_of(result[i], terms, time, max_evaluations) }
+
+  var findings = List.filled(times.size, answer.nothing)
+  for done, each in terms {
+    invariant every i, time in times {
+      is_total_of(findings[i], terms[..done], time, max_evaluations)
+    }
+
+    Term { transform, singularities, delays } = each.as_term()
+    add_term(edit findings, times, transform, singularities, delays, each.input(), max_evaluations)
+  }
+
+  findings
+}
+
 // Adds a term's value at each time to the finding for that time.
 fn add_term(
   edit findings: [Finding],
@@ -51,7 +85,18 @@ fn add_term(
 
   var source = Source(singularities, input, max_evaluations)
   for i, time in times {
+    invariant source.is_for(singularities, is_driven, max_evaluations)
+    invariant every done, earlier in times[..i] {
+      if is_compared(findings[done]) {
+        keeps_doubts(findings[done], (old findings)[done])
+          and agreed_on_each(earlier, singularities, delays, is_driven, findings[done].disagreement)
+      }
+    }
+
     add_copies(edit findings[i], time, edit source, transform, delays)
+    prove if is_compared(findings[i]) {
+      agreed_on_each(time, singularities, delays, is_driven, findings[i].disagreement)
+    }
   }
 }
 
@@ -65,9 +110,9 @@ fn add_copies(
 ) {
   spec singularities = (old source).singularities()
   spec evaluations = (old source).max_evaluations()
-  spec is_driven = (old source) is :driven(_)
+  spec is_driven = (old source).is_driven()
 
-  claim source.has_the_problem_of(old source)
+  claim source.is_for(singularities, is_driven, evaluations)
   claim if is_before(time, delays) { identical(finding, old finding) }
   claim if (not is_driven and rules_out_contour(time, singularities, delays, evaluations))
       or lacks_contour(old finding) {
@@ -91,7 +136,7 @@ fn add_copies(
         and agreed_on_each(time, singularities, delays[..done], is_driven, finding.disagreement)
     }
 
-    invariant source.has_the_problem_of(old source)
+    invariant source.is_for(singularities, is_driven, evaluations)
     invariant if is_before(time, delays) { identical(finding, old finding) }
     invariant if (not is_driven
           and rules_out_contour(time, singularities, delays[..done], evaluations))
@@ -149,11 +194,18 @@ spec fn Source.max_evaluations(self) -> Int {
   }
 }
 
-spec fn Source.has_the_problem_of(self, other: Source) -> Bool {
-  (self is :driven(_)) == (other is :driven(_))
-    and identical(@singularities(), other.singularities())
-    and @max_evaluations() == other.max_evaluations()
+spec fn Source.is_for(
+  self,
+  singularities: [Singularity],
+  is_driven: Bool,
+  evaluations: Int,
+) -> Bool {
+  identical(@singularities(), singularities)
+    and @is_driven() == is_driven
+    and @max_evaluations() == evaluations
 }
+
+spec fn Source.is_driven(self) -> Bool { self is :driven(_) }
 
 // A copy with no weight is left out, since its value could be NaN.
 fn Delay.is_active_at(self, time: F64) -> Bool { time >= @time and @weight != 0.0 }

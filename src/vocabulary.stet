@@ -182,6 +182,33 @@ spec fn agreed_on_each(
   }
 }
 
-spec fn agreed_on_term(each: DrivenTerm, time: F64, limit: F64) -> Bool {
-  agreed_on_each(time, each.term.singularities, each.term.delays, each.drive is not none, limit)
+// The same, for the terms of a sum. Without knowing a drive's parts, nothing can be said of its
+// contours.
+
+spec fn term_rules_out_contour(each: any Summand, time: F64, evaluations: Int) -> Bool {
+  term = each.as_term()
+  each.input() is none and rules_out_contour(time, term.singularities, term.delays, evaluations)
+}
+
+spec fn term_allows_contour(each: any Summand, time: F64, evaluations: Int) -> Bool {
+  term = each.as_term()
+  each.input() is none and allows_contour(time, term.singularities, term.delays, evaluations)
+}
+
+spec fn agreed_on_term(each: any Summand, time: F64, limit: F64) -> Bool {
+  term = each.as_term()
+  agreed_on_each(time, term.singularities, term.delays, each.input() is not none, limit)
+}
+
+// What the sums' claims rely on, of the finding that these terms add up to at a time.
+spec fn is_total_of(total: Finding, terms: [any Summand], time: F64, evaluations: Int) -> Bool {
+  is_before_all = every each in terms { is_before(time, each.as_term().delays) }
+  is_ruled_out = any each in terms { term_rules_out_contour(each, time, evaluations) }
+  is_allowed = every each in terms { term_allows_contour(each, time, evaluations) }
+  has_agreed = every each in terms { agreed_on_term(each, time, total.disagreement) }
+
+  (if is_before_all { identical(total, answer.nothing) })
+    and (if is_ruled_out { lacks_contour(total) })
+    and (if is_allowed { total.is_confirmed })
+    and (if is_compared(total) { has_agreed })
 }
