@@ -20,13 +20,9 @@ None.
 - A negative time gets an exact zero, since every function starts at time 0 or later.
 - An empty list of delays or terms is an empty sum, which is zero. A copy whose weight is 0 is left out.
 - The value comes from the method with the smaller error estimate. If the methods differ by more than their estimates, it comes from the series. A sum's method is `mixed` if its parts used different ones.
-- If the series can't reach a declared oscillation either, the value is NaN and the error is infinite. The same goes for a start at which the function is unbounded, or is seen to be still changing within about 1e-45 of it, or as near to it as the formula can show before it overflows.
-- In a term with no lasting row, the series leaves out an oscillation that has decayed by exp(-100), and counts what's left of it in the error. That takes one of the band's evaluations for each such point, and a pole that's repeated dozens of times can be doubtful for long after. A row whose poles are repeated over about 600 times can stay doubtful for good.
-- A row that has died away is NaN and doubtful, however late it is, if its gap is too wide to search within the limit on evaluations. By default that's a gap of about 20,000 times the decay.
-- An impulse at a function's start isn't reported. Later times get the rest of the function.
-- The value at a start is the limit of s F(s), which takes up to 64 evaluations of its own for each term.
+- In a term with no lasting row, the series leaves out an oscillation that has died away, and counts what's left of it in the error.
 - Sharp edges and many cycles don't make a driven answer doubtful where the response stays modest, within what the limit on evaluations can reach.
-- Once a point is too high for a driven copy's oldest part, a stretch of a log, or of less than a cycle, only gets a contour that fits in 1,000 evaluations. So the methods are compared on fewer parts of an answer that couldn't be trusted anyway. A band that has both kinds of answer runs the series for each, and the limit on evaluations is for each run.
+- Once a point is too high for a driven copy's oldest part, a stretch of a log, or of less than a cycle, only gets a contour that fits in 1,000 evaluations. So the methods are compared on fewer parts of an answer that couldn't be trusted anyway.
 - A drive's billion periods are counted to the corner that a time counts as at, so a time within the margin of the last cycle's end still has an answer.
 - The start of the first cycle isn't a corner, unless the drive has one at time 0.
-- If both a drive's period and one of its corners are at fault, the refusal names the period. Otherwise it names the first such corner.
+- Of several faults, a refusal names a time first, then the options, and then the first term that has one. In a drive, it names the period before any corner, and otherwise the first faulty corner.
