@@ -5,6 +5,7 @@
 // - Declared singularities: points, rows, ringing_rows and first_echoes.
 // - Drives: drives, periodic_drives, logs and driven_rows.
 // - Known answers: queues and references, and the models in generated and generated_drives.
+// - Numbers that were set by trial: allowances.
 //
 // What they share is in tests/helpers/. A module in src/ has its own tests beside it, and the
 // scripts in test/ run the largest inputs.

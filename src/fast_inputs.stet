@@ -10,6 +10,17 @@ import ./series/average { bell, narrowest_width }
 import ./series/grid { period, polynomial, turn_at, undamping }
 import ./series/plan { LastingRows, Plan }
 
+// The series shows all of a stretch's jumps if there are no more than `few_jumps`, or if its first
+// width has `terms_per_jump` for each in a unit of local time. Both were set by trial, and "the
+// allowance for a fast input is as recorded" in tests/allowances.tests guards them.
+const few_jumps = 8.0
+const terms_per_jump = 8.0
+
+// An impulse of 1 makes a size of a tenth of the bell's terms, and this leaves a margin of 4. That
+// was set by trial, and "a row that rings with an input too fast for the series" in
+// tests/driven_rows.tests guards it.
+const gain_per_size = 40.0
+
 // The plan is that of the series that inverts the stretch, at this age.
 pub fn unseen_error(
   plan: Plan,
@@ -22,12 +33,12 @@ pub fn unseen_error(
   width = stretch.width(input)
 
   // This is 1 when a wave has only its first few harmonics in reach.
-  crowding = 8.0 / (plan.grid.local_time(1.0 / stretch.pace(input)) * F64(plan.first_width))
+  crowding =
+    terms_per_jump / (plan.grid.local_time(1.0 / stretch.pace(input)) * F64(plan.first_width))
 
-  // Each segment makes one jump for each of the row's own. The series' changes show them all if
-  // they're few, or are well apart.
+  // Each segment makes one jump for each of the row's own.
   echoes = 1.0 + F64(rows.gap_terms) * plan.grid.local_time(width) / period
-  if F64(stretch.segments()) * echoes <= 8.0 or crowding * echoes <= 1.0 { return 0.0 }
+  if F64(stretch.segments()) * echoes <= few_jumps or crowding * echoes <= 1.0 { return 0.0 }
 
   // Harmonics fall off in proportion, so a slower wave has less beyond the same reach.
   growth = (plan.grid.band.growth_rate * (age + width)).exp()
@@ -54,7 +65,7 @@ fn top_gain(
   first = plan.lead + 2 * plan.first_width - count - rows.gap_terms
   terms = List.filled_by(count + rows.gap_terms, k => grid.term(transfer, first + k))
 
-  // The bell moves through the gap by about its own spread, so that no pole is missed.
+  // The bell moves through the gap in steps that overlap, so that no pole is missed.
   var largest = 0.0
   for offset in 0..=rows.gap_terms by count / 6 {
     coefficients = List.filled_by(count, k => terms[offset + k] * weights[k])
@@ -62,8 +73,7 @@ fn top_gain(
     largest = max(largest, size)
   }
 
-  // An impulse of 1 makes a size of a tenth of the count. This leaves a margin of 4.
-  gain = grid.band.local_rate(40.0 * grid.slack * largest / F64(count))
+  gain = grid.band.local_rate(gain_per_size * grid.slack * largest / F64(count))
 
   // Further up, all of a burst's jumps may be in step with the input.
   if rows.beat is some(beat) { gain * beat.most_jumps(grid.local_time(age + width)) } else { gain }

@@ -5,6 +5,8 @@
 // Euler's acceleration, a weighted average of its partial sums converges fast. The weights here are
 // a Kaiser-like bell in place of Euler's binomial one, which needs a quarter of the terms. They
 // don't depend on the time, so for a whole band the series is one polynomial.
+//
+// series/plan.stet decides how many terms a band gets, and this file runs that plan.
 
 part series/lasting_rows
 
@@ -44,6 +46,7 @@ pub fn Series.estimate(edit self, transform: fn(Complex) -> Complex, time: F64) 
   scale = undamping(average.local_time)
 
   // Beside a jump, the change is only about a fifth of the jump, and the error can be half of it.
+  // "a series that never settles stops at its limit" in series.tests guards this margin.
   var error = (4.0 * average.change + average.rounding) * scale
   if @plan.rest is :lasting_rows(rows) { error = max(error, @row_error(rows, average)) }
 

@@ -1,6 +1,7 @@
 // The weighted average of partial sums that makes the series converge.
 
 // A bell this steep and this wide hides the abrupt start from the whole band, to within rounding.
+// They were set by trial. With less of either, the counts in tests/evaluations.tests change.
 const steepness = 36.0
 pub const narrowest_width = 96
 

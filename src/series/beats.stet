@@ -10,6 +10,34 @@ import ../fourier { values_round_circle }
 import ./average { Average }
 import ./grid { period, spacing, undamping }
 
+// These were set by trial, against the generated tests in tests/ringing_rows.tests, so they aren't
+// a proved bound. "the allowance for bursts is as recorded", in tests/allowances.tests, guards each
+// of them. "two rows are unconfirmed between their jumps", in tests/ringing_rows.tests, also fails
+// if `unseen_frequency` or `edge_spread` is so low that good answers become doubtful.
+
+// A burst is allowed this many more jumps than its rows can have made.
+const spare_jumps = 2.0
+
+// Jumps are looked for on a grid with one time for each this many terms, which is about as fine as
+// one spreads.
+const terms_per_time = 3
+
+// A burst is longest if it's only just too fast, which is near the top of the widest average. It
+// can be nearer the middle if the change shows a trace of it. These are multiples of the middle.
+const unseen_frequency = 1.7
+const traced_frequency = 1.2
+
+// A jump is ignored if it's this many times smaller than the allowance for rounding.
+const faintness = 8.0
+
+// A burst's other edge is taken to be this much weaker than the decay makes it, and to spread as a
+// bell does, by this many radians of the middle frequency.
+const other_edge_share = 1e-3
+const edge_spread = 14.0
+
+// A burst can be this many times as high as its edge's peak in the change.
+const height_per_peak = 32.0
+
 pub type Beat {
   // The most jumps that a burst can gain in each unit of time.
   pace: F64,
@@ -30,12 +58,12 @@ pub fn Beat.between(rows: [Complex]) -> Beat? {
   Beat { pace: gaps.sum() / tau, decay: next - slowest, least_period: tau / widest }
 }
 
-// Returns how many jumps a burst can have by a time, with two to spare.
-pub fn Beat.most_jumps(self, time: F64) -> F64 { @pace * time + 2.0 }
+// Returns how many jumps a burst can have by a time.
+pub fn Beat.most_jumps(self, time: F64) -> F64 { @pace * time + spare_jumps }
 
-// Returns the peaks of a change, from a grid that's about as fine as a jump spreads in it.
+// Returns the peaks of a change.
 pub fn find_jumps(change: [Complex]) -> List<Jump> {
-  sizes = values_round_circle(change, change.size / 3).map(value => value.abs())
+  sizes = values_round_circle(change, change.size / terms_per_time).map(value => value.abs())
   var jumps = List<Jump>()
   for k in 1..sizes.size / 2 {
     if sizes[k] >= max(sizes[k - 1], sizes[k + 1]) {
@@ -51,10 +79,7 @@ pub fn find_jumps(change: [Complex]) -> List<Jump> {
 pub fn Beat.burst_error(self, jumps: [Jump], width: Int, average: Average) -> F64 {
   Average { local_time: time, change, size, rounding, .. } = average
   middle = spacing * F64(width)
-
-  // A burst is longest if it's only just too fast, which is near the top of the widest average. It
-  // can be nearer the middle if the change shows a trace of it.
-  frequency = middle * if change > rounding { 1.2 } else { 1.7 }
+  frequency = middle * if change > rounding { traced_frequency } else { unseen_frequency }
   count = @most_jumps(time)
   var longest = count * tau / frequency
 
@@ -64,16 +89,15 @@ pub fn Beat.burst_error(self, jumps: [Jump], width: Int, average: Average) -> F6
   var error = 0.0
   for jump in jumps {
     distance = (jump.time - time).abs()
-    if distance > longest or jump.size < rounding / 8.0 { continue }
+    if distance > longest or jump.size < rounding / faintness { continue }
 
-    // The other edge has to be far enough beyond the time not to show in the change. It spreads as
-    // a bell does, and is taken to be a thousand times weaker than the decay makes it.
-    other_edge = 1e-3 * jump.size * (-@decay * time).exp()
-    clearance = 14.0 / middle * max(other_edge / max(change, rounding), 1.0).ln().sqrt()
+    // The other edge has to be far enough beyond the time not to show in the change.
+    other_edge = other_edge_share * jump.size * (-@decay * time).exp()
+    clearance = edge_spread / middle * max(other_edge / max(change, rounding), 1.0).ln().sqrt()
     if distance + clearance > longest { continue }
 
-    // A peak can be a thirtieth of its burst's height, and less if bursts overlap or cancel there.
-    height = (32.0 + count) * jump.size * undamping(jump.time)
+    // A peak shows even less of the height if bursts overlap or cancel there.
+    height = (height_per_peak + count) * jump.size * undamping(jump.time)
 
     // A row may decay faster than was declared, so this decay starts from the terms' size at least.
     decayed = max(height, size) * (-@decay * time * distance / longest).exp()

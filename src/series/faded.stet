@@ -17,10 +17,13 @@ const approach = pi / 6.0
 const late_approach = -64.0 * pi
 
 // A row is measured along a line this share of the way to it. That's nearer than for a point, since
-// a pole may be well above or below the nearest sample.
+// a pole may be well above or below the nearest sample. It was set by trial, and "the allowance for
+// a faded row is as recorded" in tests/allowances.tests guards it.
 const row_approach = pi / 4.5
 
 // A gap takes at least this many steps. In longer ones, a repeated pole could hide between two.
+// It was set by trial, and "a row whose poles are repeated isn't gone" in tests/ringing_rows.tests
+// guards it.
 const least_steps = 16.0
 
 // Measuring goes through these lists, and `evaluations` counts them.
@@ -38,7 +41,8 @@ pub type Faded {
 type Gap { start: Complex, step: F64, count: Int }
 
 // A part of the function that has decayed by exp(-100) when the band starts is usually far below
-// rounding.
+// rounding. That was set by trial, and "an oscillation that's too high for the contour is followed
+// until it has died away" in tests/points.tests guards it.
 pub fn has_faded(singularity: Singularity, band: Band) -> Bool {
   decay_by(singularity, band) > 100.0
 }
@@ -109,7 +113,8 @@ fn Faded.measure_ringing(self, transform: fn(Complex) -> Complex, gap: Gap, plac
   around = Gap { ..gap, start: Complex(gap.start.re, place.im - height / 2.0) }
 
   // The faster a point decays, the more of the row's poles it strengthens. It's taken to reach
-  // those within twice its decay on each side.
+  // those within twice its decay on each side, which tests/allowances.tests guards with
+  // `row_approach`.
   size = around.measure(@band, transform) * (1.0 - 4.0 * place.re / height)
 
   // Poles that overflow here did in the first gap too. Otherwise the formula can't go so high.

@@ -3,6 +3,38 @@
 
 part of series
 
+// These were set by trial. Each names the test that guards it, which is in tests/rows.tests unless
+// it says otherwise.
+
+// The changes are also looked at to each side of the time, by this over the first width. That
+// is about a third as far as one jump spreads in the last. See "the allowance for unresolved jumps
+// is as recorded", in tests/allowances.tests.
+const side_step = 3.0
+
+// A jump's changes stay the same size, and a narrow pulse's double, with no sign of where they'll
+// end. This is between the two. See "a train of pulses or spikes isn't taken to be low".
+const pulse_growth = 1.5
+
+// Lost digits make the changes grow too, but not past this share of the terms' size. See "a row is
+// within its error of 0 before its first echo", in tests/first_echoes.tests, which fails if it's
+// too low.
+const lost_share = 1e-6
+
+// Terms that are smaller than this have lost digits to underflow. See "samples that have all but
+// underflowed aren't taken for a narrow pulse".
+const least_size = 1e-300
+
+// With one row, the error is this many times the last change. It's less once the changes have
+// shrunk by `clear_shrinkage`, since they then come from jumps that are well clear of the time. For
+// both, see "a row's error isn't lost at a time when the nearest jumps cancel in its estimate".
+const one_row_margin = 8.0
+const clear_shrinkage = 100.0
+
+// With several, a large jump's changes can hide a far smaller jump that isn't clear of the time. So
+// the margin is wider, and never shrinks. See "the allowance for unresolved jumps is as recorded",
+// in tests/allowances.tests.
+const several_rows_margin = 32.0
+
 // What only a lasting row needs. Each is worked out for the first time that asks for it.
 type RowWork {
   // The coefficients that would turn an average of half the first width into the first.
@@ -26,19 +58,15 @@ fn Series.row_error(edit self, rows: LastingRows, average: Average) -> F64 {
 fn Series.unresolved_error(edit self, rows: LastingRows, average: Average) -> F64 {
   if @row_work.earlier_change.is_empty() { @row_work.earlier_change = @widening(@plan.first_width) }
 
-  // This is about a third as far as one jump spreads in the last change.
-  shift = 3.0 / F64(@plan.first_width)
+  shift = side_step / F64(@plan.first_width)
   latest = envelope(@rounds[1].coefficients, average.local_time, shift)
   earlier = envelope(@row_work.earlier_change, average.local_time, 2.0 * shift)
 
-  // A jump's changes stay the same size. A narrow pulse's double, with no sign of where they'll
-  // end. Digits that are lost, in the formula or to underflow, make them grow too, but not far.
-  if latest > 1.5 * earlier and latest > 1e-6 * max(average.size, 1e-300) { return F64.infinity() }
-
-  // Changes that have shrunk a hundredfold come from jumps that are well clear of the time. But
-  // with several rows, they can hide a far smaller jump that isn't.
-  if rows.beat is not none { return 32.0 * latest }
-  8.0 * latest * min(100.0 * latest / earlier, 1.0)
+  is_narrow_pulse =
+    latest > pulse_growth * earlier and latest > lost_share * max(average.size, least_size)
+  if is_narrow_pulse { return F64.infinity() }
+  if rows.beat is not none { return several_rows_margin * latest }
+  one_row_margin * latest * min(clear_shrinkage * latest / earlier, 1.0)
 }
 
 // Returns the size of a change around a time. Two jumps can cancel in it at the time itself, but

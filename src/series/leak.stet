@@ -6,13 +6,16 @@
 import ../complex { Complex }
 import ./grid { Grid, damping, period, spacing }
 
+// This was set by trial. With much more, the leak is overstated, and "the series recovers each
+// known pair" in src/series.tests fails.
 const slight_damping = damping / 8.0
 
 // The leak for each unit of a slightly damped sample.
 const factor = (slight_damping * (period + 1.0) - damping * period).exp()
 
 // A row's leak is also measured at these terms. They're clear of any zero at the origin, and are
-// spaced so that no wave has a zero at all of them.
+// spaced so that no wave has a zero at all of them. "the allowance for a row's leak is as recorded"
+// in tests/allowances.tests guards them.
 const clear_terms = [7, 13, 19, 29]
 
 // Returns how many `measure` makes.

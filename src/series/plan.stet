@@ -10,22 +10,36 @@ import ./faded { Faded, has_faded }
 import ./grid { Grid, spacing }
 import ./leak
 
-// Without this many whole terms first, a decaying function would need a wider average to settle.
+// Without this many whole terms first, a decaying function would need a wider average to settle. It
+// was set by trial, and "times in one band share their evaluations" in tests/evaluations.tests
+// guards it.
 const least_lead = 32.0
 
-// Slack has to leave room to double the narrowest width twice.
+// Slack has to leave room to double the narrowest width twice, for a function that's slow to
+// settle.
 const roomy_width = F64(4 * narrowest_width)
 
 // Two averages could agree only because none of a row's poles lies between them. So the widest has
-// to span this many gaps, and this many leads, which puts a few poles there.
+// to span this many gaps, and this many leads, which puts a few poles there. It was set by trial,
+// and "a square wave isn't taken for a sine" in tests/rows.tests guards it.
 const least_gaps = 8
 
 // Slack blurs a row's jumps, which does less harm than rounding once they've decayed by exp(-15).
+// That was set by trial. If it's too high, "a row that dies away isn't doubtful after many cycles"
+// in tests/driven_rows.tests fails, and if it's too low, tests/first_echoes.tests does.
 const blurred_decay = 15.0
 
-// Slack leaves this many terms spare, so that rounding never costs a band its plan. The lead is
-// rounded up, which a row needs `least_gaps` times over, and the width is rounded down as far.
+// Slack leaves this many terms spare, since the lead, the gap and the width are then rounded to
+// whole terms, and with a row each one that's gained is needed `least_gaps` times over. It's a
+// round figure above what that can take, and "slack never costs a band its plan" in plan.tests
+// guards it.
 const rounding_terms = 24.0
+
+// A part that only a row keeps up spans a hundred terms or more, whose roundings mostly cancel. So
+// its frequency counts this many times less in the noise. That was set by trial, and is guarded in
+// tests/ringing_rows.tests by "a higher limit follows that ringing for longer" and the test after
+// it.
+const cancellation = 10.0
 
 type Width = Int where it > 0
 
@@ -135,9 +149,7 @@ fn plan_with_rows(
     lead: sizes.lead,
     first_width: sizes.max_width / 2,
     max_width: sizes.max_width,
-    // A part that only a row keeps up spans a hundred terms or more, whose roundings mostly cancel.
-    // They add up as a square root does, so it counts for a tenth.
-    noise: band.noise(max(band.local_rate(top_frequency(unfaded)), max(top, gap) / 10.0)),
+    noise: band.noise(max(band.local_rate(top_frequency(unfaded)), max(top, gap) / cancellation)),
   }
 }
 

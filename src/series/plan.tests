@@ -41,3 +41,8 @@ test "slack never costs a band its plan" {
     expect (plan_for(declared, limit, 3.0) is none) == (plan_for(declared, limit, 1.0) is none)
   }
 }
+
+test "slack leaves room to double the width twice" (limit: Limit) {
+  plan = plan_for([], limit, 3.0) else panic("there's nothing to reach")
+  expect plan.grid.slack == 1.0 or 4 * plan.first_width <= plan.max_width
+}
