@@ -131,12 +131,16 @@ fn add_copies(
   }
 
   for done, delay in delays {
-    invariant if is_compared(finding) {
-      keeps_doubts(finding, old finding)
-        and agreed_on_each(time, singularities, delays[..done], is_driven, finding.disagreement)
+    invariant source.is_for(singularities, is_driven, evaluations)
+    invariant if is_compared(finding) { keeps_doubts(finding, old finding) }
+    invariant if is_compared(finding) and not is_driven {
+      agreed_on_each_copy(time, singularities, delays[..done], finding.disagreement)
     }
 
-    invariant source.is_for(singularities, is_driven, evaluations)
+    invariant if is_compared(finding) and is_driven {
+      agreed_on_each_response(time, singularities, delays[..done], finding.disagreement)
+    }
+
     invariant if is_before(time, delays) { identical(finding, old finding) }
     invariant if (not is_driven
           and rules_out_contour(time, singularities, delays[..done], evaluations))
@@ -151,7 +155,13 @@ fn add_copies(
     }
 
     if delay.is_active_at(time) and source.copy_at(transform, time, delay) is some(found) {
+      spec before = finding
       finding = finding.plus(found, delay.weight)
+      prove if is_compared(finding) {
+        keeps_doubts(finding, before)
+          and is_compared(found)
+          and delay.weight.abs() * found.disagreement <= finding.disagreement
+      }
     }
   }
 }
@@ -174,6 +184,12 @@ fn Source.copy_at(
   time: F64,
   delay: Delay,
 ) -> Finding? {
+  spec singularities = (old self).singularities()
+  spec evaluations = (old self).max_evaluations()
+  spec is_driven = (old self).is_driven()
+
+  claim @is_for(singularities, is_driven, evaluations)
+
   match edit self {
     :plain(inverse) => inverse.at(transform, delay.age_at(time))
     :driven(response) => response.at(transform, time, delay.time)
