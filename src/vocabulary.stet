@@ -168,6 +168,17 @@ spec fn agreed_on_each_response(
   }
 }
 
+spec fn agreed_on_term(each: DrivenTerm, time: F64, limit: F64) -> Bool {
+  if each.drive is none {
+    agreed_on_each_copy(time, each.term.singularities, each.term.delays, limit)
+  } else {
+    agreed_on_each_response(time, each.term.singularities, each.term.delays, limit)
+  }
+}
+
+// The rest are only for the claims in sums.stet. The calls' own claims don't use Summand, so they'd
+// catch a slip in it.
+
 spec fn agreed_on_each(
   time: F64,
   singularities: [Singularity],
@@ -182,9 +193,7 @@ spec fn agreed_on_each(
   }
 }
 
-// The same, for the terms of a sum. Without knowing a drive's parts, nothing can be said of its
-// contours.
-
+// Without knowing a drive's parts, nothing can be said of its contours.
 spec fn term_rules_out_contour(each: any Summand, time: F64, evaluations: Int) -> Bool {
   term = each.as_term()
   each.input() is none and rules_out_contour(time, term.singularities, term.delays, evaluations)
@@ -195,7 +204,7 @@ spec fn term_allows_contour(each: any Summand, time: F64, evaluations: Int) -> B
   each.input() is none and allows_contour(time, term.singularities, term.delays, evaluations)
 }
 
-spec fn agreed_on_term(each: any Summand, time: F64, limit: F64) -> Bool {
+spec fn term_agreed(each: any Summand, time: F64, limit: F64) -> Bool {
   term = each.as_term()
   agreed_on_each(time, term.singularities, term.delays, each.input() is not none, limit)
 }
@@ -205,7 +214,7 @@ spec fn is_total_of(total: Finding, terms: [any Summand], time: F64, evaluations
   is_before_all = every each in terms { is_before(time, each.as_term().delays) }
   is_ruled_out = any each in terms { term_rules_out_contour(each, time, evaluations) }
   is_allowed = every each in terms { term_allows_contour(each, time, evaluations) }
-  has_agreed = every each in terms { agreed_on_term(each, time, total.disagreement) }
+  has_agreed = every each in terms { term_agreed(each, time, total.disagreement) }
 
   (if is_before_all { identical(total, answer.nothing) })
     and (if is_ruled_out { lacks_contour(total) })
