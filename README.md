@@ -43,7 +43,7 @@ Each answer has a verdict, which is one of these:
 
 ## What's proved, and what's only tested
 The compiler proves these rules for every call, whatever the transform:
-- A call is refused exactly when its input is [invalid](#refusals). Otherwise each time gets one answer, in the order given.
+- A call is refused exactly when its input is [invalid](#refusals). Otherwise each time gets one answer, which carries that time, in the order given.
 - A term adds exactly nothing before the earliest of its delays. If the time is before all of the delays, the value and the error are exactly 0.
 - The contour is only run if it's high enough, and far enough to the right, for every declared point.
 - An answer is trusted only if both methods were run on each piece of it, and it's doubtful exactly when its value, error or disagreement isn't finite, or its error or disagreement is beyond tolerance.
@@ -267,5 +267,6 @@ Below, a *copy* is one of a term's delayed copies that has started, and whose we
 - That a driven term adds nothing until its input leaves 0, and that the margin round a corner is right to the last digit.
 - That adding corners to a log changes no answer before its old end, and that a driven answer doesn't depend on the other times.
 - That the parts grow with the logarithm of the cycles or the corners.
+- The margins in the series' error estimates, which were set by trial. For many of them, the test only checks that an error is still what it was when it was recorded.
 
 The top of laplace.tests says where each subject's tests are. To check a change, run `stet prove --thorough`, and then `stet test --thorough --scripts`.
